@@ -28,6 +28,7 @@ pub fn Terms.can_reach(self, from: Cell, cell: Cell) -> Bool {
 // Whether `next` carries the road on from `timber`, with no gap, kink or sudden drop.
 spec fn follows(timber: Wood, next: Wood) -> Bool {
   next.cell == timber.ahead()
+    and next.behind() == timber.cell
     and next.grain.into == timber.grain.out
     and (next.depth - timber.depth).abs() <= most_drift
 }

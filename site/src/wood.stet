@@ -19,3 +19,5 @@ pub data Wood { cell: Cell, grain: Grain, depth: Int }
 // The cells at the two ends of the grain.
 pub fn Wood.behind(self) -> Cell { @cell.step_back(@grain.into) }
 pub fn Wood.ahead(self) -> Cell { @cell.step(@grain.out) }
+
+pub fn Wood.leads_to(self, cell: Cell) -> Bool { @behind() == cell or @ahead() == cell }
