@@ -43,6 +43,15 @@ spec fn are_bends_apart(timbers: [Wood], straights: Int) -> Bool {
   }
 }
 
+spec fn never_doubles_back(timbers: [Wood]) -> Bool {
+  every later in 0..timbers.size {
+    every earlier in 0..later {
+      timbers[earlier].cell.nw <= timbers[later].cell.nw
+        and timbers[earlier].cell.ne <= timbers[later].cell.ne
+    }
+  }
+}
+
 pub type Road { pub readonly terms: Terms, pub readonly timbers: List<Wood> }
   // It starts at the near shore, stays in the bog, and runs out onto the far shore.
   claim @timbers.size > 0 and @timbers[0].cell == hex.origin
@@ -53,6 +62,7 @@ pub type Road { pub readonly terms: Terms, pub readonly timbers: List<Wood> }
   // It never turns more sharply than the terms say.
   claim every timber in @timbers { timber.grain.is_gentle() }
   claim are_bends_apart(@timbers, @terms.straights)
+  claim never_doubles_back(@timbers)
 
 pub fn lay(terms: Terms, edit rng: Rng) -> Road {
   var last = Wood { cell: hex.origin, grain: wood.straight(:north), depth: rng.between(110, 160) }
@@ -64,7 +74,7 @@ pub fn lay(terms: Terms, edit rng: Rng) -> Road {
     invariant every timber in timbers { terms.is_bog(timber.cell) and timber.grain.is_gentle() }
     invariant every i in 1..timbers.size { follows(timbers[i - 1], timbers[i]) }
     invariant every i in 0..timbers.size { i <= last_bend or not timbers[i].grain.is_bend() }
-    invariant are_bends_apart(timbers, terms.straights)
+    invariant are_bends_apart(timbers, terms.straights) and never_doubles_back(timbers)
 
     into = last.grain.out
     is_bend = timbers.size - last_bend > terms.straights and rng.below(100) < bend_percent
@@ -87,3 +97,9 @@ pub fn turn(heading: Heading, edit rng: Rng) -> Heading {
 }
 
 pub fn Road.has(self, cell: Cell) -> Bool { @timbers.any(timber => timber.cell == cell) }
+
+// The only road that's one step forward from a timber is the next timber.
+pub proof fn has_no_shortcut(road: Road, index: Int, heading: Heading, cell: Cell) {
+  require 0 <= index < road.timbers.size - 1 and cell == road.timbers[index].cell.step(heading)
+  claim road.has(cell) == (cell == road.timbers[index + 1].cell)
+}

@@ -1,0 +1,97 @@
+// One attempt to cross one bog.
+import ./bog { Bog }
+import ./hex { Cell, Heading }
+import ./notes { Notes, Reading }
+import ./road
+import ./wood { Wood }
+
+// Each false step costs a boot, and nobody goes on barefoot.
+pub const boots = 2
+
+pub type Outcome = under_way | crossed | bogged
+pub type Refusal = out_of_reach | over
+pub type Footing = firm | sank
+
+pub type Game { pub readonly bog: Bog, pub readonly notes: Notes }
+  claim @notes.terms == @bog.road.terms
+  // The walker has followed the road from its start, without missing a timber.
+  claim 1 <= @notes.trail.size <= @bog.road.timbers.size
+  claim every i in 0..@notes.trail.size { @notes.trail[i] == @bog.road.timbers[i].cell }
+  // Every reading is true, and no cell has been charged for twice.
+  claim every reading in @notes.readings {
+    @notes.terms.is_bog(reading.cell) and reading.wood == @bog.probe(reading.cell)
+  }
+  claim every later in 0..@notes.readings.size {
+    every earlier in 0..later { @notes.readings[earlier].cell != @notes.readings[later].cell }
+  }
+  // Nobody has sunk where there's road.
+  claim every hole in @notes.holes { not @bog.road.has(hole) }
+  claim @notes.holes.size <= boots
+
+pub fn Game.new(take bog: Bog) -> Game {
+  landing = Reading { cell: hex.origin, wood: bog.probe(hex.origin) }
+  notes = Notes { terms: bog.road.terms, trail: [hex.origin], readings: [landing] }
+  Game { bog, notes }
+}
+
+pub fn Game.probes_used(self) -> Int { @notes.readings.size - 1 }
+
+pub fn Game.boots_left(self) -> Int { boots - @notes.holes.size }
+
+pub fn Game.outcome(self) -> Outcome {
+  if @notes.trail.size == @bog.road.timbers.size { return :crossed }
+  if @boots_left() == 0 { :bogged } else { :under_way }
+}
+
+// Pushes the rod in. A cell that's been probed before costs nothing.
+pub fn Game.probe(edit self, cell: Cell) -> Wood? {
+  claim succeeds == (old @outcome() == :under_way and old @notes.can_reach(cell))
+  claim if fails { identical(self, old self) } else { result == @bog.probe(cell) }
+  claim identical(@bog, old @bog)
+  claim identical(@notes, Notes { ..old @notes, readings: @notes.readings })
+  claim if succeeds {
+    if (old @notes.readings).any(reading => reading.cell == cell) {
+      identical(self, old self)
+    } else {
+      @notes.readings == old @notes.readings + [Reading { cell, wood: result }]
+    }
+  }
+
+  // It never contradicts an earlier probe of the same cell.
+  claim if succeeds {
+    every earlier in old @notes.readings { earlier.cell != cell or earlier.wood == result }
+  }
+
+  if @outcome() != :under_way { fail Refusal.over }
+  if not @notes.can_reach(cell) { fail Refusal.out_of_reach }
+  found = @bog.probe(cell)
+  if @notes.reading_at(cell) is none { @notes.readings.push(Reading { cell, wood: found }) }
+  found
+}
+
+// Takes one step. Only the road bears weight, and a walker who sinks scrambles back.
+pub fn Game.step(edit self, heading: Heading) -> Footing {
+  claim succeeds == (old @outcome() == :under_way)
+  claim identical(@bog, old @bog) and identical(@notes.readings, old @notes.readings)
+  claim if succeeds {
+    (result == :firm) == @bog.road.has((old @notes.here()).step(heading))
+  }
+
+  if @outcome() != :under_way { fail Refusal.over }
+  cell = @notes.here().step(heading)
+  proof road.has_no_shortcut(@bog.road, @notes.trail.size - 1, heading, cell)
+  if cell == @bog.road.timbers[@notes.trail.size].cell {
+    @notes.trail.push(cell)
+    :firm
+  } else {
+    @notes.holes.push(cell)
+    :sank
+  }
+}
+
+// Wood that the notes call a timber is on the road, and wood that they call a stump isn't.
+pub proof fn verdicts_are_true(game: Game, found: Wood) {
+  require game.bog.probe(found.cell) == found
+  claim if game.notes.verdict(found) == :timber { game.bog.road.has(found.cell) }
+  claim if game.notes.verdict(found) == :stump { not game.bog.road.has(found.cell) }
+}

@@ -1,0 +1,65 @@
+import ./sites { Dig }
+
+// This road goes three cells north, four north-east, five north, and then north-west to the shore.
+fn sample() -> Game { Game(Dig { site: :moor, number: 2 }.bog()) }
+
+test "the rod reaches four cells, and not onto the shore" {
+  var game = sample()
+  expect game.probe(Cell { nw: 4, ne: 4 }) is none
+  expect game.probe(Cell { nw: 5, ne: 5 }) fails Refusal.out_of_reach
+  expect game.probe(Cell { nw: -1, ne: 0 }) fails Refusal.out_of_reach
+  expect game.probes_used() == 1
+
+  expect game.step(:north) == :firm
+  expect game.probe(Cell { nw: 5, ne: 5 }) is none
+}
+
+test "a second probe of a cell gives the same answer, for nothing, even from somewhere else" {
+  var game = sample()
+  bend = Cell { nw: 3, ne: 3 }
+  first = game.probe(bend)
+  expect first?.grain == wood.Grain { into: :north, out: :north_east }
+  expect game.step(:north) == :firm
+  expect game.probe(bend) == first
+  expect game.probes_used() == 1
+}
+
+test "two false steps end the attempt" {
+  var game = sample()
+  expect game.step(:north_west) == :sank
+  expect game.notes.here() == hex.origin and game.outcome() == :under_way
+  expect game.step(:north_east) == :sank
+  expect game.outcome() == :bogged
+  expect game.step(:north) fails Refusal.over
+  expect game.probe(hex.origin) fails Refusal.over
+}
+
+test "following the road crosses any bog" (dig: Dig) {
+  var game = Game(dig.bog())
+  for timber in dig.bog().road.timbers[1..] { expect game.step(timber.grain.into) == :firm }
+  expect game.outcome() == :crossed and game.boots_left() == 2
+}
+
+test "wood is in doubt until an end of its grain is known" {
+  var game = sample()
+  found = game.probe(Cell { nw: 3, ne: 3 }) else panic("there's a timber here")
+  expect game.notes.verdict(found) == :unsure
+  _ = game.probe(found.ahead())
+  expect game.notes.verdict(found) == :timber
+}
+
+test "from every timber, each stump in reach is exposed by one more probe" (dig: Dig) {
+  bog = dig.bog()
+  var game = Game(bog)
+  for timber in bog.road.timbers[1..] {
+    for stump in bog.stumps.filter(stump => game.notes.can_reach(stump.cell)) {
+      var trial = copy game
+      expect trial.probe(stump.cell) == stump
+      end = if trial.notes.can_reach(stump.ahead()) { stump.ahead() } else { stump.behind() }
+      expect trial.probe(end) is none
+      expect trial.notes.verdict(stump) == :stump
+    }
+
+    _ = game.step(timber.grain.into)
+  }
+}
