@@ -1,22 +1,20 @@
+import ./helpers { at, sample_game }
 import ./sites { Dig }
 
-// This road goes three cells north, four north-east, five north, and then north-west to the shore.
-fn sample() -> Game { Game(Dig { site: :moor, number: 2 }.bog()) }
-
 test "the rod reaches four cells, and not onto the shore" {
-  var game = sample()
-  expect game.probe(Cell { nw: 4, ne: 4 }) is none
-  expect game.probe(Cell { nw: 5, ne: 5 }) fails Refusal.out_of_reach
-  expect game.probe(Cell { nw: -1, ne: 0 }) fails Refusal.out_of_reach
+  var game = sample_game()
+  expect game.probe(at(4, 4)) is none
+  expect game.probe(at(5, 5)) fails Refusal.out_of_reach
+  expect game.probe(at(-1, 0)) fails Refusal.out_of_reach
   expect game.probes_used() == 1
 
   expect game.step(:north) == :firm
-  expect game.probe(Cell { nw: 5, ne: 5 }) is none
+  expect game.probe(at(5, 5)) is none
 }
 
 test "a second probe of a cell gives the same answer, for nothing, even from somewhere else" {
-  var game = sample()
-  bend = Cell { nw: 3, ne: 3 }
+  var game = sample_game()
+  bend = at(3, 3)
   first = game.probe(bend)
   expect first?.grain == wood.Grain { into: :north, out: :north_east }
   expect game.step(:north) == :firm
@@ -25,7 +23,7 @@ test "a second probe of a cell gives the same answer, for nothing, even from som
 }
 
 test "two false steps end the attempt" {
-  var game = sample()
+  var game = sample_game()
   expect game.step(:north_west) == :sank
   expect game.notes.here() == hex.origin and game.outcome() == :under_way
   expect game.step(:north_east) == :sank
@@ -41,8 +39,8 @@ test "following the road crosses any bog" (dig: Dig) {
 }
 
 test "wood is in doubt until an end of its grain is known" {
-  var game = sample()
-  found = game.probe(Cell { nw: 3, ne: 3 }) else panic("there's a timber here")
+  var game = sample_game()
+  found = game.probe(at(3, 3)) else panic("there's a timber here")
   expect game.notes.verdict(found) == :unsure
   _ = game.probe(found.ahead())
   expect game.notes.verdict(found) == :timber

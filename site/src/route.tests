@@ -1,0 +1,47 @@
+import ./game { Game }
+import ./helpers { at, sample_game }
+import ./sites { Dig }
+
+test "a far cell in a straight line is staked all the way, and a stake cuts the route back" {
+  known = sample_game().notes
+  var route = Route {}
+  route.end_at(at(2, 2), known)
+  route.end_at(at(2, 4), known)
+  expect route.stakes(hex.origin) == [at(1, 1), at(2, 2), at(2, 3), at(2, 4)]
+  route.end_at(at(1, 1), known)
+  expect route.stakes(hex.origin) == [at(1, 1)]
+  route.end_at(hex.origin, known)
+  expect route.steps.is_empty()
+}
+
+test "a route that no road could take is refused, and the stakes stay as they were" {
+  known = sample_game().notes
+  var route = Route {}
+  route.end_at(at(1, 1), known)
+  route.end_at(at(1, 4), known)
+  expect route.end_at(at(-1, -1), known) fails Misfit.ashore
+  expect route.end_at(at(3, 5), known) fails Misfit.out_of_line
+
+  // There have been only two straight timbers since the bend, and this site needs three.
+  expect route.end_at(at(2, 5), known) fails Misfit.too_sharp
+  expect route.steps.size == 4
+
+  // With three it may turn by 60 degrees, but never by 120.
+  route.end_at(at(1, 5), known)
+  expect route.end_at(at(2, 5), known) fails Misfit.too_sharp
+  route.end_at(at(2, 6), known)
+}
+
+test "the real road can always be staked, from wherever the walker has got to" (
+  dig: Dig,
+  walked: u8,
+) {
+  var game = Game(dig.bog())
+  timbers = dig.bog().road.timbers
+  start = 1 + walked % timbers.size
+  for timber in timbers[1..start] { _ = game.step(timber.grain.into) }
+
+  var route = Route {}
+  for timber in timbers[start..] { route.end_at(timber.cell, game.notes) }
+  expect route.stakes(game.notes.here()) == timbers[start..].map(timber => timber.cell)
+}
