@@ -4,17 +4,13 @@ import ./road { Road }
 import ./wood { Wood }
 
 pub type Bog { pub readonly road: Road, pub readonly stumps: List<Wood> }
-  // A stump is off the road, and has bare peat at both ends of its grain.
-  claim every stump in @stumps { is_clear_of(@road, stump) }
+  // A stump is off the road, and neither end of its grain leads to another stump.
+  claim every stump in @stumps { @road.terms.is_bog(stump.cell) and not @road.has(stump.cell) }
   claim every stump in @stumps {
     every other in @stumps { not stump.leads_to(other.cell) }
   }
   // Anyone who can reach a stump from the road can also reach one of those ends.
   claim every stump in @stumps { can_be_exposed(@road, stump) }
-
-fn is_clear_of(road: Road, stump: Wood) -> Bool {
-  road.timbers.all(timber => timber.cell != stump.cell and not stump.leads_to(timber.cell))
-}
 
 fn can_be_exposed(road: Road, stump: Wood) -> Bool {
   road.timbers.all(timber => {
@@ -29,7 +25,7 @@ pub fn Bog.new(take road: Road) -> Bog { Bog { road, stumps: [] } }
 // Adds the stump if its place is a fair one, and otherwise returns false.
 pub fn Bog.sink_stump(edit self, stump: Wood) -> Bool {
   is_fair = @road.terms.is_bog(stump.cell)
-    and is_clear_of(@road, stump)
+    and not @road.has(stump.cell)
     and @stumps.all(other => are_apart(stump, other))
     and can_be_exposed(@road, stump)
   if is_fair { @stumps.push(stump) }
@@ -52,9 +48,10 @@ pub fn Bog.probe(self, cell: Cell) -> Wood? {
   @stumps.first_where(stump => stump.cell == cell)
 }
 
-// Whether probing `cell` shows that `suspect` is a stump: its grain runs out there into bare peat.
+// Whether probing `cell` shows that `suspect` is a stump: its grain leads there, and finds bare
+// peat, or wood whose grain doesn't lead back.
 spec fn exposes(bog: Bog, cell: Cell, suspect: Wood) -> Bool {
-  suspect.leads_to(cell) and bog.probe(cell) is none
+  suspect.leads_to(cell) and not (bog.probe(cell) is some(found) and found.leads_to(suspect.cell))
 }
 
 // Wherever you stand on the road, a stump that you can strike is one that you can expose.
@@ -66,11 +63,11 @@ pub proof fn one_more_probe_exposes_a_stump(bog: Bog, stump: Wood, underfoot: Wo
   }
 }
 
-// That test never makes anyone give up on a real timber, since its grain only leads to more road.
+// That test never makes anyone give up on a real timber, since both ends of its grain are met.
 pub proof fn no_probe_exposes_a_timber(bog: Bog, index: Int, cell: Cell) {
   require 0 <= index < bog.road.timbers.size and bog.road.terms.is_bog(cell)
   require bog.road.timbers[index].leads_to(cell)
-  claim bog.road.has(cell)
+  claim bog.probe(cell) is some(found) and found.leads_to(bog.road.timbers[index].cell)
 
   timbers = bog.road.timbers
   if cell == timbers[index].behind() {

@@ -17,12 +17,12 @@ test "a rod finds timbers, stumps and peat" {
   for timber in bog.road.timbers { expect bog.probe(timber.cell) == timber }
 }
 
-test "a stump may not lie on the road, point at it, or lie ashore" {
+test "a stump may not lie on the road or ashore, but may point at the road" {
   var bog = bare_bog()
   expect not bog.sink_stump(stump_at(1, 1, wood.straight(:north_east)))
-  expect not bog.sink_stump(stump_at(0, 1, wood.straight(:north_east)))
   expect not bog.sink_stump(stump_at(-6, -6, wood.straight(:north)))
   expect bog.stumps.is_empty()
+  expect bog.sink_stump(stump_at(0, 1, wood.straight(:north_east)))
 }
 
 test "two stumps may not share a cell, or pass for a stretch of road" {

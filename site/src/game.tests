@@ -9,7 +9,7 @@ test "the rod reaches four cells, and not onto the shore" {
   expect game.probes_used() == 1
 
   expect game.step(:north) == :firm
-  expect game.probe(at(5, 5)) is none
+  expect game.probe(at(5, 5))?.depth == 109
 }
 
 test "a second probe of a cell gives the same answer, for nothing, even from somewhere else" {
@@ -54,7 +54,7 @@ test "from every timber, each stump in reach is exposed by one more probe" (dig:
       var trial = copy game
       expect trial.probe(stump.cell) == stump
       end = if trial.notes.can_reach(stump.ahead()) { stump.ahead() } else { stump.behind() }
-      expect trial.probe(end) is none
+      expect trial.probe(end)?.leads_to(stump.cell) != true
       expect trial.notes.verdict(stump) == :stump
     }
 

@@ -38,8 +38,8 @@ pub type Verdict = timber | stump | unsure
 
 // What the two ends of its grain have shown about a piece of wood so far.
 pub fn Notes.verdict(self, found: Wood) -> Verdict {
-  if @trail.any(cell => cell == found.cell or found.leads_to(cell)) { return :timber }
+  if @trail.has(found.cell) { return :timber }
   if @holes.has(found.cell) { return :stump }
   end = @readings.first_where(reading => found.leads_to(reading.cell)) else return :unsure
-  if end.wood is none { :stump } else { :timber }
+  if end.wood is some(next) and next.leads_to(found.cell) { :timber } else { :stump }
 }

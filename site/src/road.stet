@@ -7,7 +7,10 @@ import ./wood { Grain, Wood }
 pub const most_drift = 2
 
 // Where a road is free to bend, it does so this many times in a hundred.
-pub const bend_percent = 40
+pub const bend_percent = 28
+
+// A dead straight road would be no puzzle, so it bends at least once in this many timbers.
+const longest_run = 9
 
 // What the player is told about a bog before setting out.
 pub data Terms {
@@ -48,6 +51,7 @@ spec fn never_doubles_back(timbers: [Wood]) -> Bool {
     every earlier in 0..later {
       timbers[earlier].cell.nw <= timbers[later].cell.nw
         and timbers[earlier].cell.ne <= timbers[later].cell.ne
+        and timbers[earlier].cell != timbers[later].cell
     }
   }
 }
@@ -77,7 +81,8 @@ pub fn lay(terms: Terms, edit rng: Rng) -> Road {
     invariant are_bends_apart(timbers, terms.straights) and never_doubles_back(timbers)
 
     into = last.grain.out
-    is_bend = timbers.size - last_bend > terms.straights and rng.below(100) < bend_percent
+    run = timbers.size - last_bend
+    is_bend = run > terms.straights and (run >= longest_run or rng.below(100) < bend_percent)
     if is_bend { last_bend = timbers.size }
     last = Wood {
       cell: last.ahead(),

@@ -21,7 +21,7 @@ pub fn Dig.bog(self) -> Bog {
   var rng = random.stream(@number, Int(@site))
   var bog = Bog(road.lay(@site.terms, edit rng))
 
-  // Most decoys are refused, usually because they've landed on the road or point at it.
+  // Many decoys are refused, usually because they've landed on the road or beside another.
   for _ in 0..@site.stumps * 30 {
     if bog.stumps.size == @site.stumps { break }
     _ = bog.sink_stump(decoy(bog.road, edit rng))
@@ -30,21 +30,28 @@ pub fn Dig.bog(self) -> Bog {
   bog
 }
 
-// A stump that's worth mistaking: it lies where the road would be if it had gone another way.
+// A stump that's worth mistaking: it lies where the road would be if it had gone another way. Half
+// of them lie straight on from a bend, since that's where a bold probe will land.
 fn decoy(real: Road, edit rng: Rng) -> Wood {
-  var stump = real.timbers[rng.below(real.timbers.size)]
-  for _ in 0..rng.between(2, real.terms.reach + 1) {
-    into = stump.grain.out
-    out = if not stump.grain.is_bend() and rng.chance(0.3) {
-      road.turn(into, edit rng)
-    } else {
-      into
-    }
-
-    // It drifts faster than a road may, so now and then its depth gives it away.
-    drift = rng.between(-3 * road.most_drift, 3 * road.most_drift)
-    stump = Wood { cell: stump.ahead(), grain: Grain { into, out }, depth: stump.depth + drift }
+  bends = real.timbers.filter(timber => timber.grain.is_bend())
+  forks = if bends.size > 0 and rng.chance(0.5) { bends } else { real.timbers }
+  fork = forks[rng.below(forks.size)]
+  wrong_way = if fork.grain.is_bend() {
+    fork.grain.into
+  } else {
+    road.turn(fork.grain.into, edit rng)
   }
 
-  stump
+  var cell = fork.cell, depth = fork.depth
+  for _ in 0..rng.between(1, real.terms.reach) {
+    cell = cell.step(wrong_way)
+
+    // It drifts faster than a road may, so now and then its depth gives it away.
+    depth += rng.between(-3 * road.most_drift, 3 * road.most_drift)
+  }
+
+  is_bend =
+    fork.cell.distance_to(cell) > real.terms.straights and rng.below(100) < road.bend_percent
+  out = if is_bend { road.turn(wrong_way, edit rng) } else { wrong_way }
+  Wood { cell, grain: Grain { into: wrong_way, out }, depth }
 }
