@@ -9,7 +9,7 @@ test "the rod reaches four cells, and not onto the shore" {
   expect game.probes_used() == 1
 
   expect game.step(:north) == :firm
-  expect game.probe(at(5, 5))?.depth == 109
+  expect game.probe(at(5, 5))?.depth == 126
 }
 
 test "a second probe of a cell gives the same answer, for nothing, even from somewhere else" {

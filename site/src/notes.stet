@@ -26,6 +26,9 @@ pub fn Notes.reading_at(self, cell: Cell) -> Reading? {
 
 pub fn Notes.wood_at(self, cell: Cell) -> Wood? { (try @reading_at(cell)).wood }
 
+// All the wood that's been struck.
+pub fn Notes.finds(self) -> List<Wood> { @readings.filter_map(reading => reading.wood) }
+
 // The heading by which each cell of the trail was entered.
 pub fn Notes.headings(self) -> List<Heading> {
   List.filled_by(@trail.size, i => {

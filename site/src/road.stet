@@ -7,10 +7,10 @@ import ./wood { Grain, Wood }
 pub const most_drift = 2
 
 // Where a road is free to bend, it does so this many times in a hundred.
-pub const bend_percent = 28
+pub const bend_percent = 15
 
 // A dead straight road would be no puzzle, so it bends at least once in this many timbers.
-const longest_run = 9
+const longest_run = 11
 
 // What the player is told about a bog before setting out.
 pub data Terms {

@@ -5,10 +5,10 @@ import ./road { Road, Terms }
 import ./wood { Grain, Wood }
 
 pub table Site | title: Str       | terms: Terms                                   | stumps: Int {
-  moor         | "Sedge Moor"     | Terms { last_row: 24, reach: 4, straights: 3 } | 4
-  fen          | "Alder Fen"      | Terms { last_row: 32, reach: 4, straights: 2 } | 14
-  moss         | "Curlew Moss"    | Terms { last_row: 36, reach: 4, straights: 1 } | 22
-  forest       | "Drowned Forest" | Terms { last_row: 42, reach: 4, straights: 1 } | 60
+  moor         | "Sedge Moor"     | Terms { last_row: 30, reach: 4, straights: 3 } | 4
+  fen          | "Alder Fen"      | Terms { last_row: 40, reach: 4, straights: 2 } | 14
+  moss         | "Curlew Moss"    | Terms { last_row: 50, reach: 4, straights: 1 } | 22
+  forest       | "Drowned Forest" | Terms { last_row: 56, reach: 4, straights: 1 } | 60
 }
 
 pub const last_number = 9999

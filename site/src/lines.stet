@@ -1,0 +1,88 @@
+// The lines that the road could still take from the walker's feet, as far as the rod reaches.
+import ./hex { Cell, Heading }
+import ./notes { Notes }
+import ./road
+import ./route
+import ./wood { Grain, Wood }
+
+// A line that explains a piece of wood is this many times likelier than one that needs a stump
+// there.
+const odds_against_a_stump = 8.0
+
+pub data Piece { cell: Cell, grain: Grain }
+
+// Its first piece is underfoot. The weights of two lines say how likely each is beside the other.
+pub data Line { pieces: List<Piece>, weight: F64 }
+
+pub fn possible(notes: Notes) -> List<Line> {
+  var lines: List<Line> = [Line { pieces: [], weight: 1.0 }]
+  for _ in 0..=notes.terms.reach { lines = lines.flat_map(line => line.continuations(notes)) }
+  lines.filter(
+    line => line.pieces.size > 1 and line.is_steady(notes) and line.misses_no_timber(notes)
+  )
+}
+
+pub fn Line.grain_at(self, cell: Cell) -> Grain? {
+  @pieces.first_where(piece => piece.cell == cell)?.grain
+}
+
+// The cell that the line runs into after its last piece.
+fn Line.next_cell(self, notes: Notes) -> Cell {
+  last = @pieces.last() else return notes.here()
+  last.cell.step(last.grain.out)
+}
+
+// The ways to add one more piece that agree with what's known about its cell.
+fn Line.continuations(self, notes: Notes) -> List<Line> {
+  cell = @next_cell(notes)
+  if not notes.terms.is_bog(cell) { return [self] }
+
+  steps = notes.headings() + @pieces.map(piece => piece.grain.out)
+  outs = Heading.all.filter(out => route.may_follow(steps, out, notes.terms.straights))
+  pieces = outs.map(out => Piece { cell, grain: Grain { into: steps[steps.size - 1], out } })
+  pieces.filter(piece => piece.fits(notes)).map(piece => {
+    support = if notes.wood_at(cell) is none { 1.0 } else { odds_against_a_stump }
+    Line { pieces: @pieces + [piece], weight: @weight * chance(piece.grain, outs.size) * support }
+  })
+}
+
+// How often a road takes this grain, when it has so many to choose from.
+fn chance(grain: Grain, choices: Int) -> F64 {
+  if choices == 1 { return 1.0 }
+  bending = F64(road.bend_percent) / 100.0
+  if grain.is_bend() { bending / F64(choices - 1) } else { 1.0 - bending }
+}
+
+fn Piece.fits(self, notes: Notes) -> Bool {
+  if notes.wood_at(@cell) is some(found) and found.grain != @grain { return false }
+  ahead = @cell.step(@grain.out)
+  if notes.holes.has(ahead) { return false }
+  reading = notes.reading_at(ahead) else return true
+  reading.wood is some(next) and next.grain.into == @grain.out and notes.verdict(next) != :stump
+}
+
+// Whether the depths that are known along the trail and the line change slowly enough.
+fn Line.is_steady(self, notes: Notes) -> Bool {
+  var last_known: (Int, Int)? = none
+  for index, cell in notes.trail + @pieces[1..].map(piece => piece.cell) {
+    found = notes.wood_at(cell) else continue
+    if last_known is some((earlier, depth)) {
+      if (found.depth - depth).abs() > road.most_drift * (index - earlier) { return false }
+    }
+
+    last_known = (index, found.depth)
+  }
+
+  true
+}
+
+// Wood that's known to be road has to be walked already, on the line, or still to come.
+fn Line.misses_no_timber(self, notes: Notes) -> Bool {
+  next = @next_cell(notes)
+  notes.finds().all(found => {
+    notes.verdict(found) != :timber
+      or notes.trail.has(found.cell)
+      or @grain_at(found.cell) is not none
+      or (found.cell.nw >= next.nw and found.cell.ne >= next.ne)
+  })
+}

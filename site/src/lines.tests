@@ -1,0 +1,61 @@
+import ./game { Game }
+import ./helpers { at, sample_game }
+import ./notes { Reading }
+import ./sites { Dig }
+
+fn cells_of(line: Line) -> List<Cell> { line.pieces.map(piece => piece.cell) }
+
+test "bare peat rules out every line through it" {
+  var game = sample_game()
+
+  // The road can go straight, or bend either way in one of the next four cells.
+  expect possible(game.notes).size == 9
+  expect game.probe(at(4, 4)) is none
+  expect possible(game.notes).size == 6
+}
+
+test "two timbers that meet settle all the cells before them" {
+  var game = sample_game()
+  _ = game.probe(at(3, 3))
+
+  // It could still be a stump, if the road turns off either way in one of the two cells before it.
+  expect possible(game.notes).size == 5
+  _ = game.probe(at(3, 4))
+  expect possible(game.notes).map(cells_of) == [[at(0, 0), at(1, 1), at(2, 2), at(3, 3), at(3, 4)]]
+}
+
+test "three cells on, wood can be road if it's within six centimeters" {
+  drop = each(-7, -6, 6, 7)
+  var known = copy sample_game().notes
+  depth = (known.wood_at(at(0, 0))?.depth else panic("the first timber is known")) + drop
+  found = Wood { cell: at(3, 3), grain: wood.straight(:north), depth }
+  known.readings.push(Reading { cell: found.cell, wood: found })
+  expect possible(known).any(line => cells_of(line).has(found.cell)) == (drop.abs() == 6)
+}
+
+type Act = probe(u8) | walk | stray(Heading)
+
+test "whatever the player does, the real road is among the lines" (
+  dig: Dig,
+  acts: List<Act>,
+  start: u8,
+) {
+  var game = Game(dig.bog())
+  timbers = dig.bog().road.timbers
+  for timber in timbers[1..1 + start % timbers.size] { _ = game.step(timber.grain.into) }
+  for act in acts + [:walk] {
+    if game.outcome() != :under_way { return }
+    rest = timbers[game.notes.trail.size - 1..]
+    real = rest.first_items(5).map(timber => Piece { cell: timber.cell, grain: timber.grain })
+    expect possible(game.notes).any(line => line.pieces == real)
+
+    // Cells with wood are listed a second time, since they teach the most.
+    near = game.notes.here().within(4).filter(cell => game.notes.can_reach(cell))
+    targets = near.filter(cell => game.bog.probe(cell) is not none) + near
+    match act {
+      :probe(choice) => _ = game.probe(targets[choice % targets.size])
+      :walk => _ = game.step(rest[0].grain.out)
+      :stray(heading) => _ = game.step(heading)
+    }
+  }
+}

@@ -1,0 +1,46 @@
+// A surveyor who skips ahead, but never steps on a guess. Her count of probes sets the par.
+import ./bog { Bog }
+import ./game { Game }
+import ./hex { Cell, Heading }
+import ./lines { Line }
+import ./notes { Notes }
+
+// Par allows this many more probes than she needs, since she works out the odds and a player won't.
+const allowance = 1
+
+type Advice = probe(Cell) | step(Heading)
+
+fn advise(notes: Notes) -> Advice {
+  open = lines.possible(notes)
+  heading = open[0].pieces[0].grain.out
+  if open.all(line => line.pieces[0].grain.out == heading) { return :step(heading) }
+
+  cells = Set.of(open.flat_map(line => line.pieces.map(piece => piece.cell)))
+  untried = cells.keys().filter(cell => notes.reading_at(cell) is none)
+  :probe(untried.min_by(cell => doubt_left(open, cell)) else panic("lines differ in some cell"))
+}
+
+// This grows with the weight of the lines that can be expected to survive a probe of the cell.
+fn doubt_left(open: [Line], cell: Cell) -> F64 {
+  var doubt = 0.0
+  for _, alike in open.group_by(line => line.grain_at(cell)) {
+    weight = alike.sum(line => line.weight)
+    doubt += weight * weight
+  }
+
+  doubt
+}
+
+fn cross(take bog: Bog) -> Game {
+  var game = Game(bog)
+  while game.outcome() == :under_way {
+    match advise(game.notes) {
+      :probe(cell) => _ = game.probe(cell) catch _ { panic("her lines are within reach") }
+      :step(heading) => _ = game.step(heading) catch _ { panic("the game is under way") }
+    }
+  }
+
+  game
+}
+
+pub fn par(bog: Bog) -> Int { cross(bog).probes_used() + allowance }
