@@ -2,6 +2,46 @@
 
 @palette { color: #e0a94e; gray: warm }
 
-.dig { display: grid; height: 100dvh; }
+:root {
+  --font-heading: "Iowan Old Style", "Palatino Linotype", Palatino, Georgia, serif;
+  --peat: #1c1712;
+  --rule: #3a3027;
+  --cream: #f1e6d0;
+  --faded: #b5a58c;
+  --timber: #f0b84f;
+  --alarm: #f08a68;
+}
 
-#bog { display: block; width: 100%; height: 100%; min-height: 0; contain: size; }
+/* The frame: the bog and its bar on the left, and the notebook on the right. */
+.dig {
+  display: grid;
+  grid-template: "field header" auto "field aside" 1fr "bar aside" auto / minmax(0, 1fr) 21rem;
+  height: 100dvh;
+  background: var(--peat);
+  color: var(--cream);
+}
+
+.dig > header { grid-area: header; padding: 1.25rem 1.25rem 0; }
+.dig > aside { grid-area: aside; display: flex; flex-direction: column; gap: 1.1rem; padding: 1.1rem 1.25rem; overflow-y: auto; contain: size; }
+.dig > header, .dig > aside { border-left: 1px solid var(--rule); }
+
+h1 { font: 500 1.65rem/1.15 var(--font-heading); }
+aside h2 { margin-bottom: 0.5rem; font: 600 0.72rem var(--font-sans); letter-spacing: 0.1em; text-transform: uppercase; color: var(--faded); }
+.place { margin-top: 0.2rem; font: italic 1.05rem var(--font-heading); color: var(--timber); }
+
+.field { grid-area: field; position: relative; min-height: 0; }
+#bog { position: absolute; width: 100%; height: 100%; cursor: crosshair; touch-action: none; outline-offset: -2px; }
+
+/* Its height is fixed, so that a long message never moves the bog under the pointer. */
+.bar { grid-area: bar; display: flex; align-items: center; gap: 1rem; height: 5.25rem; padding: 0 1.25rem; }
+.message { flex: 1; max-height: 100%; overflow-y: auto; font: 1.1rem/1.3 var(--font-heading); }
+
+.tally { display: grid; grid-template-columns: repeat(3, 1fr); gap: 0; margin-top: 1rem; padding: 0.6rem 0; border-block: 1px solid var(--rule); }
+.tally div { display: flex; flex-direction: column-reverse; align-items: center; }
+.tally dt { font-size: 0.8rem; color: var(--faded); }
+.tally dd { font: 500 2rem/1.1 var(--font-heading); font-variant-numeric: lining-nums; }
+.tally .over { color: var(--alarm); }
+
+.lore ul { display: grid; gap: 0.5rem; padding: 0; list-style: none; font-size: 0.86rem; line-height: 1.4; color: var(--faded); }
+.lore li { margin: 0; }
+.lore b { color: var(--cream); }

@@ -1,8 +1,45 @@
-import test_tabs { css, open_tab, wait }
+import test_tabs { css, wait }
+import ./driver { click, color, message, open_sample, tally }
+import ./rules/helpers { at }
 
-test "there's a pale sky over dark moss" with test_tabs {
-  tab = open_tab("/")
-  wait(100ms)
+with test_tabs
+
+test "there's a pale sky over dark moss" {
+  tab = open_sample()
   expect tab.color_at(css("canvas"), 20.0, 5.0).b > 140
   expect 10 < tab.color_at(css("canvas"), 20.0, 400.0).b < 110
+}
+
+test "a probe gives depth and grain, and a second one there gives the same for nothing" {
+  tab = open_sample()
+  expect tally(tab) == "0 8 2"
+  answer = "Wood at 124 cm. The grain bends from north to north-east. Road, or a stump?"
+  click(tab, at(3, 3))
+  expect message(tab) == answer
+  click(tab, at(3, 3))
+  expect message(tab) == "Same as before. {answer}"
+  expect tally(tab) == "1 8 2"
+}
+
+test "a probe out of reach or ashore is refused, and isn't counted" {
+  tab = open_sample()
+  click(tab, at(5, 5))
+  expect message(tab) == "That's beyond your rod. Mark a route and walk closer."
+  click(tab, at(-1, -1))
+  expect message(tab) == "That's dry land."
+  expect tally(tab) == "0 8 2"
+}
+
+test "wood is drawn along its grain, and turns gold once it's known to be road" {
+  tab = open_sample()
+  click(tab, at(3, 3))
+  wait(3s)
+  expect color(tab, at(3, 3), 0.0, -0.4) == "#d9c7a5"
+  expect color(tab, at(3, 3), 0.37, 0.21) == "#d9c7a5"
+  expect color(tab, at(3, 3), -0.33, 0.19) == "#261c15"
+
+  click(tab, at(3, 4))
+  expect message(tab).ends_with("It's the road. So the wood at 124 cm is road too.")
+  wait(3s)
+  expect color(tab, at(3, 3), 0.0, -0.4) == "#f0b84f"
 }

@@ -1,10 +1,14 @@
 // The canvas, and the loop that paints it.
 import browser
+import ./picture/brush { Pen, xy }
 import ./picture/land
 import ./picture/moss
-import ./picture/stage { Stage }
+import ./picture/survey
+import ./picture/walker
+import ./rules/hex { Cell }
+import ./session
 
-var scene = Stage {}
+var cursor: Cell? = none
 
 fn animate(canvas: HTMLCanvasElement) {
   pen = canvas.get_context("2d") else return
@@ -13,15 +17,24 @@ fn animate(canvas: HTMLCanvasElement) {
   loop {
     now = await Window.next_frame()
     (width, height) = (F64(max(canvas.client_width, 1)), F64(max(canvas.client_height, 1)))
-    @scene.advance((now - last_frame) / 1000.0, width, height)
+    session.advance((now - last_frame) / 1000.0, width, height)
     last_frame = now
     fit(canvas, pen, width, height)
-    land.paint(pen, @scene, tile, 15.0)
+    paint(pen, tile)
   }
 }
 
+fn paint(pen: Pen, tile: CanvasPattern) {
+  scene = session.scene
+  notes = session.play.notes
+  land.paint(pen, scene, tile, F64(notes.terms.last_row) / 2.0)
+  survey.paint(pen, scene, notes)
+  if @cursor is some(cell) { survey.paint_cursor(pen, scene, cell, notes.can_reach(cell)) }
+  walker.paint(pen, scene, session.play.boots_left())
+}
+
 // Gives the canvas as many pixels as the screen has there, and has the pen count in CSS pixels.
-fn fit(canvas: HTMLCanvasElement, pen: CanvasRenderingContext2D, width: F64, height: F64) {
+fn fit(canvas: HTMLCanvasElement, pen: Pen, width: F64, height: F64) {
   ratio = min(window.device_pixel_ratio, 2.0)
   (across, down) = ((width * ratio).to_int_clamped(), (height * ratio).to_int_clamped())
   if canvas.width != across or canvas.height != down {
@@ -34,6 +47,15 @@ fn fit(canvas: HTMLCanvasElement, pen: CanvasRenderingContext2D, width: F64, hei
   pen.line_join = :round
 }
 
+fn cell_under(event: PointerEvent) -> Cell? { session.scene.camera.cell_at(xy(event.x, event.y)) }
+
 pub view Board() {
-  <canvas id="bog" role="img" aria-label="The bog" on.mount={await animate(element)}></canvas>
+  <canvas
+    id="bog"
+    role="img"
+    aria-label="The bog"
+    on.pointermove={@cursor = cell_under(event)}
+    on.click={if cell_under(event) is some(cell) { session.probe(cell) }}
+    on.mount={await animate(element)}
+  ></canvas>
 }

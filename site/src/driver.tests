@@ -1,0 +1,42 @@
+// Steps that the page tests share.
+import test_tabs { BrowserTab, css, open_blank_tab, wait }
+import ./picture/camera { Point, middle }
+import ./rules/hex { Cell }
+
+// The bog that rules/helpers.tests describes. Few frames are drawn, to keep the tests quick.
+pub fn open_sample() -> BrowserTab {
+  tab = open_blank_tab()
+  tab.set_frame_rate(2)
+  tab.visit("/?site=moor&bog=542")
+  wait(2s)
+  tab
+}
+
+// Where some ground is on the canvas, once the walker has come to rest on `from`.
+fn pixel(tab: BrowserTab, ground: Point, from: Cell) -> Point {
+  box = tab.bounding_box(css("#bog"))
+  camera.following(middle(from), box.width.round(), box.height.round()).project(ground)
+}
+
+pub fn point_at(tab: BrowserTab, cell: Cell, from: Cell = hex.origin) {
+  at = pixel(tab, middle(cell), from)
+  tab.point_at(css("#bog"), at.x, at.y)
+}
+
+pub fn click(tab: BrowserTab, cell: Cell, from: Cell = hex.origin) {
+  point_at(tab, cell, from)
+  tab.pointer_down()
+  tab.pointer_up()
+}
+
+// The color that's painted so far east and north of a cell's middle, as "#rrggbb".
+pub fn color(tab: BrowserTab, cell: Cell, east: F64, north: F64, from: Cell = hex.origin) -> Text {
+  at = pixel(tab, middle(cell) + Point { x: east, y: north }, from)
+  found = tab.color_at(css("#bog"), at.x, at.y)
+  "#{found.r.hex(2)}{found.g.hex(2)}{found.b.hex(2)}"
+}
+
+pub fn message(tab: BrowserTab) -> Text { tab.texts(css(".message")).join("") }
+
+// Probes, par and boots.
+pub fn tally(tab: BrowserTab) -> Text { tab.texts(css(".tally dd")).join(" ") }

@@ -1,0 +1,42 @@
+// The figures and rules that are shown beside the bog.
+import ./rules/game
+import ./rules/road
+import ./rules/wood
+import ./session
+
+pub view Tally() {
+  <dl class="tally">
+    <div>
+      <dt>"Probes"</dt>
+      <dd class.over={session.play.probes_used() > session.par}>"{session.play.probes_used()}"</dd>
+    </div>
+    <div><dt>"Par"</dt><dd>"{session.par}"</dd></div>
+    <div>
+      <dt>"Boots"</dt>
+      <dd class.over={session.play.boots_left() < game.boots}>"{session.play.boots_left()}"</dd>
+    </div>
+  </dl>
+}
+
+pub view Lore() {
+  live terms = session.dig.site.terms
+
+  <section class="lore">
+    <h2>"What you know"</h2>
+    <ul>
+      <li>
+        <b>"It bends gently. "</b>
+        "The road heads north, north-west or north-east. It turns {wood.sharpest_turn}° at most, "
+        "and then runs straight for at least {@terms.straights.with_noun("cell", "cells")}."
+      </li>
+      <li>
+        <b>"It lies level. "</b>
+        "Its depth changes by {road.most_drift} cm a cell at most."
+      </li>
+      <li>
+        <b>"Stumps lead nowhere. "</b>
+        "Probe at either end of the grain. If nothing there leads back, it's a stump."
+      </li>
+    </ul>
+  </section>
+}

@@ -1,0 +1,114 @@
+// The player's notes, drawn on the ground. This file is never given the bog, so it can't show more.
+import browser
+import math { tau }
+import ../rules/hex { Cell }
+import ../rules/notes { Notes, Verdict }
+import ../rules/wood { Grain, Wood }
+import ./brush { Pen, line, oval, shape, xy }
+import ./camera { Point, middle }
+import ./stage { Stage }
+
+table colors(verdict: Verdict) -> (Str, Str) {
+  :timber => ("#f0b84f", "#a8701f")
+  :unsure => ("#d9c7a5", "#9a8462")
+  :stump  => ("#6f6a66", "#4a4643")
+}
+
+pub fn paint(pen: Pen, stage: Stage, notes: Notes) {
+  paint_reach(pen, stage, notes)
+  readings = notes.readings.filter(reading => stage.shows_reading(reading.cell))
+  for reading in readings { shape(pen, outline(stage, reading.cell, 0.93), "#261c15") }
+  for reading in readings {
+    if reading.wood is some(found) {
+      paint_wood(pen, stage, found, notes.verdict(found))
+    } else {
+      paint_peat(pen, stage, reading.cell)
+    }
+  }
+
+  for found in readings.filter_map(reading => reading.wood) {
+    paint_depth(pen, stage, found, notes.verdict(found))
+  }
+}
+
+// A cell's edge on the canvas, shrunk to `size`. It ends where it began.
+pub fn outline(stage: Stage, cell: Cell, size: F64) -> List<Point> {
+  List.filled_by(7, corner => {
+    angle = tau * F64(corner) / 6.0
+    stage.spot(middle(cell) + xy(angle.cos(), angle.sin()) * (size / 3.0.sqrt()))
+  })
+}
+
+// The ground that's `share` of the way along a grain, from one edge of its cell to another.
+pub fn along(cell: Cell, grain: Grain, share: F64) -> Point {
+  center = middle(cell)
+  entry = center.toward(middle(cell.step_back(grain.into)), 0.5)
+  exit = center.toward(middle(cell.step(grain.out)), 0.5)
+  entry.toward(center, share).toward(center.toward(exit, share), share)
+}
+
+// The same, moved `offset` cells to the right of the grain.
+pub fn beside(cell: Cell, grain: Grain, share: F64, offset: F64) -> Point {
+  run = along(cell, grain, share + 0.01) - along(cell, grain, share - 0.01)
+  along(cell, grain, share) + xy(run.y, -run.x) * (offset / run.length())
+}
+
+pub fn grain_line(stage: Stage, cell: Cell, grain: Grain, offset: F64) -> List<Point> {
+  List.filled_by(7, i => stage.spot(beside(cell, grain, F64(i) / 6.0, offset)))
+}
+
+fn paint_reach(pen: Pen, stage: Stage, notes: Notes) {
+  pen.begin_path()
+  for cell in notes.here().within(notes.terms.reach) {
+    if notes.can_reach(cell) { brush.trace_line(pen, outline(stage, cell, 1.0)) }
+  }
+
+  pen.fill_style = "rgb(120 118 70 / 0.3)"
+  pen.fill()
+  brush.stroke_path(pen, 1.0, "rgb(255 240 200 / 0.28)")
+}
+
+fn paint_peat(pen: Pen, stage: Stage, cell: Cell) {
+  for arm in [xy(0.1, 0.11), xy(0.1, -0.11)] {
+    ends = [stage.spot(middle(cell) - arm), stage.spot(middle(cell) + arm)]
+    line(pen, ends, stage.cell_size(cell) * 0.035, "#7a6450")
+  }
+}
+
+fn paint_wood(pen: Pen, stage: Stage, found: Wood, verdict: Verdict) {
+  (body, streak) = colors(verdict)
+  left = grain_line(stage, found.cell, found.grain, -0.2)
+  right = grain_line(stage, found.cell, found.grain, 0.2)
+  shape(pen, left + right.reversed(), body)
+  for offset in [-0.13, -0.06, 0.06, 0.14] {
+    streak_line = grain_line(stage, found.cell, found.grain, offset)
+    line(pen, streak_line, stage.cell_size(found.cell) * 0.013, streak)
+  }
+}
+
+fn paint_depth(pen: Pen, stage: Stage, found: Wood, verdict: Verdict) {
+  text = match verdict {
+    :timber => "{found.depth}"
+    :unsure => "{found.depth}?"
+    :stump => "stump"
+  }
+
+  at = stage.spot(along(found.cell, found.grain, 0.5))
+  size = (stage.cell_size(found.cell) * 0.17).clamp(10.0, 16.0).round()
+  pen.font = "600 {size}px system-ui, sans-serif"
+  half = xy(pen.measure_text(text).width / 2.0 - size * 0.35, 0.0)
+  line(pen, [at - half, at + half], size * 1.25, "rgb(24 17 12 / 0.85)")
+  pen.text_align = :center
+  pen.fill_style = "#fff3da"
+  pen.fill_text(text, at.x, at.y + size * 0.35)
+}
+
+pub fn paint_cursor(pen: Pen, stage: Stage, cell: Cell, is_usable: Bool) {
+  if not stage.is_in_sight(middle(cell)) { return }
+  line(
+    pen,
+    outline(stage, cell, 0.97),
+    2.5,
+    if is_usable { "#fff3d0" } else { "rgb(255 243 208 / 0.35)" },
+  )
+}

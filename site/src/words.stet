@@ -1,0 +1,34 @@
+// What the page says about each thing that happens.
+import ./rules/notes { Notes }
+import ./rules/wood { Grain, Wood }
+
+pub const welcome = "The first timber shows at your feet, and runs north. Probe a few cells ahead."
+pub const out_of_reach = "That's beyond your rod. Mark a route and walk closer."
+pub const ashore = "That's dry land."
+
+fn grain(of: Grain) -> Text {
+  if of.is_bend() { "bends from {of.into.label} to {of.out.label}" } else { "runs {of.into.label}" }
+}
+
+pub fn reading(struck: Wood?, notes: Notes) -> Text {
+  found = struck else return "Soft peat all the way down."
+  verdict = match notes.verdict(found) {
+    :timber => "It's the road."
+    :stump => "It's a stump."
+    :unsure => "Road, or a stump?"
+  }
+
+  "Wood at {found.depth} cm. The grain {grain(found.grain)}. {verdict}"
+}
+
+// What a new probe has settled about wood that was in doubt, as a sentence to add.
+pub fn settled(before: Notes, after: Notes) -> Text {
+  doubted = before.finds().filter(found => before.verdict(found) == :unsure)
+  doubted
+    .map(found => match after.verdict(found) {
+      :timber => " So the wood at {found.depth} cm is road too."
+      :stump => " So the wood at {found.depth} cm is a stump."
+      :unsure => ""
+    })
+    .join("")
+}
