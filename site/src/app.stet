@@ -1,4 +1,5 @@
 import ./board { Board }
+import ./controls
 import ./panel
 import ./session
 
@@ -12,6 +13,7 @@ view Page() {
     <div class="field"><Board/></div>
     <div class="bar">
       <p role="status" class="message">{session.message}</p>
+      <controls.Toolbar/>
     </div>
     <aside><panel.Lore/></aside>
   </main>

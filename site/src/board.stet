@@ -1,14 +1,12 @@
 // The canvas, and the loop that paints it.
 import browser
+import ./controls
 import ./picture/brush { Pen, xy }
 import ./picture/land
 import ./picture/moss
 import ./picture/survey
 import ./picture/walker
-import ./rules/hex { Cell }
 import ./session
-
-var cursor: Cell? = none
 
 fn animate(canvas: HTMLCanvasElement) {
   pen = canvas.get_context("2d") else return
@@ -29,7 +27,11 @@ fn paint(pen: Pen, tile: CanvasPattern) {
   notes = session.play.notes
   land.paint(pen, scene, tile, F64(notes.terms.last_row) / 2.0)
   survey.paint(pen, scene, notes)
-  if @cursor is some(cell) { survey.paint_cursor(pen, scene, cell, notes.can_reach(cell)) }
+  survey.paint_stakes(pen, scene, notes.here(), session.stakes)
+  if session.can_act and controls.cursor() is some(cell) {
+    survey.paint_cursor(pen, scene, cell, controls.tool == :mark or notes.can_reach(cell))
+  }
+
   walker.paint(pen, scene, session.play.boots_left())
 }
 
@@ -47,15 +49,17 @@ fn fit(canvas: HTMLCanvasElement, pen: Pen, width: F64, height: F64) {
   pen.line_join = :round
 }
 
-fn cell_under(event: PointerEvent) -> Cell? { session.scene.camera.cell_at(xy(event.x, event.y)) }
-
 pub view Board() {
   <canvas
     id="bog"
     role="img"
     aria-label="The bog"
-    on.pointermove={@cursor = cell_under(event)}
-    on.click={if cell_under(event) is some(cell) { session.probe(cell) }}
+    on.pointerdown={controls.press(event)}
+    on.pointermove={controls.move(event)}
+    on.pointerup={controls.release(event)}
+    on.pointercancel={controls.forget_pointer()}
+    on.pointerleave={controls.forget_pointer()}
+    on.contextmenu={event.prevent_default()}
     on.mount={await animate(element)}
   ></canvas>
 }

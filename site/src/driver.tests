@@ -40,3 +40,16 @@ pub fn message(tab: BrowserTab) -> Text { tab.texts(css(".message")).join("") }
 
 // Probes, par and boots.
 pub fn tally(tab: BrowserTab) -> Text { tab.texts(css(".tally dd")).join(" ") }
+
+pub fn drag(tab: BrowserTab, cells: [Cell], from: Cell = hex.origin) {
+  point_at(tab, cells[0], from)
+  tab.pointer_down()
+  for cell in cells[1..] { point_at(tab, cell, from) }
+  tab.pointer_up()
+}
+
+// Walks the route, and waits for everything to come to rest.
+pub fn walk(tab: BrowserTab) {
+  tab.click("Walk")
+  wait(5s)
+}

@@ -2,23 +2,29 @@
 import ./picture/stage { Stage }
 import ./rules/game { Game }
 import ./rules/hex { Cell }
+import ./rules/route { Route }
 import ./rules/sites { Dig }
 import ./rules/surveyor
 import ./words
 
 pub var dig = Dig { site: :moor, number: 542 }
 pub var play = Game(@dig.bog())
+pub var plan = Route {}
+pub var is_walking = false
 pub var message: Text = words.welcome
 pub var scene = Stage {}
 
 pub live par = surveyor.par(@dig.bog())
+pub live stakes = @plan.stakes(@play.notes.here())
+pub live can_act = @play.outcome() == :under_way and not @is_walking
 
 pub fn advance(seconds: F64, width: F64, height: F64) {
   @scene.is_still = Window.matches_media("(prefers-reduced-motion: reduce)")
-  @scene.advance(seconds, width, height)
+  @scene.advance(seconds, @play.notes.here(), width, height)
 }
 
 pub fn probe(cell: Cell) {
+  if not @can_act { return }
   before = @play.notes
   found = @play.probe(cell) catch _ {
     @message = if before.terms.is_bog(cell) { words.out_of_reach } else { words.ashore }
@@ -31,4 +37,72 @@ pub fn probe(cell: Cell) {
   } else {
     @message = "Same as before. {words.reading(found, @play.notes)}"
   }
+}
+
+// Marking the last stake again pulls it up.
+pub fn mark(cell: Cell) {
+  if not @can_act { return }
+  if @stakes.last() == cell { return pull_stake() }
+  @plan.end_at(cell, @play.notes) catch reason {
+    @message = words.misfit(reason, @play.notes.terms.straights)
+    return
+  }
+
+  @message = words.staked(@stakes.size)
+}
+
+// A drag passes over cells that aren't meant, so it says nothing about those that don't fit, and
+// may move the last stake.
+pub fn drag_to(cell: Cell) {
+  if not @can_act { return }
+  for spared in [@plan.steps.size, max(@plan.steps.size - 1, 0)] {
+    var trial = Route { steps: @plan.steps[..spared] }
+    trial.end_at(cell, @play.notes) catch _ { continue }
+    @plan = trial
+    @message = words.staked(@stakes.size)
+    return
+  }
+}
+
+pub fn pull_stake() {
+  if not @can_act { return }
+  @plan.steps.pop()
+  @message = words.staked(@stakes.size)
+}
+
+pub fn walk() {
+  if @can_act and not @stakes.is_empty() { @is_walking = true }
+}
+
+pub fn stop() {
+  if not @is_walking { return }
+  @is_walking = false
+  @message = words.stopped
+}
+
+task follow_route {
+  run while @is_walking
+
+  loop {
+    take_step()
+    if @stakes.is_empty() { break }
+    await sleep(Duration.from_ms((stage.step_seconds * 1000.0).to_int_clamped()))
+  }
+
+  @is_walking = false
+}
+
+fn take_step() {
+  cell = @stakes[0]
+  heading = @plan.steps.remove(0)
+  footing = @play.step(heading) catch _ { panic("the route is cleared when the game ends") }
+  if footing == :firm {
+    @scene.tread(cell)
+    @message = words.walked(@play.notes.trail.size - 1)
+  } else {
+    @scene.fall_into(cell)
+    @message = words.sank
+  }
+
+  if footing == :sank or @play.outcome() != :under_way { @plan = Route {} }
 }

@@ -1,10 +1,34 @@
 // What the page says about each thing that happens.
 import ./rules/notes { Notes }
+import ./rules/route { Misfit }
 import ./rules/wood { Grain, Wood }
 
 pub const welcome = "The first timber shows at your feet, and runs north. Probe a few cells ahead."
 pub const out_of_reach = "That's beyond your rod. Mark a route and walk closer."
 pub const ashore = "That's dry land."
+
+pub const stopped = "You stop, and the moss settles."
+
+pub fn misfit(reason: Misfit, straights: Int) -> Text {
+  match reason {
+    :ashore => ashore
+    :out_of_line =>
+      "Mark a cell in a straight line north, north-west or north-east of your route's end."
+    :too_sharp => "The road can't turn so sharply: {wood.sharpest_turn}° at most, and then {straights.with_noun("straight cell", "straight cells")}."
+  }
+}
+
+pub fn staked(count: Int) -> Text {
+  if count == 0 { return "No stakes are set." }
+  "{count.with_noun("stake", "stakes")} set. Walk when you trust the route."
+}
+
+pub fn walked(count: Int) -> Text {
+  "The moss trembles, but holds. That's {count.with_noun("step", "steps")} along the road."
+}
+
+pub const sank =
+  "In to the waist! There's no road there, and the bog keeps a boot. You have one left."
 
 fn grain(of: Grain) -> Text {
   if of.is_bend() { "bends from {of.into.label} to {of.out.label}" } else { "runs {of.into.label}" }

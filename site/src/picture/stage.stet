@@ -2,6 +2,8 @@
 import ../rules/hex { Cell }
 import ./camera { Camera, Point, middle }
 
+pub const step_seconds = 0.35
+pub const plunge_seconds = 1.8
 const tremor_seconds = 2.5
 
 data Tremor { at: Point, since: F64, strength: F64 }
@@ -18,14 +20,52 @@ pub data Stage {
   is_still: Bool = false,
   tremors: List<Tremor> = [],
   rod: Gesture? = none,
+  plunge: Gesture? = none,
+  is_striding: Bool = false,
 }
 
-pub fn Stage.advance(edit self, seconds: F64, width: F64, height: F64) {
+pub fn Stage.advance(edit self, seconds: F64, here: Cell, width: F64, height: F64) {
   @now += seconds
   now = @now
   @tremors.retain(tremor => now - tremor.since < tremor_seconds)
   if @rod is some(push) and @progress(push) >= 1.0 { @rod = none }
-  @camera = camera.following(@walker, width, height)
+  if @plunge is some(fall) and @progress(fall) >= 1.0 { @plunge = none }
+  @move_walker(here, seconds)
+  @move_camera(camera.following(middle(here), width, height), seconds * 3.0)
+}
+
+fn Stage.move_walker(edit self, here: Cell, seconds: F64) {
+  goal = middle(if @plunge is some(fall) and @progress(fall) < 0.8 { fall.cell } else { here })
+  (gap, stride) = ((goal - @walker).length(), seconds / step_seconds)
+  @is_striding = gap > stride and not @is_still
+  @walker = if @is_striding { @walker.toward(goal, stride / gap) } else { goal }
+}
+
+// The camera glides, except that it follows a change in the canvas's size at once.
+fn Stage.move_camera(edit self, goal: Camera, haste: F64) {
+  is_resized = goal.width != @camera.width or goal.height != @camera.height
+  share = if is_resized or @is_still { 1.0 } else { 1.0 - (-haste).exp() }
+  @camera = Camera {
+    ..goal,
+    focus: @camera.focus.toward(goal.focus, share),
+    unit: 1.0 / ((1.0 - share) / @camera.unit + share / goal.unit),
+  }
+}
+
+pub fn Stage.tread(edit self, cell: Cell) { @shake(middle(cell), 0.06) }
+
+pub fn Stage.fall_into(edit self, cell: Cell) {
+  if not @is_still {
+    @plunge = Gesture { cell, since: @now, seconds: plunge_seconds }
+  }
+
+  @shake(middle(cell), 0.2)
+}
+
+// How far in the walker has gone, from 0 on the surface to 1 at the worst.
+pub fn Stage.sinking(self) -> F64 {
+  fall = @plunge else return 0.0
+  ((0.32 - (@progress(fall) - 0.5).abs()) * 8.0).clamp(0.0, 1.0)
 }
 
 // From 0 as it begins to 1 as it ends.

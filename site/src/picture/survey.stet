@@ -16,6 +16,8 @@ table colors(verdict: Verdict) -> (Str, Str) {
 
 pub fn paint(pen: Pen, stage: Stage, notes: Notes) {
   paint_reach(pen, stage, notes)
+  paint_trail(pen, stage, notes.trail)
+  for cell in notes.holes { paint_hole(pen, stage, cell) }
   readings = notes.readings.filter(reading => stage.shows_reading(reading.cell))
   for reading in readings { shape(pen, outline(stage, reading.cell, 0.93), "#261c15") }
   for reading in readings {
@@ -67,6 +69,45 @@ fn paint_reach(pen: Pen, stage: Stage, notes: Notes) {
   pen.fill()
   brush.stroke_path(pen, 1.0, "rgb(255 240 200 / 0.28)")
 }
+
+fn paint_trail(pen: Pen, stage: Stage, trail: [Cell]) {
+  for cell in trail.filter(cell => stage.is_in_sight(middle(cell))) {
+    shape(pen, outline(stage, cell, 0.93), "rgb(240 184 79 / 0.3)")
+    size = stage.cell_size(cell)
+    for foot in [xy(-0.08, -0.12), xy(0.08, 0.12)] {
+      oval(pen, stage.spot(middle(cell) + foot), size * 0.04, size * 0.07, "#33251a")
+    }
+  }
+}
+
+// Black water, with the boot that was lost in it.
+pub fn paint_hole(pen: Pen, stage: Stage, cell: Cell) {
+  if not stage.is_in_sight(middle(cell)) { return }
+  (at, size) = (stage.spot(middle(cell)), stage.cell_size(cell))
+  oval(pen, at, size * 0.44, size * 0.32, "#33271a")
+  oval(pen, at, size * 0.37, size * 0.25, "#0e1414")
+  if stage.plunge?.cell != cell {
+    boot = [xy(0.0, 0.06), xy(-0.04, -0.12), xy(0.07, -0.15)].map(point => at + point * size)
+    line(pen, boot, size * 0.09, "#f2c53d")
+  }
+}
+
+// The route's stakes, with a string that joins them to the cell underfoot.
+pub fn paint_stakes(pen: Pen, stage: Stage, here: Cell, stakes: [Cell]) {
+  shown = stakes.filter(cell => stage.is_in_sight(middle(cell)))
+  line(pen, ([here] + shown).map(cell => stake_foot(stage, cell)), 2.5, "#ff7a52")
+  for cell in reverse shown {
+    (foot, size) = (stake_foot(stage, cell), stage.cell_size(cell))
+    top = foot - xy(0.0, size * 0.42)
+    flutter = (stage.breeze() * 5.0 + F64(cell.row())).sin() * 0.015
+    oval(pen, foot, size * 0.06, size * 0.03, "#1a130c")
+    line(pen, [foot, top], size * 0.03, "#fff3da")
+    shape(pen, [top, top + xy(0.24, 0.08 + flutter) * size, top + xy(0.0, 0.17) * size], "#ff7a52")
+  }
+}
+
+// A stake stands to one side, so that it doesn't hide a reading.
+fn stake_foot(stage: Stage, cell: Cell) -> Point { stage.spot(middle(cell) + xy(0.28, -0.14)) }
 
 fn paint_peat(pen: Pen, stage: Stage, cell: Cell) {
   for arm in [xy(0.1, 0.11), xy(0.1, -0.11)] {

@@ -12,20 +12,28 @@ pub fn paint(pen: Pen, stage: Stage, boots: Int) {
   paint_rod(pen, stage)
 
   // Standing to one side leaves the cell's reading in view.
-  feet = stage.spot(stage.walker + xy(-0.34, -0.16))
+  feet = stage.spot(stage.walker + xy(-0.34, -0.16) * (1.0 - stage.sinking()))
+  swing = if stage.is_striding { (stage.now * 18.0).sin() } else { 0.0 }
   size = max(stage.camera.scale(stage.walker.y), 40.0) / 100.0
   pen.save()
   pen.translate(feet.x, feet.y)
   pen.scale(size, size)
   oval(pen, xy(0.0, 0.0), 17.0, 6.0, "rgb(10 8 4 / 0.45)")
-  paint_figure(pen, boots, stage.rod is none)
+
+  // Whatever has sunk below the surface is cut off.
+  pen.begin_path()
+  pen.rect(-60, -100, 120, 106)
+  pen.clip()
+  pen.translate(0, stage.sinking() * 38.0)
+  pen.rotate(swing * 0.05 + stage.sinking() * (stage.now * 14.0).sin() * 0.1)
+  paint_figure(pen, boots, swing, stage.rod is none)
   pen.restore()
 }
 
 // This draws in hundredths of a cell, with the feet at the origin.
-fn paint_figure(pen: Pen, boots: Int, holds_rod: Bool) {
+fn paint_figure(pen: Pen, boots: Int, swing: F64, holds_rod: Bool) {
   for leg, x in [-5.0, 5.0] {
-    foot = xy(x, -2.0)
+    foot = xy(x, -2.0 - max(swing * x, 0.0) * 1.4)
     line(pen, [xy(x, -26.0), foot], 7.0, "#39434d")
     line(pen, [foot - xy(0.0, 8.0), foot], 8.5, if leg < boots { "#f2c53d" } else { "#f4efe6" })
   }

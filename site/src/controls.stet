@@ -1,0 +1,97 @@
+// The pointer and the toolbar. A click uses the chosen tool, and a drag always marks.
+import icons { Icon }
+import ./picture/camera { Point }
+import ./rules/hex { Cell }
+import ./session
+
+// A press that slips by fewer pixels than this is still a click.
+const slip = 12.0
+
+pub type Tool = probe | mark
+
+data Press { pointer: Int, pixel: Point, cell: Cell, tool: Tool, is_drag: Bool = false }
+
+pub var tool = Tool.probe
+var held: Press? = none
+var hover: Point? = none
+
+// The ground can slide under a pointer that's at rest, so this is worked out for each frame.
+pub fn cursor() -> Cell? { session.scene.camera.cell_at(try @hover) }
+
+fn pixel_of(event: PointerEvent) -> Point { Point { x: event.x, y: event.y } }
+
+pub fn press(event: PointerEvent) {
+  // A second finger calls off the first, since a pinch isn't meant as a probe.
+  if @held.take() is some(first) and first.pointer != event.id { return }
+  if event.button != 0 and event.button != 2 { return }
+  @hover = pixel_of(event)
+  cell = cursor() else return
+  chosen: Tool = if event.button == 2 or event.shift or event.ctrl { :mark } else { @tool }
+  if session.can_act {
+    @held = Press { pointer: event.id, pixel: pixel_of(event), cell, tool: chosen }
+  }
+}
+
+pub fn move(event: PointerEvent) {
+  @hover = pixel_of(event)
+  start = @held else return
+  cell = cursor() else return
+  if start.pointer != event.id { return }
+  if not start.is_drag {
+    if cell == start.cell or (pixel_of(event) - start.pixel).length() < slip { return }
+    @held = Press { ..start, is_drag: true }
+    session.drag_to(start.cell)
+  }
+
+  session.drag_to(cell)
+}
+
+pub fn release(event: PointerEvent) {
+  start = @held.take() else return
+  if start.is_drag or cursor() is none { return }
+  use_tool(start.tool, start.cell)
+}
+
+pub fn forget_pointer() {
+  @held = none
+  @hover = none
+}
+
+fn use_tool(chosen: Tool, cell: Cell) {
+  match chosen {
+    :probe => session.probe(cell)
+    :mark => session.mark(cell)
+  }
+}
+
+pub view Toolbar() {
+  live has_route = session.can_act and not session.stakes.is_empty()
+
+  <div class="tools">
+    <div class="segmented" role="group" aria-label="What a click does">
+      <button aria-pressed={@tool == :probe} on.click={@tool = :probe}>
+        <Icon name={icons.arrow_down_to_dot}/>"Probe"
+      </button>
+      <button aria-pressed={@tool == :mark} on.click={@tool = :mark}>
+        <Icon name={icons.flag_triangle_right}/>"Mark"
+      </button>
+    </div>
+    if session.is_walking {
+      <button class="icon" aria-label="Stop" on.click={session.stop()}>
+        <Icon name={icons.hand}/>
+      </button>
+    } else {
+      <button
+        class="icon"
+        aria-label="Pull up a stake"
+        disabled={not @has_route}
+        on.click={session.pull_stake()}
+      >
+        <Icon name={icons.undo_2}/>
+      </button>
+    }
+    <button class="primary" disabled={not @has_route} on.click={session.walk()}>
+      <Icon name={icons.footprints}/>"Walk"
+    </button>
+  </div>
+}

@@ -1,0 +1,82 @@
+import test_tabs { css, wait }
+import ./driver { click, color, drag, message, open_sample, point_at, tally, walk }
+import ./rules/helpers { at }
+
+with test_tabs
+
+test "a marked route is flagged and walked, which brings new ground in reach" {
+  tab = open_sample()
+  expect tab.is_disabled("Walk")
+  tab.click("Mark")
+  click(tab, at(3, 3))
+  expect message(tab) == "3 stakes set. Walk when you trust the route."
+  wait(1s)
+  expect color(tab, at(1, 1), 0.34, 0.29) == "#ff7a52"
+  expect color(tab, at(1, 2), 0.34, 0.29) != "#ff7a52"
+
+  walk(tab)
+  expect message(tab) == "The moss trembles, but holds. That's 3 steps along the road."
+  tab.click("Probe")
+  click(tab, at(5, 5), from: at(3, 3))
+  expect message(tab) == "Wood at 126 cm. The grain runs north. Road, or a stump?"
+  click(tab, at(4, 4), from: at(3, 3))
+  expect message(tab) == "Soft peat all the way down. So the wood at 126 cm is a stump."
+  expect tally(tab) == "2 8 2"
+}
+
+test "a drag marks without probing, forgives a wobble, and can be taken back" {
+  tab = open_sample()
+  drag(tab, [at(0, 0), at(1, 1), at(1, 2), at(2, 2), at(3, 3), at(3, 4), at(3, 3)])
+  expect message(tab).starts_with("3 stakes")
+  tab.click("Pull up a stake")
+  expect message(tab).starts_with("2 stakes")
+  point_at(tab, at(2, 2))
+  tab.right_click(css("#bog"))
+  expect message(tab).starts_with("1 stake ")
+  expect tally(tab) == "0 8 2"
+}
+
+test "a stake that no road could reach is refused, with the reason" {
+  tab = open_sample()
+  tab.click("Mark")
+  click(tab, at(2, 3))
+  expect message(tab).starts_with("Mark a cell in a straight line")
+  for cell in [at(1, 1), at(1, 2), at(2, 3)] { click(tab, cell) }
+  expect message(tab) == "The road can't turn so sharply: 60° at most, and then 3 straight cells."
+}
+
+test "a false step costs one boot, and ends the walk on the last timber" {
+  tab = open_sample()
+  drag(tab, [at(0, 0), at(5, 5)])
+  walk(tab)
+  expect message(tab).starts_with("In to the waist!")
+  expect tally(tab) == "0 8 1" and tab.is_disabled("Walk")
+  expect color(tab, at(4, 4), 0.25, 0.0, from: at(3, 3)) == "#0e1414"
+}
+
+test "a walk takes no probes, isn't doubled by a second press, and can be stopped and resumed" {
+  tab = open_sample()
+  drag(tab, [at(0, 0), at(3, 3)])
+  tab.double_click("Walk")
+  click(tab, at(2, 2))
+  tab.click("Stop")
+  wait(2s)
+  expect message(tab) == "You stop, and the moss settles."
+  walk(tab)
+  expect message(tab).ends_with("3 steps along the road.") and tally(tab) == "0 8 2"
+}
+
+test "a touch that's interrupted, or joined by a second finger, wastes no probe" {
+  tab = open_sample()
+  tab.finger_down(css("#bog"), 400.0, 450.0)
+  tab.cancel_touch()
+  tab.finger_down(css("#bog"), 400.0, 450.0)
+  tab.finger_down(css("#bog"), 550.0, 450.0, finger: 2)
+  tab.finger_up()
+  tab.finger_up(finger: 2)
+  expect tally(tab) == "0 8 2"
+
+  tab.finger_down(css("#bog"), 400.0, 450.0)
+  tab.finger_up()
+  expect tally(tab) == "1 8 2"
+}
