@@ -34,7 +34,7 @@ aside h2 { margin-bottom: 0.5rem; font: 600 0.72rem var(--font-sans); letter-spa
 
 /* Its height is fixed, so that a long message never moves the bog under the pointer. */
 .bar { grid-area: bar; display: flex; align-items: center; gap: 1rem; height: 5.25rem; padding: 0 1.25rem; }
-.message { flex: 1; max-height: 100%; overflow-y: auto; font: 1.1rem/1.3 var(--font-heading); }
+.message { flex: 1; margin: 0; max-height: 100%; overflow-y: auto; font: 1.1rem/1.3 var(--font-heading); }
 
 .tally { display: grid; grid-template-columns: repeat(3, 1fr); gap: 0; margin-top: 1rem; padding: 0.6rem 0; border-block: 1px solid var(--rule); }
 .tally div { display: flex; flex-direction: column-reverse; align-items: center; }
@@ -50,3 +50,13 @@ aside h2 { margin-bottom: 0.5rem; font: 600 0.72rem var(--font-sans); letter-spa
 .tools button { min-height: 2.5rem; }
 .tools .icon { width: 2.5rem; }
 .tools [aria-pressed="true"] { background: var(--rule); color: var(--timber); }
+
+.stars { display: grid; gap: 0.3rem; padding: 0; list-style: none; color: var(--faded); }
+.stars li { display: flex; align-items: center; gap: 0.6rem; margin: 0; }
+.stars .earned { color: var(--cream); }
+.stars .earned svg { color: var(--timber); fill: currentColor; }
+
+.find { display: grid; grid-template-columns: 4.5rem 1fr; align-items: center; gap: 0 0.75rem; }
+.find h2 { grid-column: 1 / -1; }
+.find p { font-size: 0.86rem; line-height: 1.4; color: var(--faded); }
+.find b { display: block; font: 1.15rem/1.4 var(--font-heading); color: var(--cream); }

@@ -1,6 +1,7 @@
 import ./board { Board }
 import ./controls
 import ./panel
+import ./report
 import ./session
 
 view Page() {
@@ -13,8 +14,14 @@ view Page() {
     <div class="field"><Board/></div>
     <div class="bar">
       <p role="status" class="message">{session.message}</p>
-      <controls.Toolbar/>
+      if session.result is none { <controls.Toolbar/> }
     </div>
-    <aside><panel.Lore/></aside>
+    <aside>
+      if session.result is some(result) {
+        <report.Report site={session.dig.site} result={result}/>
+      } else {
+        <panel.Lore/>
+      }
+    </aside>
   </main>
 }

@@ -5,6 +5,7 @@ import ./picture/brush { Pen, xy }
 import ./picture/land
 import ./picture/moss
 import ./picture/survey
+import ./picture/timbers
 import ./picture/walker
 import ./session
 
@@ -26,7 +27,12 @@ fn paint(pen: Pen, tile: CanvasPattern) {
   scene = session.scene
   notes = session.play.notes
   land.paint(pen, scene, tile, F64(notes.terms.last_row) / 2.0)
-  survey.paint(pen, scene, notes)
+  if scene.is_raising() {
+    timbers.paint(pen, scene, session.play.bog, notes)
+  } else {
+    survey.paint(pen, scene, notes)
+  }
+
   survey.paint_stakes(pen, scene, notes.here(), session.stakes)
   if session.can_act and controls.cursor() is some(cell) {
     survey.paint_cursor(pen, scene, cell, controls.tool == :mark or notes.can_reach(cell))

@@ -1,6 +1,7 @@
 // Steps that the page tests share.
 import test_tabs { BrowserTab, css, open_blank_tab, wait }
 import ./picture/camera { Point, middle }
+import ./rules/helpers { at }
 import ./rules/hex { Cell }
 
 // The bog that rules/helpers.tests describes. Few frames are drawn, to keep the tests quick.
@@ -52,4 +53,13 @@ pub fn drag(tab: BrowserTab, cells: [Cell], from: Cell = hex.origin) {
 pub fn walk(tab: BrowserTab) {
   tab.click("Walk")
   wait(5s)
+}
+
+// Walks the rest of the sample's road, from its first bend.
+pub fn finish_from_first_bend(tab: BrowserTab) {
+  stops = [at(3, 3), at(3, 7), at(7, 11), at(11, 15), at(15, 15)]
+  for i in 1..stops.size {
+    drag(tab, [stops[i - 1], stops[i]], from: stops[i - 1])
+    walk(tab)
+  }
 }

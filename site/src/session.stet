@@ -3,6 +3,7 @@ import ./picture/stage { Stage }
 import ./rules/game { Game }
 import ./rules/hex { Cell }
 import ./rules/route { Route }
+import ./rules/score
 import ./rules/sites { Dig }
 import ./rules/surveyor
 import ./words
@@ -16,6 +17,7 @@ pub var scene = Stage {}
 
 pub live par = surveyor.par(@dig.bog())
 pub live stakes = @plan.stakes(@play.notes.here())
+pub live result = if @play.outcome() == :under_way { none } else { some(score.of(@play, @par)) }
 pub live can_act = @play.outcome() == :under_way and not @is_walking
 
 pub fn advance(seconds: F64, width: F64, height: F64) {
@@ -105,4 +107,10 @@ fn take_step() {
   }
 
   if footing == :sank or @play.outcome() != :under_way { @plan = Route {} }
+  if @play.outcome() != :under_way { finish() }
+}
+
+fn finish() {
+  @scene.raise(@play.bog.road.timbers.map(timber => timber.cell))
+  @message = words.ending(@play, @par)
 }

@@ -1,4 +1,5 @@
 // What the page says about each thing that happens.
+import ./rules/game { Game }
 import ./rules/notes { Notes }
 import ./rules/route { Misfit }
 import ./rules/wood { Grain, Wood }
@@ -55,4 +56,22 @@ pub fn settled(before: Notes, after: Notes) -> Text {
       :unsure => ""
     })
     .join("")
+}
+
+pub fn ending(finished: Game, par: Int) -> Text {
+  if finished.outcome() == :bogged {
+    left = finished.bog.road.timbers.size - finished.notes.trail.size
+    return "Both boots gone, with {left.with_noun("step", "steps")} to go. Here's where the road lay."
+  }
+
+  probes = finished.probes_used()
+  standing = if probes == par {
+    "level with"
+  } else if probes < par {
+    "{par - probes} under"
+  } else {
+    "{probes - par} over"
+  }
+
+  "Across in {probes.with_noun("probe", "probes")}, {standing} par. Up come the timbers!"
 }

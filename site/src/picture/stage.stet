@@ -11,6 +11,9 @@ data Tremor { at: Point, since: F64, strength: F64 }
 // Something brief that's happening in one cell.
 pub data Gesture { cell: Cell, since: F64, seconds: F64 }
 
+// The raising of the road, for which the camera draws back.
+data Finale { road: List<Cell>, since: F64 }
+
 pub data Stage {
   camera: Camera = camera.following(Point {}, 800.0, 600.0),
   walker: Point = Point {},
@@ -21,6 +24,7 @@ pub data Stage {
   tremors: List<Tremor> = [],
   rod: Gesture? = none,
   plunge: Gesture? = none,
+  finale: Finale? = none,
   is_striding: Bool = false,
 }
 
@@ -31,7 +35,11 @@ pub fn Stage.advance(edit self, seconds: F64, here: Cell, width: F64, height: F6
   if @rod is some(push) and @progress(push) >= 1.0 { @rod = none }
   if @plunge is some(fall) and @progress(fall) >= 1.0 { @plunge = none }
   @move_walker(here, seconds)
-  @move_camera(camera.following(middle(here), width, height), seconds * 3.0)
+  if @finale is some(finale) and @is_raising() {
+    @move_camera(camera.overlooking(finale.road, width, height), seconds * 1.4)
+  } else {
+    @move_camera(camera.following(middle(here), width, height), seconds * 3.0)
+  }
 }
 
 fn Stage.move_walker(edit self, here: Cell, seconds: F64) {
@@ -60,6 +68,21 @@ pub fn Stage.fall_into(edit self, cell: Cell) {
   }
 
   @shake(middle(cell), 0.2)
+}
+
+// The finale waits for the last step, or the last fall, to be over.
+pub fn Stage.raise(edit self, take road: List<Cell>) {
+  @finale = Finale { road, since: @now + (@plunge?.seconds else (2.0 * step_seconds)) }
+}
+
+pub fn Stage.is_raising(self) -> Bool { @finale is some(finale) and @now >= finale.since }
+
+// How far the wood in a cell has come up, from 0 to 1. A wave lifts it, from shore to shore.
+pub fn Stage.rise(self, cell: Cell) -> F64 {
+  finale = @finale else return 0.0
+  if not @is_in_sight(middle(cell)) { return 0.0 }
+  if @is_still { return 1.0 }
+  (@now - finale.since - 1.2 - F64(cell.row()) * 0.08).clamp(0.0, 1.0)
 }
 
 // How far in the walker has gone, from 0 on the surface to 1 at the worst.

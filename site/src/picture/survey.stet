@@ -18,7 +18,7 @@ pub fn paint(pen: Pen, stage: Stage, notes: Notes) {
   paint_reach(pen, stage, notes)
   paint_trail(pen, stage, notes.trail)
   for cell in notes.holes { paint_hole(pen, stage, cell) }
-  readings = notes.readings.filter(reading => stage.shows_reading(reading.cell))
+  readings = notes.readings.filter(reading => stage.shows_reading(reading.cell) and not notes.holes.has(reading.cell))
   for reading in readings { shape(pen, outline(stage, reading.cell, 0.93), "#261c15") }
   for reading in readings {
     if reading.wood is some(found) {
@@ -55,8 +55,13 @@ pub fn beside(cell: Cell, grain: Grain, share: F64, offset: F64) -> Point {
   along(cell, grain, share) + xy(run.y, -run.x) * (offset / run.length())
 }
 
-pub fn grain_line(stage: Stage, cell: Cell, grain: Grain, offset: F64) -> List<Point> {
+fn grain_line(stage: Stage, cell: Cell, grain: Grain, offset: F64) -> List<Point> {
   List.filled_by(7, i => stage.spot(beside(cell, grain, F64(i) / 6.0, offset)))
+}
+
+// The outline of a strip that follows the grain.
+pub fn band(stage: Stage, of: Wood, half_width: F64) -> List<Point> {
+  grain_line(stage, of.cell, of.grain, -half_width) + grain_line(stage, of.cell, of.grain, half_width).reversed()
 }
 
 fn paint_reach(pen: Pen, stage: Stage, notes: Notes) {
@@ -118,9 +123,7 @@ fn paint_peat(pen: Pen, stage: Stage, cell: Cell) {
 
 fn paint_wood(pen: Pen, stage: Stage, found: Wood, verdict: Verdict) {
   (body, streak) = colors(verdict)
-  left = grain_line(stage, found.cell, found.grain, -0.2)
-  right = grain_line(stage, found.cell, found.grain, 0.2)
-  shape(pen, left + right.reversed(), body)
+  shape(pen, band(stage, found, 0.2), body)
   for offset in [-0.13, -0.06, 0.06, 0.14] {
     streak_line = grain_line(stage, found.cell, found.grain, offset)
     line(pen, streak_line, stage.cell_size(found.cell) * 0.013, streak)

@@ -1,0 +1,61 @@
+// What's shown when a dig is over: its stars, and what came up with the timbers.
+import icons { Icon }
+import ./rules/score { Score, Star }
+import ./rules/sites { Site }
+
+// The sites are made up, but each find is like a real one.
+table find(site: Site) -> (Str, Str) {
+  :moor   => ("A jade axe head", "One like it lay beside the Sweet Track in Somerset, a plank walk built around 3807 BC.")
+  :fen    => ("A solid oak wheel", "Wheels cut from a single plank have come out of the bogs of Drenthe, after more than 4,000 years.")
+  :moss   => ("A keg of bog butter", "People sank butter in Irish and Scottish bogs for thousands of years, and turf cutters still find it.")
+  :forest => ("A guardian of the road", "Two figures cut from oak planks stood beside an Iron Age road across the Wittemoor, in Lower Saxony.")
+}
+
+pub view Report(site: Site, result: Score) {
+  <section>
+    <h2>"{result.stars()} of {Star.all.size} stars"</h2>
+    <ul class="stars">
+      for star in Star.all {
+        <li class.earned={result.earns(star)}>
+          <Icon name={icons.star}/>
+          {star.label}
+          if not result.earns(star) { <span class="sr-only">" (missed)"</span> }
+        </li>
+      }
+    </ul>
+  </section>
+  if result.earns(:crossed) {
+    (name, story) = find(site)
+    <section class="find">
+      <h2>"Under the planks"</h2>
+      <Artifact site={site}/>
+      <p><b>{name}</b>{story}</p>
+    </section>
+  }
+}
+
+view Artifact(site: Site) {
+  <svg viewBox="0 0 80 80" aria-hidden="true" stroke="#2a1c0e" stroke-width="1.5" fill="#a9793f">
+    match site {
+      :moor => {
+        <path d="M40 4Q46 6 58 62Q40 86 22 62Q34 6 40 4Z" fill="#6fae8d"/>
+        <path d="M39 14Q33 36 29 59Q40 66 52 60" fill="none" stroke="#bfe5cd"/>
+      }
+      :fen => {
+        <circle cx="40" cy="40" r="35"/>
+        <path d="M18 14V66M29 8V72M51 8V72M62 14V66M40 6V74" stroke="#74502a"/>
+        <circle cx="40" cy="40" r="12" fill="#c99a5b"/>
+        <circle cx="40" cy="40" r="5" fill="#1c1712"/>
+      }
+      :moss => {
+        <path d="M20 22Q24 4 40 7Q58 4 60 22Z" fill="#f3e2a4"/>
+        <path d="M18 20Q40 27 62 20Q68 46 60 72Q40 78 20 72Q12 46 18 20Z"/>
+        <path d="M16 33Q40 41 64 33M17 59Q40 67 63 59" fill="none" stroke-width="3"/>
+      }
+      :forest => {
+        <path d="M36 20L26 26L35 34L25 42L35 48L28 56L37 60L40 78L43 60L52 56L45 48L55 42L45 34L54 26L44 20Z"/>
+        <circle cx="40" cy="12" r="9"/>
+      }
+    }
+  </svg>
+}

@@ -1,0 +1,49 @@
+import test_tabs { BrowserTab, css, wait }
+import ./driver { click, drag, finish_from_first_bend, message, open_sample, walk }
+import ./picture/camera { Point, middle }
+import ./rules/helpers { at, sample_game }
+import ./rules/hex { Cell }
+
+with test_tabs
+
+// Whether pale wood is painted on a cell, once the camera has drawn back.
+fn shows_plank(tab: BrowserTab, cell: Cell) -> Bool {
+  box = tab.bounding_box(css("#bog"))
+  road = sample_game().bog.road.timbers.map(timber => timber.cell)
+  pixel = camera.overlooking(road, box.width, box.height).project(middle(cell) + Point { y: 0.15 })
+  color = tab.color_at(css("#bog"), pixel.x, pixel.y)
+  color.r > 190 and color.r - color.b > 80
+}
+
+test "a dry crossing under par earns three stars and a find, and raises the road" {
+  set_time_limit(120s)
+  tab = open_sample()
+  click(tab, at(3, 3))
+  drag(tab, [at(0, 0), at(3, 3)])
+  walk(tab)
+  finish_from_first_bend(tab)
+  expect message(tab) == "Across in 1 probe, 7 under par. Up come the timbers!"
+  expect tab.is_visible("3 of 3 stars") and tab.count(css(".earned")) == 3
+  expect tab.is_visible("A jade axe head") and not tab.is_visible("Walk")
+
+  wait(3s)
+  expect [at(1, 1), at(3, 5), at(7, 11)].all(cell => shows_plank(tab, cell))
+  expect not [at(4, 4), at(5, 5), at(5, 3)].any(cell => shows_plank(tab, cell))
+}
+
+test "losing both boots earns nothing, but still shows the road" {
+  set_time_limit(120s)
+  tab = open_sample()
+  for wrong in [at(1, 0), at(0, 1)] {
+    drag(tab, [at(0, 0), wrong])
+    walk(tab)
+  }
+
+  ending = "Both boots gone, with 19 steps to go. Here's where the road lay."
+  expect message(tab) == ending
+  expect tab.is_visible("0 of 3 stars") and not tab.is_visible("A jade axe head")
+  wait(4s)
+  expect shows_plank(tab, at(3, 5))
+  tab.click(css("#bog"))
+  expect message(tab) == ending
+}
