@@ -45,6 +45,7 @@ aside h2 { margin-bottom: 0.5rem; font: 600 0.72rem var(--font-sans); letter-spa
 .lore ul { display: grid; gap: 0.5rem; padding: 0; list-style: none; font-size: 0.86rem; line-height: 1.4; color: var(--faded); }
 .lore li { margin: 0; }
 .lore b { color: var(--cream); }
+.lore label { margin-top: 0.75rem; font-size: 0.86rem; }
 
 .tools { display: flex; align-items: center; gap: 0.5rem; }
 .tools button { min-height: 2.5rem; }

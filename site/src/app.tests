@@ -43,3 +43,20 @@ test "wood is drawn along its grain, and turns gold once it's known to be road" 
   wait(3s)
   expect color(tab, at(3, 3), 0.0, -0.4) == "#f0b84f"
 }
+
+test "the sketch is gold only where the road is certain, and can be put away for good" {
+  set_time_limit(120s)
+  tab = open_sample()
+  click(tab, at(3, 3))
+  wait(3s)
+  expect color(tab, at(2, 2), 0.0, 0.0) != "#f0b84f"
+  click(tab, at(3, 4))
+  wait(3s)
+  expect color(tab, at(2, 2), 0.0, 0.0) == "#f0b84f"
+
+  tab.click("Sketch where it could run")
+  wait(1s)
+  expect color(tab, at(2, 2), 0.0, 0.0) != "#f0b84f"
+  tab.reload()
+  expect not tab.is_checked("Sketch where it could run")
+}

@@ -7,7 +7,15 @@ import ./picture/moss
 import ./picture/survey
 import ./picture/timbers
 import ./picture/walker
+import ./preferences
+import ./rules/lines { Line }
 import ./session
+
+live shown_lines: List<Line> = if preferences.shows_lines {
+  lines.possible(session.play.notes)
+} else {
+  []
+}
 
 fn animate(canvas: HTMLCanvasElement) {
   pen = canvas.get_context("2d") else return
@@ -30,7 +38,7 @@ fn paint(pen: Pen, tile: CanvasPattern) {
   if scene.is_raising() {
     timbers.paint(pen, scene, session.play.bog, notes)
   } else {
-    survey.paint(pen, scene, notes)
+    survey.paint(pen, scene, notes, session.verdicts, @shown_lines)
   }
 
   survey.paint_stakes(pen, scene, notes.here(), session.stakes)

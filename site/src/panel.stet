@@ -1,4 +1,5 @@
 // The figures and rules that are shown beside the bog.
+import ./preferences
 import ./rules/game
 import ./rules/road
 import ./rules/wood
@@ -38,5 +39,14 @@ pub view Lore() {
         "Probe at either end of the grain. If nothing there leads back, it's a stump."
       </li>
     </ul>
+    <label>
+      <input
+        type="checkbox"
+        role="switch"
+        checked={preferences.shows_lines}
+        on.change={preferences.show_lines(checked)}
+      />
+      "Sketch where it could run"
+    </label>
   </section>
 }

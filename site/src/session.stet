@@ -2,6 +2,7 @@
 import ./picture/stage { Stage }
 import ./rules/game { Game }
 import ./rules/hex { Cell }
+import ./rules/lines
 import ./rules/route { Route }
 import ./rules/score
 import ./rules/sites { Dig }
@@ -16,6 +17,7 @@ pub var message: Text = words.welcome
 pub var scene = Stage {}
 
 pub live par = surveyor.par(@dig.bog())
+pub live verdicts = lines.verdicts(@play.notes)
 pub live stakes = @plan.stakes(@play.notes.here())
 pub live result = if @play.outcome() == :under_way { none } else { some(score.of(@play, @par)) }
 pub live can_act = @play.outcome() == :under_way and not @is_walking

@@ -1,5 +1,6 @@
 // What the page says about each thing that happens.
 import ./rules/game { Game }
+import ./rules/lines
 import ./rules/notes { Notes }
 import ./rules/route { Misfit }
 import ./rules/wood { Grain, Wood }
@@ -37,7 +38,7 @@ fn grain(of: Grain) -> Text {
 
 pub fn reading(struck: Wood?, notes: Notes) -> Text {
   found = struck else return "Soft peat all the way down."
-  verdict = match notes.verdict(found) {
+  verdict = match lines.verdicts(notes)[found.cell] {
     :timber => "It's the road."
     :stump => "It's a stump."
     :unsure => "Road, or a stump?"
@@ -48,9 +49,10 @@ pub fn reading(struck: Wood?, notes: Notes) -> Text {
 
 // What a new probe has settled about wood that was in doubt, as a sentence to add.
 pub fn settled(before: Notes, after: Notes) -> Text {
-  doubted = before.finds().filter(found => before.verdict(found) == :unsure)
+  (earlier, later) = (lines.verdicts(before), lines.verdicts(after))
+  doubted = before.finds().filter(found => earlier[found.cell] == :unsure)
   doubted
-    .map(found => match after.verdict(found) {
+    .map(found => match later[found.cell] {
       :timber => " So the wood at {found.depth} cm is road too."
       :stump => " So the wood at {found.depth} cm is a stump."
       :unsure => ""

@@ -1,12 +1,14 @@
 // The player's notes, drawn on the ground. This file is never given the bog, so it can't show more.
 import browser
-import math { tau }
 import ../rules/hex { Cell }
+import ../rules/lines { Line }
 import ../rules/notes { Notes, Verdict }
-import ../rules/wood { Grain, Wood }
+import ../rules/wood { Wood }
 import ./brush { Pen, line, oval, shape, xy }
 import ./camera { Point, middle }
+import ./outlines { along, band, grain_line, outline }
 import ./stage { Stage }
+import ./threads
 
 table colors(verdict: Verdict) -> (Str, Str) {
   :timber => ("#f0b84f", "#a8701f")
@@ -14,54 +16,26 @@ table colors(verdict: Verdict) -> (Str, Str) {
   :stump  => ("#6f6a66", "#4a4643")
 }
 
-pub fn paint(pen: Pen, stage: Stage, notes: Notes) {
+pub fn paint(pen: Pen, stage: Stage, notes: Notes, verdicts: Map<Cell, Verdict>, open: [Line]) {
   paint_reach(pen, stage, notes)
   paint_trail(pen, stage, notes.trail)
+  threads.paint(pen, stage, open)
   for cell in notes.holes { paint_hole(pen, stage, cell) }
-  readings = notes.readings.filter(reading => stage.shows_reading(reading.cell) and not notes.holes.has(reading.cell))
+  readings = notes.readings.filter(
+    reading => stage.shows_reading(reading.cell) and not notes.holes.has(reading.cell)
+  )
   for reading in readings { shape(pen, outline(stage, reading.cell, 0.93), "#261c15") }
   for reading in readings {
     if reading.wood is some(found) {
-      paint_wood(pen, stage, found, notes.verdict(found))
+      paint_wood(pen, stage, found, verdicts[found.cell])
     } else {
       paint_peat(pen, stage, reading.cell)
     }
   }
 
   for found in readings.filter_map(reading => reading.wood) {
-    paint_depth(pen, stage, found, notes.verdict(found))
+    paint_depth(pen, stage, found, verdicts[found.cell])
   }
-}
-
-// A cell's edge on the canvas, shrunk to `size`. It ends where it began.
-pub fn outline(stage: Stage, cell: Cell, size: F64) -> List<Point> {
-  List.filled_by(7, corner => {
-    angle = tau * F64(corner) / 6.0
-    stage.spot(middle(cell) + xy(angle.cos(), angle.sin()) * (size / 3.0.sqrt()))
-  })
-}
-
-// The ground that's `share` of the way along a grain, from one edge of its cell to another.
-pub fn along(cell: Cell, grain: Grain, share: F64) -> Point {
-  center = middle(cell)
-  entry = center.toward(middle(cell.step_back(grain.into)), 0.5)
-  exit = center.toward(middle(cell.step(grain.out)), 0.5)
-  entry.toward(center, share).toward(center.toward(exit, share), share)
-}
-
-// The same, moved `offset` cells to the right of the grain.
-pub fn beside(cell: Cell, grain: Grain, share: F64, offset: F64) -> Point {
-  run = along(cell, grain, share + 0.01) - along(cell, grain, share - 0.01)
-  along(cell, grain, share) + xy(run.y, -run.x) * (offset / run.length())
-}
-
-fn grain_line(stage: Stage, cell: Cell, grain: Grain, offset: F64) -> List<Point> {
-  List.filled_by(7, i => stage.spot(beside(cell, grain, F64(i) / 6.0, offset)))
-}
-
-// The outline of a strip that follows the grain.
-pub fn band(stage: Stage, of: Wood, half_width: F64) -> List<Point> {
-  grain_line(stage, of.cell, of.grain, -half_width) + grain_line(stage, of.cell, of.grain, half_width).reversed()
 }
 
 fn paint_reach(pen: Pen, stage: Stage, notes: Notes) {

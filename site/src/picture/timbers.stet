@@ -6,6 +6,7 @@ import ../rules/notes { Notes }
 import ../rules/wood { Wood }
 import ./brush { Pen, line, oval, scatter, shape, xy }
 import ./camera { Point, middle }
+import ./outlines
 import ./stage { Stage }
 import ./survey
 
@@ -23,7 +24,7 @@ pub fn paint(pen: Pen, stage: Stage, bog: Bog, notes: Notes) {
 }
 
 fn paint_trench(pen: Pen, stage: Stage, timber: Wood) {
-  shape(pen, survey.band(stage, timber, 0.62 * stage.rise(timber.cell)), "#2b1f14")
+  shape(pen, outlines.band(stage, timber, 0.62 * stage.rise(timber.cell)), "#2b1f14")
   brush.stroke_path(pen, 2.0, "#2b1f14")
 }
 
@@ -31,7 +32,7 @@ fn paint_trench(pen: Pen, stage: Stage, timber: Wood) {
 fn lifted(stage: Stage, timber: Wood, share: F64, offset: F64) -> Point {
   rise = stage.rise(timber.cell)
   height = (0.1 * rise + 1.6 * rise * (1.0 - rise)) * stage.cell_size(timber.cell)
-  stage.spot(survey.beside(timber.cell, timber.grain, share, offset)) - xy(0.0, height)
+  stage.spot(outlines.beside(timber.cell, timber.grain, share, offset)) - xy(0.0, height)
 }
 
 fn paint_sleepers(pen: Pen, stage: Stage, timber: Wood) {

@@ -82,6 +82,7 @@ pub fn Game.step(edit self, heading: Heading) -> Footing {
   proof road.has_no_shortcut(@bog.road, @notes.trail.size - 1, heading, cell)
   if cell == @bog.road.timbers[@notes.trail.size].cell {
     @notes.trail.push(cell)
+    @notes.is_across = @notes.trail.size == @bog.road.timbers.size
     :firm
   } else {
     @notes.holes.push(cell)

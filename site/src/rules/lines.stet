@@ -1,6 +1,6 @@
 // The lines that the road could still take from the walker's feet, as far as the rod reaches.
 import ./hex { Cell, Heading }
-import ./notes { Notes }
+import ./notes { Notes, Verdict }
 import ./road
 import ./route
 import ./wood { Grain, Wood }
@@ -15,6 +15,7 @@ pub data Piece { cell: Cell, grain: Grain }
 pub data Line { pieces: List<Piece>, weight: F64 }
 
 pub fn possible(notes: Notes) -> List<Line> {
+  if notes.is_across { return [] }
   var lines: List<Line> = [Line { pieces: [], weight: 1.0 }]
   for _ in 0..=notes.terms.reach { lines = lines.flat_map(line => line.continuations(notes)) }
   lines.filter(
@@ -76,13 +77,26 @@ fn Line.is_steady(self, notes: Notes) -> Bool {
   true
 }
 
-// Wood that's known to be road has to be walked already, on the line, or still to come.
 fn Line.misses_no_timber(self, notes: Notes) -> Bool {
+  notes.finds().all(found => notes.verdict(found) != :timber or @has_room_for(found.cell, notes))
+}
+
+// Whether the cell has been walked already, is on the line, or could be still to come.
+fn Line.has_room_for(self, cell: Cell, notes: Notes) -> Bool {
   next = @next_cell(notes)
-  notes.finds().all(found => {
-    notes.verdict(found) != :timber
-      or notes.trail.has(found.cell)
-      or @grain_at(found.cell) is not none
-      or (found.cell.nw >= next.nw and found.cell.ne >= next.ne)
-  })
+  notes.trail.has(cell)
+    or @grain_at(cell) is not none
+    or (cell.nw >= next.nw and cell.ne >= next.ne)
+}
+
+// A verdict on each find. Where its ends leave a doubt, the rules of bend and depth may not.
+pub fn verdicts(notes: Notes) -> Map<Cell, Verdict> {
+  open = possible(notes)
+  Map.of(notes.finds(), found => (found.cell, judge(found, notes, open)))
+}
+
+fn judge(found: Wood, notes: Notes, open: [Line]) -> Verdict {
+  if notes.verdict(found) != :unsure { return notes.verdict(found) }
+  if not open.any(line => line.has_room_for(found.cell, notes)) { return :stump }
+  if open.all(line => line.grain_at(found.cell) is not none) { :timber } else { :unsure }
 }

@@ -31,11 +31,20 @@ test "three cells on, wood can be road if it's within six centimeters" {
   found = Wood { cell: at(3, 3), grain: wood.straight(:north), depth }
   known.readings.push(Reading { cell: found.cell, wood: found })
   expect possible(known).any(line => cells_of(line).has(found.cell)) == (drop.abs() == 6)
+  expect (verdicts(known)[found.cell] == :stump) == (drop.abs() == 7)
+}
+
+test "wood in the straight run after a known bend has to be road" {
+  var game = sample_game()
+  for cell in [at(2, 2), at(3, 3)] { _ = game.probe(cell) }
+  for _ in 0..3 { _ = game.step(:north) }
+  _ = game.probe(at(3, 7))
+  expect verdicts(game.notes)[at(3, 7)] == :timber
 }
 
 type Act = probe(u8) | walk | stray(Heading)
 
-test "whatever the player does, the real road is among the lines" (
+test "whatever the player does, the real road is among the lines, and no verdict is wrong" (
   dig: Dig,
   acts: List<Act>,
   start: u8,
@@ -48,6 +57,9 @@ test "whatever the player does, the real road is among the lines" (
     rest = timbers[game.notes.trail.size - 1..]
     real = rest.first_items(5).map(timber => Piece { cell: timber.cell, grain: timber.grain })
     expect possible(game.notes).any(line => line.pieces == real)
+    for cell, verdict in verdicts(game.notes) {
+      expect verdict != (if game.bog.road.has(cell) { Verdict.stump } else { Verdict.timber })
+    }
 
     // Cells with wood are listed a second time, since they teach the most.
     near = game.notes.here().within(4).filter(cell => game.notes.can_reach(cell))
@@ -58,4 +70,10 @@ test "whatever the player does, the real road is among the lines" (
       :stray(heading) => _ = game.step(heading)
     }
   }
+}
+
+test "no line goes on from the last timber" (dig: Dig) {
+  var game = Game(dig.bog())
+  for timber in dig.bog().road.timbers[1..] { _ = game.step(timber.grain.into) }
+  expect possible(game.notes).is_empty()
 }

@@ -14,6 +14,7 @@ pub data Notes {
   readings: List<Reading>,
   // Where a step went through the moss.
   holes: List<Cell> = [],
+  is_across: Bool = false,
 }
 
 pub fn Notes.here(self) -> Cell { @trail[@trail.size - 1] }
