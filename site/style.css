@@ -61,3 +61,14 @@ aside h2 { margin-bottom: 0.5rem; font: 600 0.72rem var(--font-sans); letter-spa
 .find h2 { grid-column: 1 / -1; }
 .find p { font-size: 0.86rem; line-height: 1.4; color: var(--faded); }
 .find b { display: block; font: 1.15rem/1.4 var(--font-heading); color: var(--cream); }
+
+.profile svg { display: block; width: 100%; max-width: 26rem; }
+.profile text { font-size: 10px; fill: var(--faded); }
+.profile line { stroke: #4a3a2b; stroke-dasharray: 2 4; }
+.profile polyline { fill: none; stroke: #b98538; stroke-width: 3; stroke-linejoin: round; }
+.profile .peat { fill: #2d2117; }
+.profile .moss { fill: #66722f; }
+.profile .walker { fill: #e4613c; }
+.profile .timber { fill: var(--timber); }
+.profile .unsure { fill: none; stroke: var(--cream); stroke-width: 1.5; }
+.profile .stump { fill: #8b8580; }

@@ -1,6 +1,7 @@
 import ./board { Board }
 import ./controls
 import ./panel
+import ./profile
 import ./report
 import ./session
 
@@ -22,6 +23,7 @@ view Page() {
       } else {
         <panel.Lore/>
       }
+      <profile.Profile/>
     </aside>
   </main>
 }
