@@ -3,13 +3,17 @@ import ./picture/stage { Stage }
 import ./rules/game { Game }
 import ./rules/hex { Cell }
 import ./rules/lines
+import ./rules/logbook { Entry, Move }
 import ./rules/route { Route }
 import ./rules/score
-import ./rules/sites { Dig }
 import ./rules/surveyor
+import ./saved
 import ./words
 
-pub var dig = Dig { site: :moor, number: 542 }
+pub live dig = saved.linked_dig else saved.latest_dig
+live saved_moves = saved.book.moves_in(@dig)
+
+var moves: List<Move> = []
 pub var play = Game(@dig.bog())
 pub var plan = Route {}
 pub var is_walking = false
@@ -21,6 +25,33 @@ pub live verdicts = lines.verdicts(@play.notes)
 pub live stakes = @plan.stakes(@play.notes.here())
 pub live result = if @play.outcome() == :under_way { none } else { some(score.of(@play, @par)) }
 pub live can_act = @play.outcome() == :under_way and not @is_walking
+
+task follow_address {
+  restart on @dig
+
+  load()
+}
+
+task follow_other_tabs {
+  restart on @saved_moves
+
+  if @saved_moves != @moves { load() }
+}
+
+fn load() {
+  @moves = @saved_moves
+  @play = logbook.replay(@dig, @moves)
+  @plan = Route {}
+  @is_walking = false
+  @scene = stage.opening(@play.notes.here(), @scene.camera)
+  @message = if @moves.is_empty() { words.welcome } else { words.welcome_back }
+  if @play.outcome() != :under_way { finish() }
+}
+
+fn record(move: Move) {
+  @moves.push(move)
+  saved.write(Entry { dig: @dig, moves: @moves, score: @result })
+}
 
 pub fn advance(seconds: F64, width: F64, height: F64) {
   @scene.is_still = Window.matches_media("(prefers-reduced-motion: reduce)")
@@ -38,6 +69,7 @@ pub fn probe(cell: Cell) {
   if before.reading_at(cell) is none {
     @message = words.reading(found, @play.notes) + words.settled(before, @play.notes)
     @scene.push_rod(cell)
+    record(:probe(cell.nw, cell.ne))
   } else {
     @message = "Same as before. {words.reading(found, @play.notes)}"
   }
@@ -100,6 +132,7 @@ fn take_step() {
   cell = @stakes[0]
   heading = @plan.steps.remove(0)
   footing = @play.step(heading) catch _ { panic("the route is cleared when the game ends") }
+  record(:step(heading))
   if footing == :firm {
     @scene.tread(cell)
     @message = words.walked(@play.notes.trail.size - 1)

@@ -28,6 +28,11 @@ pub data Stage {
   is_striding: Bool = false,
 }
 
+// A fresh stage, on a canvas of the same size as `last`'s.
+pub fn opening(here: Cell, last: Camera) -> Stage {
+  Stage { walker: middle(here), camera: camera.following(middle(here), last.width, last.height) }
+}
+
 pub fn Stage.advance(edit self, seconds: F64, here: Cell, width: F64, height: F64) {
   @now += seconds
   now = @now

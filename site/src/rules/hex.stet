@@ -1,4 +1,5 @@
 // The bog is a grid of hexagons with flat tops. The near shore is south, and the far shore north.
+import json { Json }
 
 // A cell is named by how many steps north-west and north-east it lies from the road's first timber.
 // One of each makes a step north.
@@ -12,6 +13,8 @@ pub table Heading | degrees: Int | label: Str {
   north           | 0            | "north"
   north_east      | 60           | "north-east"
 }
+
+pub Heading is Json
 
 // How far north the cell is, in half cells, since neighboring columns are half a cell out of line.
 pub fn Cell.row(self) -> Int { @nw + @ne }

@@ -1,7 +1,9 @@
 // How a finished dig is judged.
+import json { Json }
 import ./game { Game }
 
 pub data Score { probes: Int, par: Int, boots_left: Int }
+pub Score is Json
 
 pub table Star | label: Str {
   crossed      | "Reach the far shore"

@@ -1,4 +1,5 @@
 // The places to dig, and how a site and a number make a bog.
+import json { Json }
 import random { Rng }
 import ./bog { Bog }
 import ./road { Road, Terms }
@@ -11,11 +12,14 @@ pub table Site | title: Str       | terms: Terms                                
   forest       | "Drowned Forest" | Terms { last_row: 56, reach: 4, straights: 1 } | 60
 }
 
+pub Site is Json
+
 pub const last_number = 9999
 pub type BogNumber = Int where 1 <= it <= last_number
 
 // The name of one bog. It's the same bog for everyone.
 pub data Dig { site: Site, number: BogNumber }
+pub Dig is Json
 
 pub fn Dig.bog(self) -> Bog {
   var rng = random.stream(@number, Int(@site))

@@ -1,0 +1,59 @@
+// The record of every dig. Only the moves are kept, and a game is rebuilt by playing them again, so
+// nothing that's been saved can break a rule.
+import json { Json }
+import ./game { Game }
+import ./hex { Cell, Heading }
+import ./score { Score }
+import ./sites { Dig, Site }
+
+// No bog comes near this size. The limit keeps an edited save from overflowing a sum.
+pub type Coordinate = Int where -1000 <= it <= 1000
+
+pub type Move = probe(nw: Coordinate, ne: Coordinate) | step(Heading)
+pub Move is Json
+
+// The score is none until the dig is over.
+pub data Entry { dig: Dig, moves: List<Move>, score: Score? }
+pub Entry is Json
+
+// The entry that was played last comes first.
+pub data Logbook { entries: List<Entry> = [] }
+pub Logbook is Json
+
+pub fn Logbook.write(edit self, take entry: Entry) {
+  @entries.retain(other => other.dig != entry.dig)
+  @entries.insert(0, entry)
+}
+
+pub fn Logbook.moves_in(self, dig: Dig) -> List<Move> {
+  entry = @entries.first_where(other => other.dig == dig) else return []
+  entry.moves
+}
+
+pub fn Logbook.most_stars(self, site: Site) -> Int {
+  @entries.filter(entry => entry.dig.site == site).filter_map(entry => entry.score?.stars()).max()
+    else 0
+}
+
+// The first bog of a site that hasn't been dug, going round from the one after `number`.
+pub fn Logbook.untouched(self, site: Site, number: Size) -> Dig {
+  for offset in 0..sites.last_number {
+    dig = Dig { site, number: (number + offset) % sites.last_number + 1 }
+    if @moves_in(dig).is_empty() { return dig }
+  }
+
+  Dig { site, number: 1 }
+}
+
+// A move that the rules refuse is left out.
+pub fn replay(dig: Dig, moves: [Move]) -> Game {
+  var game = Game(dig.bog())
+  for move in moves {
+    match move {
+      :probe(nw, ne) => _ = game.probe(Cell { nw, ne }) catch _ { continue }
+      :step(heading) => _ = game.step(heading) catch _ { continue }
+    }
+  }
+
+  game
+}

@@ -1,0 +1,56 @@
+import test_tabs { wait }
+import ./driver { click, drag, message, open_sample, tally, walk }
+import ./rules/helpers { at }
+
+with test_tabs
+
+test "a reload gives back neither probes nor boots, and the bog answers as it did" {
+  set_time_limit(120s)
+  tab = open_sample()
+  drag(tab, [at(0, 0), at(4, 4)])
+  walk(tab)
+  click(tab, at(5, 5), from: at(3, 3))
+  answer = message(tab)
+  tab.reload()
+  wait(2s)
+  expect message(tab) == "You're back where you left off."
+  click(tab, at(5, 5), from: at(3, 3))
+  expect message(tab) == "Same as before. {answer}" and tally(tab) == "1 8 1"
+}
+
+test "an address that names no bog leads to the latest, or else the first" {
+  set_time_limit(120s)
+  tab = open_sample()
+  tab.visit("/?site=moon&bog=0")
+  expect tab.address() == "/?site=moor&bog=1"
+  tab.visit("/?site=fen&bog=7")
+  wait(2s)
+  click(tab, at(2, 2))
+  tab.visit("/")
+  expect tab.address() == "/?site=fen&bog=7" and tab.is_visible("Alder Fen, bog 7")
+}
+
+test "two tabs on one bog share one dig, even while one of them is walking" {
+  set_time_limit(120s)
+  (first, second) = (open_sample(), open_sample())
+  click(first, at(3, 3))
+  click(second, at(4, 4))
+  drag(first, [at(0, 0), at(3, 3)])
+  first.click("Walk")
+  click(second, at(3, 2), from: at(1, 1))
+  wait(2s)
+  expect tally(first) == "3 8 2" and tally(second) == "3 8 2"
+}
+
+test "the game goes on if what's saved is damaged, or nothing more can be saved" {
+  set_time_limit(120s)
+  tab = open_sample()
+  tab.store(:local, "logbook", "[peat")
+  tab.reload()
+  wait(2s)
+  click(tab, at(3, 3))
+  tab.set_storage_full(true)
+  click(tab, at(2, 2))
+  click(tab, at(1, 1))
+  expect tally(tab) == "3 8 2"
+}
