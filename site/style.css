@@ -72,3 +72,20 @@ aside h2 { margin-bottom: 0.5rem; font: 600 0.72rem var(--font-sans); letter-spa
 .profile .timber { fill: var(--timber); }
 .profile .unsure { fill: none; stroke: var(--cream); stroke-width: 1.5; }
 .profile .stump { fill: #8b8580; }
+
+.corner { position: absolute; top: 0.6rem; left: 0.6rem; display: flex; gap: 0.4rem; }
+.corner button { border-color: transparent; background: rgb(28 23 18 / 0.72); color: var(--cream); }
+.corner button:hover { background: var(--peat); }
+
+dialog { width: min(40rem, 100vw - 1.5rem); max-width: none; background: var(--peat); color: var(--cream); }
+dialog > header { display: flex; align-items: center; justify-content: space-between; }
+dialog h2 { font: 500 1.5rem var(--font-heading); }
+
+.sites { display: grid; grid-template-columns: repeat(auto-fit, minmax(14rem, 1fr)); gap: 0.6rem; }
+.sites button { display: grid; grid-template-columns: 1fr auto; align-content: start; align-items: center; gap: 0.25rem; padding: 0.8rem 1rem; border: 1px solid var(--rule); border-radius: var(--radius); background: #272018; text-align: start; white-space: normal; }
+.sites button:hover { border-color: var(--timber); }
+.sites b { font: 1.2rem var(--font-heading); }
+.sites small { grid-column: 1 / -1; color: var(--faded); }
+
+.rating { display: inline-flex; gap: 2px; color: #75664f; }
+.rating .earned { color: var(--timber); fill: currentColor; }

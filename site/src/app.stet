@@ -1,9 +1,15 @@
+import icons { Icon }
+import widgets/toasts
+import widgets/tooltips
+import ./atlas { Atlas }
 import ./board { Board }
 import ./controls
 import ./panel
 import ./profile
 import ./report
 import ./session
+
+var shows_atlas = false
 
 view Page() {
   <main class="dig dark">
@@ -12,10 +18,19 @@ view Page() {
       <p class="place">"{session.dig.site.title}, bog {session.dig.number}"</p>
       <panel.Tally/>
     </header>
-    <div class="field"><Board/></div>
+    <div class="field">
+      <Board/>
+      <div class="corner">
+        <button on.click={@shows_atlas = true}><Icon name={icons.map}/>"Bogs"</button>
+      </div>
+    </div>
     <div class="bar">
       <p role="status" class="message">{session.message}</p>
-      if session.result is none { <controls.Toolbar/> }
+      if session.result is some(result) {
+        <report.Onward dig={session.dig} result={result}/>
+      } else {
+        <controls.Toolbar/>
+      }
     </div>
     <aside>
       if session.result is some(result) {
@@ -25,5 +40,8 @@ view Page() {
       }
       <profile.Profile/>
     </aside>
+    if @shows_atlas { <Atlas on.close={@shows_atlas = false}/> }
+    <toasts.ToastList/>
+    <tooltips.Tooltips/>
   </main>
 }

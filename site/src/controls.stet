@@ -84,6 +84,7 @@ pub view Toolbar() {
       <button
         class="icon"
         aria-label="Pull up a stake"
+        data-tip="Pull up a stake"
         disabled={not @has_route}
         on.click={session.pull_stake()}
       >

@@ -1,7 +1,10 @@
 // What's shown when a dig is over: its stars, and what came up with the timbers.
+import browser
 import icons { Icon }
+import widgets/toasts
 import ./rules/score { Score, Star }
-import ./rules/sites { Site }
+import ./rules/sites { Dig, Site }
+import ./saved
 
 // The sites are made up, but each find is like a real one.
 table find(site: Site) -> (Str, Str) {
@@ -31,6 +34,42 @@ pub view Report(site: Site, result: Score) {
       <Artifact site={site}/>
       <p><b>{name}</b>{story}</p>
     </section>
+  }
+}
+
+// After a crossing, the next site is offered first.
+pub view Onward(dig: Dig, result: Score) {
+  live next_site = if result.earns(:crossed) { Site.all.get(Int(dig.site) + 1) } else { none }
+
+  <div class="tools">
+    <button
+      class="icon"
+      aria-label="Copy a challenge"
+      data-tip="Copy a challenge"
+      on.click={await share(dig, result)}
+    >
+      <Icon name={icons.share_2}/>
+    </button>
+    <button class.primary={@next_site is none} on.click={saved.go_to_new_bog(dig.site)}>
+      "Another bog"
+    </button>
+    if @next_site is some(site) {
+      <button class="primary" on.click={saved.go_to_new_bog(site)}>"On to {site.title}"</button>
+    }
+  </div>
+}
+
+fn share(dig: Dig, result: Score) {
+  boast = if result.earns(:crossed) {
+    "I crossed {dig.site.title} in {result.probes.with_noun("probe", "probes")} (par {result.par})."
+  } else {
+    "{dig.site.title} took both my boots."
+  }
+
+  if await Clipboard.write("{boast} Try the same bog: {window.location.href}") {
+    toasts.show("Copied, with a link to this bog.", kind: :success)
+  } else {
+    toasts.show("That couldn't be copied. You can share this page's address instead.", kind: :error)
   }
 }
 
