@@ -89,3 +89,8 @@ dialog h2 { font: 500 1.5rem var(--font-heading); }
 
 .rating { display: inline-flex; gap: 2px; color: #75664f; }
 .rating .earned { color: var(--timber); fill: currentColor; }
+
+.help ol { display: grid; gap: 0.5rem; padding-left: 1.25rem; }
+.help b { color: var(--timber); }
+
+.nudge { position: absolute; inset: 21% 0.5rem auto; width: fit-content; margin: 0 auto; padding: 0.35rem 0.9rem; border-radius: 1rem; background: var(--cream); color: var(--peat); font-size: 0.82rem; pointer-events: none; }

@@ -4,15 +4,18 @@ import widgets/tooltips
 import ./atlas { Atlas }
 import ./board { Board }
 import ./controls
+import ./help { Help, Nudge }
+import ./keys
 import ./panel
 import ./profile
 import ./report
 import ./session
 
 var shows_atlas = false
+var shows_help = false
 
 view Page() {
-  <main class="dig dark">
+  <main class="dig dark" on.keydown={keys.press(event, controls.cursor())}>
     <header>
       <h1>"The Road Under the Bog"</h1>
       <p class="place">"{session.dig.site.title}, bog {session.dig.number}"</p>
@@ -20,8 +23,11 @@ view Page() {
     </header>
     <div class="field">
       <Board/>
+      <Nudge/>
+      <keys.Bearing/>
       <div class="corner">
         <button on.click={@shows_atlas = true}><Icon name={icons.map}/>"Bogs"</button>
+        <button on.click={@shows_help = true}><Icon name={icons.book_open}/>"Help"</button>
       </div>
     </div>
     <div class="bar">
@@ -41,6 +47,7 @@ view Page() {
       <profile.Profile/>
     </aside>
     if @shows_atlas { <Atlas on.close={@shows_atlas = false}/> }
+    if @shows_help { <Help on.close={@shows_help = false}/> }
     <toasts.ToastList/>
     <tooltips.Tooltips/>
   </main>

@@ -1,6 +1,7 @@
 // The canvas, and the loop that paints it.
 import browser
 import ./controls
+import ./keys
 import ./picture/brush { Pen, xy }
 import ./picture/land
 import ./picture/moss
@@ -42,7 +43,7 @@ fn paint(pen: Pen, tile: CanvasPattern) {
   }
 
   survey.paint_stakes(pen, scene, notes.here(), session.stakes)
-  if session.can_act and controls.cursor() is some(cell) {
+  if session.can_act and (keys.aim else controls.cursor()) is some(cell) {
     survey.paint_cursor(pen, scene, cell, controls.tool == :mark or notes.can_reach(cell))
   }
 

@@ -1,5 +1,6 @@
 // The pointer and the toolbar. A click uses the chosen tool, and a drag always marks.
 import icons { Icon }
+import ./keys
 import ./picture/camera { Point }
 import ./rules/hex { Cell }
 import ./session
@@ -33,6 +34,7 @@ pub fn press(event: PointerEvent) {
 }
 
 pub fn move(event: PointerEvent) {
+  keys.drop_aim()
   @hover = pixel_of(event)
   start = @held else return
   cell = cursor() else return
@@ -48,7 +50,7 @@ pub fn move(event: PointerEvent) {
 
 pub fn release(event: PointerEvent) {
   start = @held.take() else return
-  if start.is_drag or cursor() is none { return }
+  if start.pointer != event.id or start.is_drag or cursor() is none { return }
   use_tool(start.tool, start.cell)
 }
 

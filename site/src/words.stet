@@ -5,7 +5,9 @@ import ./rules/notes { Notes }
 import ./rules/route { Misfit }
 import ./rules/wood { Grain, Wood }
 
-pub const welcome = "The first timber shows at your feet, and runs north. Probe a few cells ahead."
+pub const welcome =
+  "The first timber shows at your feet, and runs north. Pick a cell ahead to probe."
+
 pub const welcome_back = "You're back where you left off."
 pub const out_of_reach = "That's beyond your rod. Mark a route and walk closer."
 pub const ashore = "That's dry land."

@@ -1,0 +1,54 @@
+import icons { Icon }
+import widgets/dialog
+import widgets/shortcuts
+import ./keys
+import ./saved
+import ./session
+
+pub view Help(on.close) {
+  <dialog.Dialog class="help" aria-label="How to play" on.close={on.close()}>
+    <header>
+      <h2>"How to play"</h2>
+      <button class="ghost icon" aria-label="Close" on.click={on.close()}>
+        <Icon name={icons.x}/>
+      </button>
+    </header>
+    <p>
+      "A plank road runs under this bog from shore to shore. Nothing else will bear your weight."
+    </p>
+    <ol>
+      <li>
+        <b>"Probe. "</b>
+        "Click a cell up to {session.dig.site.terms.reach} away. If the rod strikes wood, you learn its depth "
+        "and its grain. Gold wood is surely the road, and pale wood may be a stump."
+      </li>
+      <li>
+        <b>"Skip ahead. "</b>
+        "The road can't wriggle, so a timber three cells on tells you about the cells between. "
+        "Dotted lines show where it could run, and turn gold where it must."
+      </li>
+      <li>
+        <b>"Mark and walk. "</b>
+        "Drag from your feet to stake a route, or choose Mark and click. You may stake further than you can "
+        "probe, but a false step costs a boot, and you have only two."
+      </li>
+    </ol>
+    <p>
+      "Probes never run out. Par is one more than a good surveyor needed here, without ever risking a boot."
+    </p>
+    <details>
+      <summary>"Keys"</summary>
+      <shortcuts.Sheet commands={keys.commands}/>
+    </details>
+  </dialog.Dialog>
+}
+
+// A newcomer who has probed is told what comes next, until they've done it.
+pub view Nudge() {
+  live is_first_dig = saved.book.entries.map(entry => entry.dig) == [session.dig]
+  live has_not_moved = session.play.notes.trail.size == 1 and session.stakes.is_empty()
+
+  if @is_first_dig and session.can_act and @has_not_moved {
+    <p class="nudge">"Sure of the way? Drag from your feet to mark a route."</p>
+  }
+}

@@ -1,0 +1,41 @@
+import test_tabs { BrowserTab, css, wait }
+import ./driver { message, open_sample, tally }
+
+with test_tabs
+
+fn press_all(tab: BrowserTab, names: Str) {
+  for name in names.words() { tab.press(name) }
+}
+
+test "a bog can be crossed by keyboard alone, and leads on to the next site" {
+  set_time_limit(120s)
+  tab = open_sample()
+  expect not tab.is_visible(css(".nudge"))
+
+  // The second step north-east would be out of reach, so the aim stays put.
+  press_all(tab, "up up up right right p")
+  expect tab.texts(css(".bearing")) == ["3 north, 1 north-east"]
+  expect message(tab).starts_with("Wood at 123 cm. The grain runs north-east.")
+  expect tab.is_visible(css(".nudge"))
+
+  press_all(tab, "down left m w")
+  for way in ["right", "up", "up", "left"] {
+    wait(2s)
+    press_all(tab, "{way} {way} {way} {way} m w")
+  }
+
+  wait(2s)
+  expect message(tab) == "Across in 1 probe, 7 under par. Up come the timbers!"
+  tab.click("On to Alder Fen")
+  expect tab.address().starts_with("/?site=fen&bog=") and not tab.is_visible(css(".nudge"))
+}
+
+test "keys do nothing to the bog while the help is open" {
+  set_time_limit(120s)
+  tab = open_sample()
+  tab.click("Help")
+  press_all(tab, "up p escape")
+  expect tally(tab) == "0 8 2"
+  press_all(tab, "up p")
+  expect tally(tab) == "1 8 2"
+}
