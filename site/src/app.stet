@@ -7,6 +7,7 @@ import ./controls
 import ./help { Help, Nudge }
 import ./keys
 import ./panel
+import ./preferences
 import ./profile
 import ./report
 import ./session
@@ -28,6 +29,13 @@ view Page() {
       <div class="corner">
         <button on.click={@shows_atlas = true}><Icon name={icons.map}/>"Bogs"</button>
         <button on.click={@shows_help = true}><Icon name={icons.book_open}/>"Help"</button>
+        <button
+          class="icon"
+          aria-label={if preferences.has_sound { "Mute" } else { "Unmute" }}
+          on.click={preferences.toggle_sound()}
+        >
+          <Icon name={if preferences.has_sound { icons.volume_2 } else { icons.volume_x }}/>
+        </button>
       </div>
     </div>
     <div class="bar">

@@ -60,3 +60,11 @@ test "the sketch is gold only where the road is certain, and can be put away for
   tab.reload()
   expect not tab.is_checked("Sketch where it could run")
 }
+
+test "sound stays muted after a reload" {
+  set_time_limit(120s)
+  tab = open_sample()
+  tab.click("Mute")
+  tab.reload()
+  expect tab.is_visible("Unmute")
+}

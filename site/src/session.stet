@@ -8,6 +8,7 @@ import ./rules/route { Route }
 import ./rules/score
 import ./rules/surveyor
 import ./saved
+import ./sound
 import ./words
 
 pub live dig = saved.linked_dig else saved.latest_dig
@@ -69,6 +70,7 @@ pub fn probe(cell: Cell) {
   if before.reading_at(cell) is none {
     @message = words.reading(found, @play.notes) + words.settled(before, @play.notes)
     @scene.push_rod(cell)
+    if found is none { sound.squelch() } else { sound.knock() }
     record(:probe(cell.nw, cell.ne))
   } else {
     @message = "Same as before. {words.reading(found, @play.notes)}"
@@ -135,9 +137,11 @@ fn take_step() {
   record(:step(heading))
   if footing == :firm {
     @scene.tread(cell)
+    if @play.outcome() == :crossed { sound.fanfare() } else { sound.footfall() }
     @message = words.walked(@play.notes.trail.size - 1)
   } else {
     @scene.fall_into(cell)
+    sound.plunge()
     @message = words.sank
   }
 
