@@ -25,7 +25,7 @@
 .dig > aside { grid-area: aside; display: flex; flex-direction: column; gap: 1.1rem; padding: 1.1rem 1.25rem; overflow-y: auto; contain: size; }
 .dig > header, .dig > aside { border-left: 1px solid var(--rule); }
 
-h1 { font: 500 1.65rem/1.15 var(--font-heading); }
+h1 { margin: 0; font: 500 1.65rem/1.15 var(--font-heading); }
 aside h2 { margin-bottom: 0.5rem; font: 600 0.72rem var(--font-sans); letter-spacing: 0.1em; text-transform: uppercase; color: var(--faded); }
 .place { margin-top: 0.2rem; font: italic 1.05rem var(--font-heading); color: var(--timber); }
 
@@ -94,3 +94,32 @@ dialog h2 { font: 500 1.5rem var(--font-heading); }
 .help b { color: var(--timber); }
 
 .nudge { position: absolute; inset: 21% 0.5rem auto; width: fit-content; margin: 0 auto; padding: 0.35rem 0.9rem; border-radius: 1rem; background: var(--cream); color: var(--peat); font-size: 0.82rem; pointer-events: none; }
+
+/* On a phone, the bog and its buttons fill the first screen, and the notebook is below them. */
+@media (max-width: 56rem) {
+  .dig {
+    grid-template: "header" 3.75rem "field" max(16rem, min(100svh - 11.75rem, 125vw)) "bar" 8rem "aside" 1fr / minmax(0, 1fr);
+    height: auto;
+    min-height: 100svh;
+  }
+
+  .dig > header { display: grid; grid-template-columns: 1fr auto; align-content: center; padding: 0 0.75rem; border: 0; }
+  .dig > aside { contain: none; border: 0; border-top: 1px solid var(--rule); }
+  h1 { font-size: min(1.15rem, 4.7vw); }
+  .place { margin: 0; font-size: 0.9rem; }
+  .tally { grid-area: 1 / 2 / 3; gap: 0.4rem; margin: 0; padding: 0; border: 0; }
+  .tally dd { font-size: 1.4rem; }
+  .tally dt { font-size: 0.7rem; }
+  .bar { flex-direction: column; align-items: stretch; gap: 0.25rem; height: auto; padding: 0.5rem 0.75rem; }
+  .message { font-size: 1rem; }
+  dialog { padding: 1rem; }
+  .tools .primary { flex: 1; }
+}
+
+/* A phone on its side has no height to spare, so the bar goes beside the bog. */
+@media (max-width: 56rem) and (max-height: 30rem) and (orientation: landscape) {
+  .dig { grid-template: "field header" 7rem "field bar" calc(100svh - 7rem) "aside aside" auto / minmax(0, 1fr) 15rem; }
+  .dig > header { grid-template-columns: 1fr; }
+  .tally { grid-area: auto; margin-top: 0.5rem; }
+  .tools { flex-wrap: wrap; }
+}

@@ -68,3 +68,17 @@ test "sound stays muted after a reload" {
   tab.reload()
   expect tab.is_visible("Unmute")
 }
+
+test "on a phone, either way up, the bog and its buttons fit on one screen" {
+  set_time_limit(120s)
+  tab = open_sample()
+  for (width, height) in [(360, 640), (780, 360)] {
+    tab.resize(width, height)
+    wait(1s)
+    expect not tab.overflows_horizontally(css("html"))
+    button = tab.bounding_box("Walk")
+    expect button.y + button.height <= F64(height)
+    click(tab, at(3, 4))
+    expect message(tab).contains("Wood at 123 cm.")
+  }
+}

@@ -13,9 +13,6 @@ pub fn Point.toward(self, other: Point, share: F64) -> Point { self + (other - s
 
 const column_width = 0.75.sqrt()
 
-// The ground at the walker's feet is foreshortened by this much.
-pub const tilt = 0.8
-
 pub fn middle(cell: Cell) -> Point {
   Point { x: F64(cell.column()) * column_width, y: F64(cell.row()) / 2.0 }
 }
@@ -49,7 +46,10 @@ pub fn Camera.horizon(self) -> F64 { (@height * 0.19).round() }
 
 fn Camera.baseline(self) -> F64 { @height * 0.85 }
 
-fn Camera.radius(self) -> F64 { (@baseline() - @horizon()) / (@unit * tilt) }
+// How tall a cell is drawn for its width. On a narrow canvas it's taller, and so easier to touch.
+fn Camera.tilt(self) -> F64 { (@height / @width).clamp(0.8, 1.15) }
+
+fn Camera.radius(self) -> F64 { (@baseline() - @horizon()) / (@unit * @tilt()) }
 
 // How far round the drum some ground is, from 0 at the focus to 1 at the horizon.
 pub fn Camera.remoteness(self, y: F64) -> F64 { (y - @focus.y) / @radius() / (pi / 2.0) }
