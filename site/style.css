@@ -93,7 +93,7 @@ dialog h2 { font: 500 1.5rem var(--font-heading); }
 .help ol { display: grid; gap: 0.5rem; padding-left: 1.25rem; }
 .help b { color: var(--timber); }
 
-.nudge { position: absolute; inset: 21% 0.5rem auto; width: fit-content; margin: 0 auto; padding: 0.35rem 0.9rem; border-radius: 1rem; background: var(--cream); color: var(--peat); font-size: 0.82rem; pointer-events: none; }
+.nudge { position: absolute; inset: 21% 0.5rem auto; width: fit-content; margin: 0 auto; padding: 0.35rem 0.9rem; border-radius: 1rem; background: var(--cream); color: var(--peat); font-size: clamp(0.8rem, 2vw, 1rem); pointer-events: none; }
 
 /* On a phone, the bog and its buttons fill the first screen, and the notebook is below them. */
 @media (max-width: 56rem) {

@@ -35,7 +35,7 @@ fn animate(canvas: HTMLCanvasElement) {
 fn paint(pen: Pen, tile: CanvasPattern) {
   scene = session.scene
   notes = session.play.notes
-  land.paint(pen, scene, tile, F64(notes.terms.last_row) / 2.0)
+  land.paint(pen, scene, tile, session.dig.site)
   if scene.is_raising() {
     timbers.paint(pen, scene, session.play.bog, notes)
   } else {

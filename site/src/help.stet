@@ -43,12 +43,14 @@ pub view Help(on.close) {
   </dialog.Dialog>
 }
 
-// A newcomer who has probed is told what comes next, until they've done it.
+// A newcomer is told what the game is for, and after a first probe, what comes next.
 pub view Nudge() {
   live is_first_dig = saved.book.entries.map(entry => entry.dig) == [session.dig]
   live has_not_moved = session.play.notes.trail.size == 1 and session.stakes.is_empty()
 
-  if @is_first_dig and session.can_act and @has_not_moved {
+  if saved.book.entries.is_empty() {
+    <p class="nudge">"A plank road lies under this bog. Find it, and cross."</p>
+  } else if @is_first_dig and session.can_act and @has_not_moved {
     <p class="nudge">"Sure of the way? Drag from your feet to mark a route."</p>
   }
 }

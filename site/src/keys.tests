@@ -10,13 +10,13 @@ fn press_all(tab: BrowserTab, names: Str) {
 test "a bog can be crossed by keyboard alone, and leads on to the next site" {
   set_time_limit(120s)
   tab = open_sample()
-  expect not tab.is_visible(css(".nudge"))
+  expect tab.has_text(css(".nudge"), "Find it, and cross.")
 
   // The second step north-east would be out of reach, so the aim stays put.
   press_all(tab, "up up up right right p")
   expect tab.texts(css(".bearing")) == ["3 north, 1 north-east"]
   expect message(tab).starts_with("Wood at 123 cm. The grain runs north-east.")
-  expect tab.is_visible(css(".nudge"))
+  expect tab.has_text(css(".nudge"), "Drag from your feet")
 
   press_all(tab, "down left m w")
   for way in ["right", "up", "up", "left"] {

@@ -1,40 +1,49 @@
 // The landscape: sky, hills, moss, sedge, shores and mist. None of it depends on where the road is.
 import browser
+import ../rules/sites { Site }
 import ./brush { Pen, line, oval, scatter, shape, xy }
 import ./camera { Camera, Point }
 import ./moss
 import ./stage { Stage }
+import ./weather { Weather }
 
 const strip_height = 3.0
 
-// `length` is how far north the last row of the bog is.
-pub fn paint(pen: Pen, stage: Stage, tile: CanvasPattern, length: F64) {
+pub fn paint(pen: Pen, stage: Stage, tile: CanvasPattern, site: Site) {
+  light = weather.at(site)
+  length = F64(site.terms.last_row) / 2.0
   lens = stage.camera
-  paint_sky(pen, lens)
-  paint_hills(pen, lens, 0.5, 0.01, "#a79a9c")
-  paint_hills(pen, lens, 0.24, 0.03, "#8d8b8b")
+  paint_sky(pen, lens, light)
+  paint_hills(pen, lens, 0.5, 0.01, light.hills)
+  paint_hills(pen, lens, 0.24, 0.03, "rgb(30 40 40 / 0.3)")
   paint_ground(pen, stage, tile)
   paint_shore(pen, lens, -0.55, lens.height)
   paint_shore(pen, lens, length + 0.55, lens.horizon())
   paint_sedge(pen, stage, length)
   paint_meadow(pen, stage)
-  paint_mist(pen, stage)
+  paint_mist(pen, stage, light.mist)
   for rank in reverse 0..3 { paint_trees(pen, lens, length + 1.7 + F64(rank) * 0.8, rank) }
+  pen.fill_style = light.tint
+  pen.fill_rect(0, 0, lens.width, lens.height)
+  paint_sun(pen, lens)
 }
 
-fn paint_sky(pen: Pen, lens: Camera) {
+fn paint_sky(pen: Pen, lens: Camera, light: Weather) {
   horizon = lens.horizon()
   sky = pen.create_linear_gradient(0, 0, 0, horizon)
-  sky.add_color_stop(0, "#7f97a3")
-  sky.add_color_stop(0.55, "#d9bfa6")
-  sky.add_color_stop(1, "#f6d5a0")
+  sky.add_color_stop(0, light.zenith)
+  sky.add_color_stop(0.55, light.haze)
+  sky.add_color_stop(1, light.glow)
   pen.fill_style = sky
   pen.fill_rect(0, 0, lens.width, horizon)
+}
 
-  sun = xy(lens.width * 0.72, horizon * 0.5)
+fn paint_sun(pen: Pen, lens: Camera) {
+  horizon = lens.horizon()
+  sun = xy(lens.width * 0.78, horizon * 0.27)
   for ring in 1..=8 {
     radius = horizon * (0.1 + 0.07 * F64(ring))
-    oval(pen, sun, radius, radius, "rgb(255 236 196 / 0.08)")
+    oval(pen, sun, radius, radius, "rgb(255 236 196 / 0.04)")
   }
 
   oval(pen, sun, horizon * 0.13, horizon * 0.13, "#fff6dc")
@@ -79,6 +88,9 @@ fn paint_ground(pen: Pen, stage: Stage, tile: CanvasPattern) {
 
 fn paint_sedge(pen: Pen, stage: Stage, length: F64) {
   lens = stage.camera
+
+  // From far off the tufts would be mere specks, and there'd be a great many to draw.
+  if lens.unit < 34.0 { return }
   far_left = lens.unproject(xy(0.0, lens.horizon()))
   (west, east) =
     (far_left.x.to_int_clamped() - 1, (2.0 * lens.focus.x - far_left.x).to_int_clamped())
@@ -136,12 +148,12 @@ fn paint_shore(pen: Pen, lens: Camera, y: F64, up_to: F64) {
   line(pen, edge, squash * 0.1, "#7d8a4c")
 }
 
-fn paint_mist(pen: Pen, stage: Stage) {
+fn paint_mist(pen: Pen, stage: Stage, color: Str) {
   lens = stage.camera
   (top, height) = (lens.horizon() * 0.75, lens.horizon() * 1.25)
   mist = pen.create_linear_gradient(0, top, 0, top + height)
   for (stop, opacity) in [(0.0, 0.0), (0.2, 0.8), (0.4, 0.3), (1.0, 0.0)] {
-    mist.add_color_stop(stop, "rgb(226 208 182 / {opacity})")
+    mist.add_color_stop(stop, "rgb({color} / {opacity})")
   }
 
   pen.fill_style = mist
@@ -149,14 +161,14 @@ fn paint_mist(pen: Pen, stage: Stage) {
   for wisp in 0..9 {
     across = (scatter(wisp, 1) + stage.breeze() * 0.004 * (1.0 + scatter(wisp, 2))).floor_mod(1.0)
     at = xy((across * 1.6 - 0.3) * lens.width, top + height * (0.15 + 0.3 * scatter(wisp, 3)))
-    oval(pen, at, lens.width * 0.25, height * 0.035, "rgb(240 226 204 / 0.07)")
+    oval(pen, at, lens.width * 0.25, height * 0.035, "rgb({color} / 0.09)")
   }
 }
 
 // One rank of the birches on the far shore. Beyond the horizon, they stand on it and dwindle.
 fn paint_trees(pen: Pen, lens: Camera, y: F64, rank: Int) {
   remoteness = lens.remoteness(y)
-  size = lens.scale(y) / max(remoteness, 1.0)
+  size = lens.scale(y) / max(remoteness, 1.0) + 8.0
   base = if remoteness < 1.0 { lens.project(xy(0.0, y)).y } else { lens.horizon() }
   half = min(lens.width / 2.0 / size + 1.0, 60.0)
   pen.global_alpha = (1.25 - remoteness * 0.35).clamp(0.3, 1.0)

@@ -3,6 +3,7 @@
 import browser
 import ../rules/lines { Line, Piece }
 import ./brush { Pen, oval }
+import ./camera { Point, middle }
 import ./outlines { along }
 import ./stage { Stage }
 
@@ -14,15 +15,17 @@ pub fn paint(pen: Pen, stage: Stage, open: [Line]) {
       oval(pen, at, 0.7 + size * 0.012, 0.7 + size * 0.012, "rgb(255 240 205 / 0.75)")
     }
 
-    sure = sure_share(piece, open)
-    if sure == 0.0 { continue }
-    points = List.filled_by(7, i => stage.spot(along(piece.cell, piece.grain, sure * F64(i) / 6.0)))
-    brush.line(pen, points, size * 0.07, "#f0b84f")
+    sure = sure_part(piece, open).map(ground => stage.spot(ground))
+    brush.line(pen, sure, size * 0.07, "#f0b84f")
   }
 }
 
-// Half of a piece is sure if every line comes into its cell the same way.
-fn sure_share(piece: Piece, open: [Line]) -> F64 {
-  if open.all(line => line.pieces.has(piece)) { return 1.0 }
-  if open.all(line => line.grain_at(piece.cell)?.into == piece.grain.into) { 0.5 } else { 0.0 }
+// A piece is sure as far as its cell's middle if every line comes into that cell the same way.
+fn sure_part(piece: Piece, open: [Line]) -> List<Point> {
+  if open.all(line => line.pieces.has(piece)) {
+    return List.filled_by(7, i => along(piece.cell, piece.grain, F64(i) / 6.0))
+  }
+
+  if open.any(line => line.grain_at(piece.cell)?.into != piece.grain.into) { return [] }
+  [along(piece.cell, piece.grain, 0.0), middle(piece.cell)]
 }
