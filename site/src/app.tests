@@ -5,12 +5,14 @@ import ./rules/helpers { at }
 with test_tabs
 
 test "there's a pale sky over dark moss" {
+  set_time_limit(120s)
   tab = open_sample()
   expect tab.color_at(css("canvas"), 20.0, 5.0).b > 140
   expect 10 < tab.color_at(css("canvas"), 20.0, 400.0).b < 110
 }
 
 test "a probe gives depth and grain, and a second one there gives the same for nothing" {
+  set_time_limit(120s)
   tab = open_sample()
   expect tally(tab) == "0 8 2"
   answer = "Wood at 124 cm. The grain bends from north to north-east. Road, or a stump?"
@@ -22,6 +24,7 @@ test "a probe gives depth and grain, and a second one there gives the same for n
 }
 
 test "a probe out of reach or ashore is refused, and isn't counted" {
+  set_time_limit(120s)
   tab = open_sample()
   click(tab, at(5, 5))
   expect message(tab) == "That's beyond your rod. Mark a route and walk closer."
@@ -31,6 +34,7 @@ test "a probe out of reach or ashore is refused, and isn't counted" {
 }
 
 test "wood is drawn along its grain, and turns gold once it's known to be road" {
+  set_time_limit(120s)
   tab = open_sample()
   click(tab, at(3, 3))
   wait(3s)
@@ -81,4 +85,9 @@ test "on a phone, either way up, the bog and its buttons fit on one screen" {
     click(tab, at(3, 4))
     expect message(tab).contains("Wood at 123 cm.")
   }
+}
+
+test "random clicks, keys and reloads never break the page" {
+  set_time_limit(240s)
+  open_sample().run_random_steps(60)
 }

@@ -5,6 +5,7 @@ import ./rules/helpers { at }
 with test_tabs
 
 test "a marked route is flagged and walked, which brings new ground in reach" {
+  set_time_limit(120s)
   tab = open_sample()
   expect tab.is_disabled("Walk")
   tab.click("Mark")
@@ -25,6 +26,7 @@ test "a marked route is flagged and walked, which brings new ground in reach" {
 }
 
 test "a drag marks without probing, forgives a wobble, and can be taken back" {
+  set_time_limit(120s)
   tab = open_sample()
   drag(tab, [at(0, 0), at(1, 1), at(1, 2), at(2, 2), at(3, 3), at(3, 4), at(3, 3)])
   expect message(tab).starts_with("3 stakes")
@@ -37,6 +39,7 @@ test "a drag marks without probing, forgives a wobble, and can be taken back" {
 }
 
 test "a stake that no road could reach is refused, with the reason" {
+  set_time_limit(120s)
   tab = open_sample()
   tab.click("Mark")
   click(tab, at(2, 3))
@@ -46,6 +49,7 @@ test "a stake that no road could reach is refused, with the reason" {
 }
 
 test "a false step costs one boot, and ends the walk on the last timber" {
+  set_time_limit(120s)
   tab = open_sample()
   drag(tab, [at(0, 0), at(5, 5)])
   walk(tab)
@@ -55,6 +59,7 @@ test "a false step costs one boot, and ends the walk on the last timber" {
 }
 
 test "a walk takes no probes, isn't doubled by a second press, and can be stopped and resumed" {
+  set_time_limit(120s)
   tab = open_sample()
   drag(tab, [at(0, 0), at(3, 3)])
   tab.double_click("Walk")
@@ -67,6 +72,7 @@ test "a walk takes no probes, isn't doubled by a second press, and can be stoppe
 }
 
 test "a touch that's interrupted, or joined by a second finger, wastes no probe" {
+  set_time_limit(120s)
   tab = open_sample()
   tab.finger_down(css("#bog"), 400.0, 450.0)
   tab.cancel_touch()

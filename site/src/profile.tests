@@ -7,6 +7,7 @@ fn number(tab: BrowserTab, selector: Str, name: Str) -> F64? {
 }
 
 test "the section plots wood by row and depth, and keeps the road to itself" with test_tabs {
+  set_time_limit(120s)
   tab = open_sample()
   for cell in [at(3, 3), at(4, 4)] { click(tab, cell) }
   expect tab.texts(css(".profile .depth")) == ["110", "125", "140"]

@@ -24,6 +24,8 @@ pub fn Bog.new(take road: Road) -> Bog { Bog { road, stumps: [] } }
 
 // Adds the stump if its place is a fair one, and otherwise returns false.
 pub fn Bog.sink_stump(edit self, stump: Wood) -> Bool {
+  claim identical(@road, old @road)
+
   is_fair = @road.terms.is_bog(stump.cell)
     and not @road.has(stump.cell)
     and @stumps.all(other => are_apart(stump, other))

@@ -77,6 +77,11 @@ pub fn Game.step(edit self, heading: Heading) -> Footing {
     (result == :firm) == @bog.road.has((old @notes.here()).step(heading))
   }
 
+  claim if succeeds {
+    @notes.trail.size == old @notes.trail.size + (if result == :firm { 1 } else { 0 })
+      and @notes.holes.size == old @notes.holes.size + (if result == :sank { 1 } else { 0 })
+  }
+
   if @outcome() != :under_way { fail Refusal.over }
   cell = @notes.here().step(heading)
   proof road.has_no_shortcut(@bog.road, @notes.trail.size - 1, heading, cell)

@@ -69,6 +69,8 @@ pub type Road { pub readonly terms: Terms, pub readonly timbers: List<Wood> }
   claim never_doubles_back(@timbers)
 
 pub fn lay(terms: Terms, edit rng: Rng) -> Road {
+  claim result.terms == terms
+
   var last = Wood { cell: hex.origin, grain: wood.straight(:north), depth: rng.between(110, 160) }
   var timbers: List<Wood> = [last]
   var last_bend = -terms.straights

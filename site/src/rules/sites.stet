@@ -22,6 +22,9 @@ pub data Dig { site: Site, number: BogNumber }
 pub Dig is Json
 
 pub fn Dig.bog(self) -> Bog {
+  // The limits that the road keeps are the ones that the page states for this site.
+  claim result.road.terms == @site.terms
+
   var rng = random.stream(@number, Int(@site))
   var bog = Bog(road.lay(@site.terms, edit rng))
 
