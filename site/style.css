@@ -22,27 +22,76 @@
 }
 
 .dig > header { grid-area: header; padding: 1.25rem 1.25rem 0; }
-.dig > aside { grid-area: aside; display: flex; flex-direction: column; gap: 1.1rem; padding: 1.1rem 1.25rem; overflow-y: auto; contain: size; }
+.dig > aside {
+  grid-area: aside;
+  display: flex;
+  flex-direction: column;
+  gap: 1.1rem;
+  padding: 1.1rem 1.25rem;
+  overflow-y: auto;
+  contain: size;
+}
 .dig > header, .dig > aside { border-left: 1px solid var(--rule); }
 
 h1 { margin: 0; font: 500 1.65rem/1.15 var(--font-heading); }
-aside h2 { margin-bottom: 0.5rem; font: 600 0.72rem var(--font-sans); letter-spacing: 0.1em; text-transform: uppercase; color: var(--faded); }
+aside h2 {
+  margin-bottom: 0.5rem;
+  font: 600 0.72rem var(--font-sans);
+  letter-spacing: 0.1em;
+  text-transform: uppercase;
+  color: var(--faded);
+}
 .place { margin-top: 0.2rem; font: italic 1.05rem var(--font-heading); color: var(--timber); }
 
 .field { grid-area: field; position: relative; min-height: 0; }
-#bog { position: absolute; width: 100%; height: 100%; cursor: crosshair; touch-action: none; outline-offset: -2px; }
+#bog {
+  position: absolute;
+  width: 100%;
+  height: 100%;
+  cursor: crosshair;
+  touch-action: none;
+  outline-offset: -2px;
+}
 
 /* Its height is fixed, so that a long message never moves the bog under the pointer. */
-.bar { grid-area: bar; display: flex; align-items: center; gap: 1rem; height: 5.25rem; padding: 0 1.25rem; }
-.message { flex: 1; margin: 0; max-height: 100%; overflow-y: auto; font: 1.1rem/1.3 var(--font-heading); }
+.bar {
+  grid-area: bar;
+  display: flex;
+  align-items: center;
+  gap: 1rem;
+  height: 5.25rem;
+  padding: 0 1.25rem;
+}
+.message {
+  flex: 1;
+  margin: 0;
+  max-height: 100%;
+  overflow-y: auto;
+  font: 1.1rem/1.3 var(--font-heading);
+}
 
-.tally { display: grid; grid-template-columns: repeat(3, 1fr); gap: 0; margin-top: 1rem; padding: 0.6rem 0; border-block: 1px solid var(--rule); }
+.tally {
+  display: grid;
+  grid-template-columns: repeat(3, 1fr);
+  gap: 0;
+  margin-top: 1rem;
+  padding: 0.6rem 0;
+  border-block: 1px solid var(--rule);
+}
 .tally div { display: flex; flex-direction: column-reverse; align-items: center; }
 .tally dt { font-size: 0.8rem; color: var(--faded); }
 .tally dd { font: 500 2rem/1.1 var(--font-heading); font-variant-numeric: lining-nums; }
 .tally .over { color: var(--alarm); }
 
-.lore ul { display: grid; gap: 0.5rem; padding: 0; list-style: none; font-size: 0.86rem; line-height: 1.4; color: var(--faded); }
+.lore ul {
+  display: grid;
+  gap: 0.5rem;
+  padding: 0;
+  list-style: none;
+  font-size: 0.86rem;
+  line-height: 1.4;
+  color: var(--faded);
+}
 .lore li { margin: 0; }
 .lore b { color: var(--cream); }
 .lore label { margin-top: 0.75rem; font-size: 0.86rem; }
@@ -77,12 +126,29 @@ aside h2 { margin-bottom: 0.5rem; font: 600 0.72rem var(--font-sans); letter-spa
 .corner button { border-color: transparent; background: rgb(28 23 18 / 0.72); color: var(--cream); }
 .corner button:hover { background: var(--peat); }
 
-dialog { width: min(40rem, 100vw - 1.5rem); max-width: none; background: var(--peat); color: var(--cream); }
+dialog {
+  width: min(40rem, 100vw - 1.5rem);
+  max-width: none;
+  background: var(--peat);
+  color: var(--cream);
+}
 dialog > header { display: flex; align-items: center; justify-content: space-between; }
 dialog h2 { font: 500 1.5rem var(--font-heading); }
 
 .sites { display: grid; grid-template-columns: repeat(auto-fit, minmax(14rem, 1fr)); gap: 0.6rem; }
-.sites button { display: grid; grid-template-columns: 1fr auto; align-content: start; align-items: center; gap: 0.25rem; padding: 0.8rem 1rem; border: 1px solid var(--rule); border-radius: var(--radius); background: #272018; text-align: start; white-space: normal; }
+.sites button {
+  display: grid;
+  grid-template-columns: 1fr auto;
+  align-content: start;
+  align-items: center;
+  gap: 0.25rem;
+  padding: 0.8rem 1rem;
+  border: 1px solid var(--rule);
+  border-radius: var(--radius);
+  background: #272018;
+  text-align: start;
+  white-space: normal;
+}
 .sites button:hover { border-color: var(--timber); }
 .sites b { font: 1.2rem var(--font-heading); }
 .sites small { grid-column: 1 / -1; color: var(--faded); }
@@ -93,7 +159,18 @@ dialog h2 { font: 500 1.5rem var(--font-heading); }
 .help ol { display: grid; gap: 0.5rem; padding-left: 1.25rem; }
 .help b { color: var(--timber); }
 
-.nudge { position: absolute; inset: 21% 0.5rem auto; width: fit-content; margin: 0 auto; padding: 0.35rem 0.9rem; border-radius: 1rem; background: var(--cream); color: var(--peat); font-size: clamp(0.8rem, 2vw, 1rem); pointer-events: none; }
+.nudge {
+  position: absolute;
+  inset: 21% 0.5rem auto;
+  width: fit-content;
+  margin: 0 auto;
+  padding: 0.35rem 0.9rem;
+  border-radius: 1rem;
+  background: var(--cream);
+  color: var(--peat);
+  font-size: clamp(0.8rem, 2vw, 1rem);
+  pointer-events: none;
+}
 
 /* On a phone, the bog and its buttons fill the first screen, and the notebook is below them. */
 @media (max-width: 56rem) {
@@ -103,14 +180,26 @@ dialog h2 { font: 500 1.5rem var(--font-heading); }
     min-height: 100svh;
   }
 
-  .dig > header { display: grid; grid-template-columns: 1fr auto; align-content: center; padding: 0 0.75rem; border: 0; }
+  .dig > header {
+    display: grid;
+    grid-template-columns: 1fr auto;
+    align-content: center;
+    padding: 0 0.75rem;
+    border: 0;
+  }
   .dig > aside { contain: none; border: 0; border-top: 1px solid var(--rule); }
   h1 { font-size: min(1.15rem, 4.7vw); }
   .place { margin: 0; font-size: 0.9rem; }
   .tally { grid-area: 1 / 2 / 3; gap: 0.4rem; margin: 0; padding: 0; border: 0; }
   .tally dd { font-size: 1.4rem; }
   .tally dt { font-size: 0.7rem; }
-  .bar { flex-direction: column; align-items: stretch; gap: 0.25rem; height: auto; padding: 0.5rem 0.75rem; }
+  .bar {
+    flex-direction: column;
+    align-items: stretch;
+    gap: 0.25rem;
+    height: auto;
+    padding: 0.5rem 0.75rem;
+  }
   .message { font-size: 1rem; }
   dialog { padding: 1rem; }
   .tools .primary { flex: 1; }
@@ -118,7 +207,9 @@ dialog h2 { font: 500 1.5rem var(--font-heading); }
 
 /* A phone on its side has no height to spare, so the bar goes beside the bog. */
 @media (max-width: 56rem) and (max-height: 30rem) and (orientation: landscape) {
-  .dig { grid-template: "field header" 7rem "field bar" calc(100svh - 7rem) "aside aside" auto / minmax(0, 1fr) 15rem; }
+  .dig {
+    grid-template: "field header" 7rem "field bar" calc(100svh - 7rem) "aside aside" auto / minmax(0, 1fr) 15rem;
+  }
   .dig > header { grid-template-columns: 1fr; }
   .tally { grid-area: auto; margin-top: 0.5rem; }
   .tools { flex-wrap: wrap; }
