@@ -33,7 +33,7 @@ The proofs are about calls that return. They don't rule out a panic, such as an 
 ### Only tested
 
 - Bogs have at least half the stumps that their site asks for, and a site and a number always make the same bog.
-- The grid's distances and angles, which the claims share with the code, agree with a map.
+- The grid's distances and angles, which the claims share with the code. One test measures whole roads again by trigonometry.
 - The real road can always be staked, and is always among the sketched lines.
 - Wood that the page calls road is road, and wood that it calls a stump is one. That's proved where the verdict comes from the ends of the grain or from a step, and only tested where it comes from bend and depth.
 - A bog can be crossed without guessing. Over 30 bogs at each site, skipping ahead saves more than one probe in seven.
@@ -44,7 +44,7 @@ Nothing tests how the sounds sound, or the reduced-motion mode.
 ## The code
 
 - site/src/rules has the game and its claims, with no vars or views. Start at road.stet, bog.stet and game.stet.
-- site/src/picture paints the canvas. Only timbers.stet is given the bog, and only when the dig is over.
+- site/src/picture paints the canvas. It isn't given the road or the stumps until the dig is over.
 - site/src has the state, in session.stet and saved.stet, and the views.
 
 Links and saved digs name a bog by its number, so changing how bogs are generated spoils them. A test in sites.tests is there to notice.

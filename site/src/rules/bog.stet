@@ -70,13 +70,4 @@ pub proof fn no_probe_exposes_a_timber(bog: Bog, index: Int, cell: Cell) {
   require 0 <= index < bog.road.timbers.size and bog.road.terms.is_bog(cell)
   require bog.road.timbers[index].leads_to(cell)
   claim bog.probe(cell) is some(found) and found.leads_to(bog.road.timbers[index].cell)
-
-  timbers = bog.road.timbers
-  if cell == timbers[index].behind() {
-    prove index > 0
-    prove timbers[index - 1].cell == cell
-  } else {
-    prove index + 1 < timbers.size
-    prove timbers[index + 1].cell == cell
-  }
 }

@@ -84,6 +84,8 @@ pub fn Game.step(edit self, heading: Heading) -> Footing {
 
   if @outcome() != :under_way { fail Refusal.over }
   cell = @notes.here().step(heading)
+
+  // It's enough to look at the next timber, since no other is one step forward.
   proof road.has_no_shortcut(@bog.road, @notes.trail.size - 1, heading, cell)
   if cell == @bog.road.timbers[@notes.trail.size].cell {
     @notes.trail.push(cell)
