@@ -11,6 +11,13 @@ test "there's a pale sky over dark moss" {
   expect 10 < tab.color_at(css("canvas"), 20.0, 400.0).b < 110
 }
 
+test "the page states the limits that this road keeps" {
+  set_time_limit(120s)
+  stated = open_sample().texts(css(".lore li"))
+  expect stated[0].ends_with("It turns 60° at most, and then runs straight for at least 3 cells.")
+  expect stated[1].ends_with("Its depth changes by 2 cm a cell at most.")
+}
+
 test "a probe gives depth and grain, and a second one there gives the same for nothing" {
   set_time_limit(120s)
   tab = open_sample()

@@ -1,4 +1,4 @@
-import test_tabs { BrowserTab, css, wait }
+import test_tabs { BrowserTab, TestColor, css, wait }
 import ./driver { click, drag, finish_from_first_bend, message, open_sample, walk }
 import ./picture/camera { Point, middle }
 import ./rules/helpers { at, sample_game }
@@ -6,12 +6,21 @@ import ./rules/hex { Cell }
 
 with test_tabs
 
-// Whether pale wood is painted on a cell, once the camera has drawn back.
-fn shows_plank(tab: BrowserTab, cell: Cell) -> Bool {
+// What's painted a little north of a cell's middle, once the camera has drawn back.
+fn color_from_afar(tab: BrowserTab, cell: Cell) -> TestColor {
   box = tab.bounding_box(css("#bog"))
   road = sample_game().bog.road.timbers.map(timber => timber.cell)
   pixel = camera.overlooking(road, box.width, box.height).project(middle(cell) + Point { y: 0.15 })
-  color = tab.color_at(css("#bog"), pixel.x, pixel.y)
+  tab.color_at(css("#bog"), pixel.x, pixel.y)
+}
+
+fn shows_stump(tab: BrowserTab, cell: Cell) -> Bool {
+  color = color_from_afar(tab, cell)
+  color.b > 100 and color.r - color.b < 35
+}
+
+fn shows_plank(tab: BrowserTab, cell: Cell) -> Bool {
+  color = color_from_afar(tab, cell)
   color.r > 190 and color.r - color.b > 80
 }
 
@@ -29,6 +38,15 @@ test "a dry crossing under par earns three stars and a find, and raises the road
   wait(3s)
   expect [at(1, 1), at(3, 5), at(7, 11)].all(cell => shows_plank(tab, cell))
   expect not [at(4, 4), at(5, 5), at(5, 3)].any(cell => shows_plank(tab, cell))
+  expect shows_stump(tab, at(5, 5)) and not shows_stump(tab, at(4, 4))
+
+  // The section now has all 20 timbers, from 127 cm to 119 cm on a scale from 100 to 140.
+  points = (tab.attribute(css(".profile polyline"), "points") else "").words().list()
+  expect points.size == 20 and points[0].starts_with("34") and points[19].starts_with("288")
+  expect points[0].contains(",84.") and points[19].contains(",67.")
+
+  tab.click("Bogs")
+  expect tab.count(css(".sites .earned")) == 3 and tab.count(css("tbody .earned")) == 3
 }
 
 test "losing both boots earns nothing, but still shows the road" {

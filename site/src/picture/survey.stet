@@ -40,10 +40,7 @@ pub fn paint(pen: Pen, stage: Stage, notes: Notes, verdicts: Map<Cell, Verdict>,
 
 fn paint_reach(pen: Pen, stage: Stage, notes: Notes) {
   pen.begin_path()
-  for cell in notes.here().within(notes.terms.reach) {
-    if notes.can_reach(cell) { brush.trace_line(pen, outline(stage, cell, 1.0)) }
-  }
-
+  for cell in notes.cells_in_reach() { brush.trace_line(pen, outline(stage, cell, 1.0)) }
   pen.fill_style = "rgb(120 118 70 / 0.3)"
   pen.fill()
   brush.stroke_path(pen, 1.0, "rgb(255 240 200 / 0.28)")

@@ -8,6 +8,9 @@ test "the rod reaches four cells, and not onto the shore" {
   expect game.probe(at(-1, 0)) fails Refusal.out_of_reach
   expect game.probes_used() == 1
 
+  // Of the 61 cells within four, five are level with the walker, and half of the rest are ashore.
+  expect game.notes.cells_in_reach().size == 33
+
   expect game.step(:north) == :firm
   expect game.probe(at(5, 5))?.depth == 126
 }

@@ -62,7 +62,7 @@ test "whatever the player does, the real road is among the lines, and no verdict
     }
 
     // Cells with wood are listed a second time, since they teach the most.
-    near = game.notes.here().within(4).filter(cell => game.notes.can_reach(cell))
+    near = game.notes.cells_in_reach()
     targets = near.filter(cell => game.bog.probe(cell) is not none) + near
     match act {
       :probe(choice) => _ = game.probe(targets[choice % targets.size])

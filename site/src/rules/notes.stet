@@ -21,6 +21,10 @@ pub fn Notes.here(self) -> Cell { @trail[@trail.size - 1] }
 
 pub fn Notes.can_reach(self, cell: Cell) -> Bool { @terms.can_reach(@here(), cell) }
 
+pub fn Notes.cells_in_reach(self) -> List<Cell> {
+  @here().within(@terms.reach).filter(cell => @can_reach(cell))
+}
+
 pub fn Notes.reading_at(self, cell: Cell) -> Reading? {
   @readings.first_where(reading => reading.cell == cell)
 }
