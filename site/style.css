@@ -202,6 +202,7 @@ dialog h2 { font: 500 1.5rem var(--font-heading); }
   }
   .message { font-size: 1rem; }
   dialog { padding: 1rem; }
+  .atlas :is(th, td) { padding-inline: 0.3rem; }
   .tools .primary { flex: 1; }
 }
 

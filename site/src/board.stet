@@ -48,6 +48,7 @@ fn paint(pen: Pen, tile: CanvasPattern) {
   }
 
   walker.paint(pen, scene, session.play.boots_left())
+  if not scene.is_raising() { survey.paint_depths(pen, scene, notes, session.verdicts) }
 }
 
 // Gives the canvas as many pixels as the screen has there, and has the pen count in CSS pixels.

@@ -32,8 +32,12 @@ pub fn paint(pen: Pen, stage: Stage, notes: Notes, verdicts: Map<Cell, Verdict>,
       paint_peat(pen, stage, reading.cell)
     }
   }
+}
 
-  for found in readings.filter_map(reading => reading.wood) {
+// These go on after the stakes and the walker, which would hide them on a small screen.
+pub fn paint_depths(pen: Pen, stage: Stage, notes: Notes, verdicts: Map<Cell, Verdict>) {
+  for found in notes.finds().filter(found => stage.shows_reading(found.cell)) {
+    if notes.holes.has(found.cell) { continue }
     paint_depth(pen, stage, found, verdicts[found.cell])
   }
 }
