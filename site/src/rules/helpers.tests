@@ -1,9 +1,18 @@
+import codec
+import sha256 { Sha256 }
 import ./game { Game }
 import ./hex { Cell }
-import ./sites { Dig }
+import ./sites { Dig, Site }
 
 pub fn at(nw: Int, ne: Int) -> Cell { Cell { nw, ne } }
 
 // This road goes three cells north, four north-east, eight north and four north-west to the shore.
 // Its stumps are at (5, 5), (7, 7), (13, 13) and (13, 17).
 pub fn sample_game() -> Game { Game(Dig { site: :moor, number: 542 }.bog()) }
+
+// A short digest of what `describe` says about each of a site's 9,999 bogs.
+pub fn fingerprint(site: Site, describe: fn(Dig) -> Text) -> Text {
+  var hash = Sha256()
+  for number in 1..=9999 { hash.add("{describe(Dig { site, number })}\n") }
+  codec.hex(hash.digest()[..8])
+}

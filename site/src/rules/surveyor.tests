@@ -1,3 +1,4 @@
+import ./helpers { fingerprint }
 import ./sites { Dig, Site }
 
 test "any bog can be crossed dry, with no guessing" (dig: Dig) {
@@ -21,4 +22,29 @@ fn timid_probes(take bog: Bog) -> Int {
 test "at every site, skipping ahead saves more than one probe in seven" (site: Site) {
   bogs = List.filled_by(30, i => Dig { site, number: i + 1 }.bog())
   expect bogs.sum(bog => cross(bog).probes_used()) * 7 < bogs.sum(bog => timid_probes(bog)) * 6
+}
+
+// A shared challenge quotes its par, and a finished dig's stars are worked out from it again. These
+// also show that the surveyor neither panics nor hangs in any bog that the page offers. There's a
+// test for each site so that they run side by side.
+fn par_fingerprint(site: Site) -> Text { fingerprint(site, dig => "{par(dig.bog())}") }
+
+test "no par has changed on the moor" {
+  set_time_limit(5m)
+  expect par_fingerprint(:moor) == "b6b28a2c7a7d7ed0"
+}
+
+test "no par has changed in the fen" {
+  set_time_limit(5m)
+  expect par_fingerprint(:fen) == "12bbd4404e4171be"
+}
+
+test "no par has changed on the moss" {
+  set_time_limit(5m)
+  expect par_fingerprint(:moss) == "f66f77c836a5e511"
+}
+
+test "no par has changed in the forest" {
+  set_time_limit(5m)
+  expect par_fingerprint(:forest) == "1fe28a00e6ee642c"
 }
