@@ -17,6 +17,7 @@ pub type Game { pub readonly bog: Bog, pub readonly notes: Notes }
   // The walker has followed the road from its start, without missing a timber.
   claim 1 <= @notes.trail.size <= @bog.road.timbers.size
   claim every i in 0..@notes.trail.size { @notes.trail[i] == @bog.road.timbers[i].cell }
+  claim @notes.is_across == (@notes.trail.size == @bog.road.timbers.size)
   // Every reading is true, and no cell has been charged for twice.
   claim every reading in @notes.readings {
     @notes.terms.is_bog(reading.cell) and reading.wood == @bog.probe(reading.cell)
@@ -27,10 +28,17 @@ pub type Game { pub readonly bog: Bog, pub readonly notes: Notes }
   // Nobody has sunk where there's road.
   claim every hole in @notes.holes { not @bog.road.has(hole) }
   claim @notes.holes.size <= boots
+  // Nobody gets across barefoot, which is how a score tells that they crossed.
+  claim not (@notes.is_across and @notes.holes.size == boots)
 
 pub fn Game.new(take bog: Bog) -> Game {
+  claim identical(result.bog, bog)
+  claim result.notes.trail == [hex.origin] and result.notes.holes.is_empty()
+  claim result.notes.readings.size == 1 and result.notes.readings[0].cell == hex.origin
+
   landing = Reading { cell: hex.origin, wood: bog.probe(hex.origin) }
-  notes = Notes { terms: bog.road.terms, trail: [hex.origin], readings: [landing] }
+  is_across = bog.road.timbers.size == 1
+  notes = Notes { terms: bog.road.terms, trail: [hex.origin], readings: [landing], is_across }
   Game { bog, notes }
 }
 
@@ -39,6 +47,9 @@ pub fn Game.probes_used(self) -> Int { @notes.readings.size - 1 }
 pub fn Game.boots_left(self) -> Int { boots - @notes.holes.size }
 
 pub fn Game.outcome(self) -> Outcome {
+  claim (result == :crossed) == @notes.is_across
+  claim (result == :bogged) == (@notes.holes.size == boots)
+
   if @notes.trail.size == @bog.road.timbers.size { return :crossed }
   if @boots_left() == 0 { :bogged } else { :under_way }
 }
@@ -72,14 +83,21 @@ pub fn Game.probe(edit self, cell: Cell) -> Wood? {
 // Takes one step. Only the road bears weight, and a walker who sinks scrambles back.
 pub fn Game.step(edit self, heading: Heading) -> Footing {
   claim succeeds == (old @outcome() == :under_way)
+  claim if fails { identical(self, old self) }
   claim identical(@bog, old @bog) and identical(@notes.readings, old @notes.readings)
   claim if succeeds {
     (result == :firm) == @bog.road.has((old @notes.here()).step(heading))
   }
 
-  claim if succeeds {
-    @notes.trail.size == old @notes.trail.size + (if result == :firm { 1 } else { 0 })
-      and @notes.holes.size == old @notes.holes.size + (if result == :sank { 1 } else { 0 })
+  // The cell that was stepped on joins the trail or the holes, and all that was there stays.
+  claim if succeeds and result == :firm {
+    @notes.trail == old @notes.trail + [(old @notes.here()).step(heading)]
+      and @notes.holes == old @notes.holes
+  }
+
+  claim if succeeds and result == :sank {
+    @notes.holes == old @notes.holes + [(old @notes.here()).step(heading)]
+      and @notes.trail == old @notes.trail
   }
 
   if @outcome() != :under_way { fail Refusal.over }

@@ -1,3 +1,4 @@
+import random
 import ./helpers { at, sample_game }
 import ./sites { Dig }
 
@@ -31,6 +32,7 @@ test "two false steps end the attempt" {
   expect game.notes.here() == hex.origin and game.outcome() == :under_way
   expect game.step(:north_east) == :sank
   expect game.outcome() == :bogged
+  expect game.notes.holes == [at(1, 0), at(0, 1)] and not game.notes.is_across
   expect game.step(:north) fails Refusal.over
   expect game.probe(hex.origin) fails Refusal.over
 }
@@ -39,6 +41,12 @@ test "following the road crosses any bog" (dig: Dig) {
   var game = Game(dig.bog())
   for timber in dig.bog().road.timbers[1..] { expect game.step(timber.grain.into) == :firm }
   expect game.outcome() == :crossed and game.boots_left() == 2
+}
+
+test "a road of one timber is crossed from the start, and the notes say so" {
+  var rng = random.new(1)
+  game = Game(Bog(road.lay(road.Terms { last_row: 1, reach: 1, straights: 1 }, edit rng)))
+  expect game.outcome() == :crossed and game.notes.is_across
 }
 
 test "wood is in doubt until an end of its grain is known" {
