@@ -24,7 +24,7 @@ pub var scene = Stage {}
 pub live par = surveyor.par(@dig.bog())
 pub live verdicts = lines.verdicts(@play.notes)
 pub live stakes = @plan.stakes(@play.notes.here())
-pub live result = if @play.outcome() == :under_way { none } else { some(score.of(@play, @par)) }
+pub live result = score.of(@play, @par)
 pub live can_act = @play.outcome() == :under_way and not @is_walking
 
 task follow_address {

@@ -11,8 +11,16 @@ pub table Star | label: Str {
   thrifty      | "Cross in par or better"
 }
 
-pub fn of(finished: Game, par: Int) -> Score {
-  Score { probes: finished.probes_used(), par, boots_left: finished.boots_left() }
+pub fn of(played: Game, par: Int) -> Score? {
+  claim (result is none) == (played.outcome() == :under_way)
+  claim if result is some(score) {
+    score.earns(:crossed) == played.notes.is_across
+      and score.earns(:dry) == (played.notes.is_across and played.notes.holes.is_empty())
+      and score.earns(:thrifty) == (played.notes.is_across and played.probes_used() <= par)
+  }
+
+  if played.outcome() == :under_way { return none }
+  Score { probes: played.probes_used(), par, boots_left: played.boots_left() }
 }
 
 pub fn Score.earns(self, star: Star) -> Bool {
