@@ -25,8 +25,9 @@ pub type Game { pub readonly bog: Bog, pub readonly notes: Notes }
   claim every later in 0..@notes.readings.size {
     every earlier in 0..later { @notes.readings[earlier].cell != @notes.readings[later].cell }
   }
-  // Nobody has sunk where there's road.
+  // Nobody has sunk where there's road, or where it runs out onto the far shore.
   claim every hole in @notes.holes { not @bog.road.has(hole) }
+  claim not @notes.holes.has(@bog.road.landfall())
   claim @notes.holes.size <= boots
   // Nobody gets across barefoot, which is how a score tells that they crossed.
   claim not (@notes.is_across and @notes.holes.size == boots)
@@ -120,4 +121,16 @@ pub proof fn verdicts_are_true(game: Game, found: Wood) {
   require game.bog.probe(found.cell) == found
   claim if game.notes.verdict(found) == :timber { game.bog.road.has(found.cell) }
   claim if game.notes.verdict(found) == :stump { not game.bog.road.has(found.cell) }
+}
+
+// A reading that was taken on the road is of the timber there, which is never called a stump.
+pub proof fn notes_know_a_timber(game: Game, index: Int) {
+  require 0 <= index < game.bog.road.timbers.size
+
+  spec timber = game.bog.road.timbers[index]
+  claim if game.notes.reading_at(timber.cell) is some(reading) { reading.wood == timber }
+  claim game.notes.verdict(timber) != :stump and not game.notes.holes.has(timber.cell)
+
+  prove game.bog.probe(timber.cell) == timber
+  verdicts_are_true(game, timber)
 }

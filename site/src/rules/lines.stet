@@ -1,4 +1,6 @@
 // The lines that the road could still take from the walker's feet, as far as the rod reaches.
+// The code here is given only the notes, so each claim is about every game that has those notes.
+import ./game { Game, notes_know_a_timber }
 import ./hex { Cell, Heading }
 import ./notes { Notes, Verdict }
 import ./road
@@ -14,10 +16,39 @@ pub data Piece { cell: Cell, grain: Grain }
 // Its first piece is underfoot. The weights of two lines say how likely each is beside the other.
 pub data Line { pieces: List<Piece>, weight: F64 }
 
+// Whether the line is the real road, for `count` cells from the one underfoot or else to the shore.
+pub spec fn Line.is_real(self, game: Game, count: Int) -> Bool {
+  (timbers, underfoot) = (game.bog.road.timbers, game.notes.trail.size - 1)
+  @pieces.size == min(count, timbers.size - underfoot) and every i in 0..@pieces.size {
+    @pieces[i].cell == timbers[underfoot + i].cell
+      and @pieces[i].grain == timbers[underfoot + i].grain
+  }
+}
+
+spec fn Line.is_right_so_far(self, game: Game, notes: Notes) -> Bool {
+  game.notes == notes and @is_real(game, @pieces.size)
+}
+
 pub fn possible(notes: Notes) -> List<Line> {
+  // The real road is always among them.
+  claim every game: Game {
+    if game.notes == notes and not notes.is_across {
+      any line in result { line.is_real(game, notes.terms.reach + 1) }
+    }
+  }
+
   if notes.is_across { return [] }
   var lines: List<Line> = [Line { pieces: [], weight: 1.0 }]
-  for _ in 0..=notes.terms.reach { lines = lines.flat_map(line => line.continuations(notes)) }
+  for count in 0..notes.terms.reach + 1 {
+    invariant every game: Game {
+      if game.notes == notes {
+        any line in lines { line.is_real(game, count) }
+      }
+    }
+
+    lines = lines.flat_map(line => line.continuations(notes))
+  }
+
   lines.filter(
     line => line.pieces.size > 1 and line.is_steady(notes) and line.misses_no_timber(notes)
   )
@@ -35,13 +66,47 @@ fn Line.next_cell(self, notes: Notes) -> Cell {
 
 // The ways to add one more piece that agree with what's known about its cell.
 fn Line.continuations(self, notes: Notes) -> List<Line> {
+  claim every game: Game {
+    if @is_right_so_far(game, notes) {
+      any longer in result { longer.is_real(game, @pieces.size + 1) }
+    }
+  }
+
   cell = @next_cell(notes)
   if not notes.terms.is_bog(cell) { return [self] }
 
   steps = notes.headings() + @pieces.map(piece => piece.grain.out)
   outs = Heading.all.filter(out => route.may_follow(steps, out, notes.terms.straights))
   pieces = outs.map(out => Piece { cell, grain: Grain { into: steps[steps.size - 1], out } })
-  pieces.filter(piece => piece.fits(notes)).map(piece => {
+  prove every game: Game {
+    if @is_right_so_far(game, notes) {
+      steps.size <= game.bog.road.timbers.size
+        and cell == game.bog.road.timbers[steps.size - 1].cell
+    }
+  }
+
+  prove every game: Game {
+    if @is_right_so_far(game, notes) { game.bog.road.sets_out(steps) }
+  }
+
+  prove every game: Game {
+    if @is_right_so_far(game, notes) { outs.has(game.bog.road.timbers[steps.size - 1].grain.out) }
+  }
+
+  prove every game: Game {
+    if @is_right_so_far(game, notes) {
+      pieces.has(Piece { cell, grain: game.bog.road.timbers[steps.size - 1].grain })
+    }
+  }
+
+  fitting = pieces.filter(piece => piece.fits(notes))
+  prove every game: Game {
+    if @is_right_so_far(game, notes) {
+      fitting.has(Piece { cell, grain: game.bog.road.timbers[steps.size - 1].grain })
+    }
+  }
+
+  fitting.map(piece => {
     support = if notes.wood_at(cell) is none { 1.0 } else { odds_against_a_stump }
     Line { pieces: @pieces + [piece], weight: @weight * chance(piece.grain, outs.size) * support }
   })
@@ -55,6 +120,18 @@ fn chance(grain: Grain, choices: Int) -> F64 {
 }
 
 fn Piece.fits(self, notes: Notes) -> Bool {
+  claim every game: Game {
+    every timber in game.bog.road.timbers {
+      if game.notes == notes and timber.cell == @cell and timber.grain == @grain { result }
+    }
+  }
+
+  prove every game: Game {
+    every index, timber in game.bog.road.timbers { is_uncontradicted(timber, game.notes) }
+  } by {
+    nothing_contradicts_a_timber(game, index)
+  }
+
   if notes.wood_at(@cell) is some(found) and found.grain != @grain { return false }
   ahead = @cell.step(@grain.out)
   if notes.holes.has(ahead) { return false }
@@ -64,10 +141,40 @@ fn Piece.fits(self, notes: Notes) -> Bool {
 
 // Whether the depths that are known along the trail and the line change slowly enough.
 fn Line.is_steady(self, notes: Notes) -> Bool {
+  claim every game: Game {
+    if @is_right_so_far(game, notes) { result }
+  }
+
   var last_known: (Int, Int)? = none
   for index, cell in notes.trail + @pieces[1..].map(piece => piece.cell) {
+    invariant every game: Game {
+      if @is_right_so_far(game, notes) and last_known is some((earlier, depth)) {
+        0 <= earlier < index and depth == game.bog.road.timbers[earlier].depth
+      }
+    }
+
     found = notes.wood_at(cell) else continue
+    prove every game: Game {
+      if @is_right_so_far(game, notes) {
+        index < game.bog.road.timbers.size and cell == game.bog.road.timbers[index].cell
+      }
+    }
+
+    prove every game: Game {
+      if @is_right_so_far(game, notes) { found == game.bog.road.timbers[index] }
+    } by {
+      notes_know_a_timber(game, index)
+    }
+
     if last_known is some((earlier, depth)) {
+      prove every game: Game {
+        if @is_right_so_far(game, notes) {
+          (found.depth - depth).abs() <= road.most_drift * (index - earlier)
+        }
+      } by {
+        road.drift_adds_up(game.bog.road, earlier, index)
+      }
+
       if (found.depth - depth).abs() > road.most_drift * (index - earlier) { return false }
     }
 
@@ -78,11 +185,19 @@ fn Line.is_steady(self, notes: Notes) -> Bool {
 }
 
 fn Line.misses_no_timber(self, notes: Notes) -> Bool {
+  claim every game: Game {
+    if @is_right_so_far(game, notes) { result }
+  }
+
   notes.finds().all(found => notes.verdict(found) != :timber or @has_room_for(found.cell, notes))
 }
 
 // Whether the cell has been walked already, is on the line, or could be still to come.
 fn Line.has_room_for(self, cell: Cell, notes: Notes) -> Bool {
+  claim every game: Game {
+    if @is_right_so_far(game, notes) and game.bog.road.has(cell) { result }
+  }
+
   next = @next_cell(notes)
   notes.trail.has(cell)
     or @grain_at(cell) is not none
@@ -99,4 +214,23 @@ fn judge(found: Wood, notes: Notes, open: [Line]) -> Verdict {
   if notes.verdict(found) != :unsure { return notes.verdict(found) }
   if not open.any(line => line.has_room_for(found.cell, notes)) { return :stump }
   if open.all(line => line.grain_at(found.cell) is not none) { :timber } else { :unsure }
+}
+
+// Whether all that's known of the timber's cell, and of the one ahead, agrees with it.
+spec fn is_uncontradicted(timber: Wood, notes: Notes) -> Bool {
+  (if notes.wood_at(timber.cell) is some(found) { found == timber })
+    and not notes.holes.has(timber.ahead())
+    and if notes.reading_at(timber.ahead()) is some(reading) {
+      reading.wood is some(next)
+        and next.grain.into == timber.grain.out
+        and notes.verdict(next) != :stump
+    }
+}
+
+proof fn nothing_contradicts_a_timber(game: Game, index: Int) {
+  require 0 <= index < game.bog.road.timbers.size
+  claim is_uncontradicted(game.bog.road.timbers[index], game.notes)
+
+  notes_know_a_timber(game, index)
+  if index + 1 < game.bog.road.timbers.size { notes_know_a_timber(game, index + 1) }
 }

@@ -1,6 +1,6 @@
 // All that the player knows about a bog. Hints are worked out from this alone, so they can't peek.
 import ./hex { Cell, Heading }
-import ./road { Terms }
+import ./road { Road, Terms }
 import ./wood { Wood }
 
 // What one probe found, where none is bare peat.
@@ -36,6 +36,11 @@ pub fn Notes.finds(self) -> List<Wood> { @readings.filter_map(reading => reading
 
 // The heading by which each cell of the trail was entered.
 pub fn Notes.headings(self) -> List<Heading> {
+  claim result.size == @trail.size
+  claim every real: Road {
+    if real.starts_along(@trail) { real.sets_out(result) }
+  }
+
   List.filled_by(@trail.size, i => {
     if i == 0 { return Heading.north }
     @trail[i - 1].heading_to(@trail[i]) else panic("a trail only goes forward")

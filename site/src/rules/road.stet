@@ -58,7 +58,7 @@ spec fn never_doubles_back(timbers: [Wood]) -> Bool {
 
 pub type Road { pub readonly terms: Terms, pub readonly timbers: List<Wood> }
   // It starts at the near shore, stays in the bog, and runs out onto the far shore.
-  claim @timbers.size > 0 and @timbers[0].cell == hex.origin
+  claim @timbers.size > 0 and @timbers[0].cell == hex.origin and @timbers[0].grain.into == :north
   claim every timber in @timbers { @terms.is_bog(timber.cell) }
   claim @timbers[@timbers.size - 1].ahead().row() > @terms.last_row
   // It's one unbroken chain, at a steady depth.
@@ -77,6 +77,7 @@ pub fn lay(terms: Terms, edit rng: Rng) -> Road {
   while terms.is_bog(last.ahead()) {
     // What's laid so far keeps every rule of a Road, except that it hasn't reached the far shore.
     invariant timbers.size > 0 and timbers[0].cell == hex.origin
+    invariant timbers[0].grain.into == :north
     invariant last == timbers[timbers.size - 1]
     invariant every timber in timbers { terms.is_bog(timber.cell) and timber.grain.is_gentle() }
     invariant every i in 1..timbers.size { follows(timbers[i - 1], timbers[i]) }
@@ -106,8 +107,30 @@ pub fn turn(heading: Heading, edit rng: Rng) -> Heading {
 
 pub fn Road.has(self, cell: Cell) -> Bool { @timbers.any(timber => timber.cell == cell) }
 
+// The cell of the far shore that the last timber leads to.
+pub spec fn Road.landfall(self) -> Cell { @timbers[@timbers.size - 1].ahead() }
+
 // The only road that's one step forward from a timber is the next timber.
 pub proof fn has_no_shortcut(road: Road, index: Int, heading: Heading, cell: Cell) {
   require 0 <= index < road.timbers.size - 1 and cell == road.timbers[index].cell.step(heading)
   claim road.has(cell) == (cell == road.timbers[index + 1].cell)
+  claim cell != road.landfall()
+}
+
+// Over any stretch of road, the depth changes by no more than each cell allows.
+pub proof fn drift_adds_up(road: Road, earlier: Int, later: Int) {
+  require 0 <= earlier <= later < road.timbers.size
+  claim (road.timbers[later].depth - road.timbers[earlier].depth).abs()
+    <= most_drift * (later - earlier)
+}
+
+// Whether these are the road's first cells.
+pub spec fn Road.starts_along(self, cells: [Cell]) -> Bool {
+  1 <= cells.size <= @timbers.size and every i in 0..cells.size { cells[i] == @timbers[i].cell }
+}
+
+// Whether these are the headings by which the road enters its first cells.
+pub spec fn Road.sets_out(self, steps: [Heading]) -> Bool {
+  1 <= steps.size <= @timbers.size
+    and every i in 0..steps.size { steps[i] == @timbers[i].grain.into }
 }

@@ -1,6 +1,7 @@
 // The way that the player has staked out, and hasn't walked yet.
 import ./hex { Cell, Heading }
 import ./notes { Notes }
+import ./road { Road }
 import ./wood { Grain }
 
 // It's kept as steps from where the walker stands, so it can't have a gap.
@@ -35,6 +36,13 @@ pub fn Route.end_at(edit self, cell: Cell, notes: Notes) {
 
 // Whether a road that has taken these steps could take `next`.
 pub fn may_follow(steps: [Heading], next: Heading, straights: Size) -> Bool {
+  // It never refuses the way that a real road goes on.
+  claim every real: Road {
+    if real.sets_out(steps) and real.terms.straights == straights {
+      result or next != real.timbers[steps.size - 1].grain.out
+    }
+  }
+
   last = steps.last() else return true
   if next == last { return true }
   Grain { into: last, out: next }.is_gentle()
