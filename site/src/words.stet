@@ -40,6 +40,15 @@ fn grain(of: Grain) -> Text {
 }
 
 pub fn reading(struck: Wood?, notes: Notes) -> Text {
+  // A player risks a boot on these words.
+  claim every game: Game {
+    if game.notes == notes and struck is some(found) {
+      not result.ends_with(
+        if game.bog.road.has(found.cell) { "It's a stump." } else { "It's the road." }
+      )
+    }
+  }
+
   found = struck else return "Soft peat all the way down."
   verdict = match lines.verdicts(notes)[found.cell] {
     :timber => "It's the road."

@@ -1,7 +1,7 @@
 // One attempt to cross one bog.
 import ./bog { Bog }
 import ./hex { Cell, Heading }
-import ./notes { Notes, Reading }
+import ./notes { Notes, Reading, Verdict }
 import ./road
 import ./wood { Wood }
 
@@ -113,6 +113,14 @@ pub fn Game.step(edit self, heading: Heading) -> Footing {
   } else {
     @notes.holes.push(cell)
     :sank
+  }
+}
+
+pub spec fn Game.bears_out(self, verdict: Verdict, cell: Cell) -> Bool {
+  match verdict {
+    :timber => @bog.road.has(cell)
+    :stump => not @bog.road.has(cell) and @bog.stumps.any(stump => stump.cell == cell)
+    :unsure => true
   }
 }
 

@@ -1,6 +1,6 @@
 // The lines that the road could still take from the walker's feet, as far as the rod reaches.
 // The code here is given only the notes, so each claim is about every game that has those notes.
-import ./game { Game, notes_know_a_timber }
+import ./game { Game, notes_know_a_timber, verdicts_are_true }
 import ./hex { Cell, Heading }
 import ./notes { Notes, Verdict }
 import ./road
@@ -25,6 +25,10 @@ pub spec fn Line.is_real(self, game: Game, count: Int) -> Bool {
   }
 }
 
+pub spec fn has_the_road(open: [Line], game: Game) -> Bool {
+  any line in open { line.is_real(game, game.notes.terms.reach + 1) }
+}
+
 spec fn Line.is_right_so_far(self, game: Game, notes: Notes) -> Bool {
   game.notes == notes and @is_real(game, @pieces.size)
 }
@@ -32,9 +36,7 @@ spec fn Line.is_right_so_far(self, game: Game, notes: Notes) -> Bool {
 pub fn possible(notes: Notes) -> List<Line> {
   // The real road is always among them.
   claim every game: Game {
-    if game.notes == notes and not notes.is_across {
-      any line in result { line.is_real(game, notes.terms.reach + 1) }
-    }
+    if game.notes == notes and not notes.is_across { has_the_road(result, game) }
   }
 
   if notes.is_across { return [] }
@@ -206,14 +208,44 @@ fn Line.has_room_for(self, cell: Cell, notes: Notes) -> Bool {
 
 // A verdict on each find. Where its ends leave a doubt, the rules of bend and depth may not.
 pub fn verdicts(notes: Notes) -> Map<Cell, Verdict> {
+  claim every game: Game {
+    every cell, verdict in result { if game.notes == notes { game.bears_out(verdict, cell) } }
+  }
+
+  // Every find has one, and it's in no doubt once an end of its grain has been probed.
+  claim every found in notes.finds() { result.has(found.cell) }
+  claim every game: Game {
+    every found in notes.finds() {
+      if game.notes == notes and notes.readings.any(end => found.leads_to(end.cell)) {
+        result.get(found.cell) != :unsure
+      }
+    }
+  }
+
   open = possible(notes)
   Map.of(notes.finds(), found => (found.cell, judge(found, notes, open)))
 }
 
 fn judge(found: Wood, notes: Notes, open: [Line]) -> Verdict {
-  if notes.verdict(found) != :unsure { return notes.verdict(found) }
+  claim every game: Game {
+    if game.notes == notes and game.bog.probe(found.cell) == found and (if notes.is_across { open.is_empty() } else { has_the_road(open, game) }) {
+      game.bears_out(result, found.cell)
+    }
+  }
+
+  by_ends = notes.verdict(found)
+  if by_ends != :unsure {
+    prove every game: Game {
+      if game.notes == notes and game.bog.probe(found.cell) == found { game.bears_out(by_ends, found.cell) }
+    } by { verdicts_are_true(game, found) }
+    return by_ends
+  }
+
   if not open.any(line => line.has_room_for(found.cell, notes)) { return :stump }
-  if open.all(line => line.grain_at(found.cell) is not none) { :timber } else { :unsure }
+  if not open.all(line => line.grain_at(found.cell) is not none) { return :unsure }
+  prove every line in open { any piece in line.pieces { piece.cell == found.cell } }
+  prove every game: Game { if has_the_road(open, game) { game.bog.road.has(found.cell) } }
+  :timber
 }
 
 // Whether all that's known of the timber's cell, and of the one ahead, agrees with it.
