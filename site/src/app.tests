@@ -72,6 +72,15 @@ test "the sketch is gold only where the road is certain, and can be put away for
   expect not tab.is_checked("Sketch where it could run")
 }
 
+test "the gold stops in the middle of a cell where the road could go more than one way" {
+  set_time_limit(120s)
+  tab = open_sample()
+  expect color(tab, at(1, 1), 0.0, -0.3) == "#f0b84f"
+  for (east, north) in [(0.0, 0.3), (0.29, 0.17), (-0.29, 0.17), (0.0, 0.7)] {
+    expect color(tab, at(1, 1), east, north) != "#f0b84f"
+  }
+}
+
 test "sound stays muted after a reload" {
   set_time_limit(120s)
   tab = open_sample()

@@ -15,17 +15,15 @@ pub fn paint(pen: Pen, stage: Stage, open: [Line]) {
       oval(pen, at, 0.7 + size * 0.012, 0.7 + size * 0.012, "rgb(255 240 205 / 0.75)")
     }
 
-    sure = sure_part(piece, open).map(ground => stage.spot(ground))
+    sure = gold_thread(piece, open).map(ground => stage.spot(ground))
     brush.line(pen, sure, size * 0.07, "#f0b84f")
   }
 }
 
-// A piece is sure as far as its cell's middle if every line comes into that cell the same way.
-fn sure_part(piece: Piece, open: [Line]) -> List<Point> {
-  if open.all(line => line.pieces.has(piece)) {
-    return List.filled_by(7, i => along(piece.cell, piece.grain, F64(i) / 6.0))
+fn gold_thread(piece: Piece, open: [Line]) -> List<Point> {
+  match lines.sure_part(piece, open) {
+    :whole => List.filled_by(7, i => along(piece.cell, piece.grain, F64(i) / 6.0))
+    :up_to_middle => [along(piece.cell, piece.grain, 0.0), middle(piece.cell)]
+    :nothing => []
   }
-
-  if open.any(line => line.grain_at(piece.cell)?.into != piece.grain.into) { return [] }
-  [along(piece.cell, piece.grain, 0.0), middle(piece.cell)]
 }

@@ -206,6 +206,26 @@ fn Line.has_room_for(self, cell: Cell, notes: Notes) -> Bool {
     or (cell.nw >= next.nw and cell.ne >= next.ne)
 }
 
+// How much of a piece is certainly road, and so is drawn in gold.
+pub type SurePart = whole | up_to_middle | nothing
+
+// A piece is sure as far as its cell's middle if every line comes into that cell the same way.
+pub fn sure_part(piece: Piece, open: [Line]) -> SurePart {
+  claim every game: Game {
+    if has_the_road(open, game) and result != :nothing {
+      any timber in game.bog.road.timbers {
+        timber.cell == piece.cell
+          and timber.grain.into == piece.grain.into
+          and (result == :up_to_middle or timber.grain.out == piece.grain.out)
+      }
+    }
+  }
+
+  if open.all(line => line.pieces.has(piece)) { return :whole }
+  if open.any(line => line.grain_at(piece.cell)?.into != piece.grain.into) { return :nothing }
+  :up_to_middle
+}
+
 // A verdict on each find. Where its ends leave a doubt, the rules of bend and depth may not.
 pub fn verdicts(notes: Notes) -> Map<Cell, Verdict> {
   claim every game: Game {
