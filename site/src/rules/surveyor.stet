@@ -11,6 +11,12 @@ const allowance = 1
 type Advice = probe(Cell) | step(Heading)
 
 fn advise(notes: Notes) -> Advice {
+  claim every game: Game {
+    if game.notes == notes and result is :step(heading) {
+      game.bog.road.has(notes.here().step(heading))
+    }
+  }
+
   open = lines.possible(notes)
   heading = open[0].pieces[0].grain.out
   if open.all(line => line.pieces[0].grain.out == heading) { return :step(heading) }
@@ -32,8 +38,13 @@ fn doubt_left(open: [Line], cell: Cell) -> F64 {
 }
 
 fn cross(take bog: Bog) -> Game {
+  // So par can always be made, with both boots.
+  claim identical(result.bog, old bog) and result.notes.is_across and result.notes.holes.is_empty()
+
   var game = Game(bog)
   while game.outcome() == :under_way {
+    invariant identical(game.bog, old bog) and game.notes.holes.is_empty()
+
     match advise(game.notes) {
       :probe(cell) => _ = game.probe(cell) catch _ { panic("her lines are within reach") }
       :step(heading) => _ = game.step(heading) catch _ { panic("the game is under way") }
