@@ -43,8 +43,40 @@ pub fn Cell.step_back(self, heading: Heading) -> Cell {
 
 // The fewest steps between two cells, in any of the six directions.
 pub fn Cell.distance_to(self, other: Cell) -> Int {
+  claim result == fewest_steps(self, other)
+
   (nw, ne) = (other.nw - @nw, other.ne - @ne)
   max(max(nw.abs(), ne.abs()), (nw - ne).abs())
+}
+
+// A cell touches the ones above and below it, and those half a cell up or down in the next columns.
+spec fn are_touching(a: Cell, b: Cell) -> Bool {
+  (columns, rows) = ((b.ne - b.nw) - (a.ne - a.nw), (b.ne + b.nw) - (a.ne + a.nw))
+  (columns == 0 and rows.abs() == 2) or (columns.abs() == 1 and rows.abs() == 1)
+}
+
+spec fn fewest_steps(from: Cell, to: Cell) -> Int {
+  (nw, ne) = (to.nw - from.nw, to.ne - from.ne)
+  if (nw < 0) == (ne < 0) { max(nw.abs(), ne.abs()) } else { nw.abs() + ne.abs() }
+}
+
+// Every claim about reach rests on that count, so this checks it against the ground. No step to a
+// touching cell gains more than one, and some step always gains one.
+pub proof fn no_way_is_shorter(from: Cell, to: Cell) {
+  claim fewest_steps(from, to) >= 0 and (fewest_steps(from, to) == 0) == (from == to)
+  claim every next: Cell {
+    if are_touching(from, next) { fewest_steps(next, to) >= fewest_steps(from, to) - 1 }
+  }
+
+  claim from == to or any next: Cell {
+    are_touching(from, next) and fewest_steps(next, to) == fewest_steps(from, to) - 1
+  }
+
+  if from != to {
+    spec (nw, ne) = ((to.nw - from.nw).clamp(-1, 1), (to.ne - from.ne).clamp(-1, 1))
+    spec nearer = Cell { nw: from.nw + nw, ne: from.ne + (if ne == -nw { 0 } else { ne }) }
+    prove are_touching(from, nearer) and fewest_steps(nearer, to) == fewest_steps(from, to) - 1
+  }
 }
 
 // Every cell up to `radius` steps away, including this one.
