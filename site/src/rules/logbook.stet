@@ -21,6 +21,11 @@ pub data Logbook { entries: List<Entry> = [] }
 pub Logbook is Json
 
 pub fn Logbook.write(edit self, take entry: Entry) {
+  claim @moves_in((old entry).dig) == (old entry).moves
+  claim every dig: Dig {
+    dig == (old entry).dig or @moves_in(dig) == (old self).moves_in(dig)
+  }
+
   @entries.retain(other => other.dig != entry.dig)
   @entries.insert(0, entry)
 }
@@ -45,10 +50,33 @@ pub fn Logbook.untouched(self, site: Site, number: Size) -> Dig {
   Dig { site, number: 1 }
 }
 
+// These two are only for `played`. Their results are optional because a recursive spec can only
+// call code that has some result even where it would panic.
+fn after(take game: Game, move: Move) -> Game? {
+  match move {
+    :probe(nw, ne) => _ = game.probe(Cell { nw, ne }) catch _ { return game }
+    :step(heading) => _ = game.step(heading) catch _ { return game }
+  }
+
+  game
+}
+
+fn opening(dig: Dig) -> Game? { Game(dig.bog()) }
+
+// The game that comes of making these moves in turn.
+pub spec fn played(dig: Dig, moves: [Move]) -> Game? {
+  last = moves.last() else return opening(dig)
+  after(try played(dig, moves[..moves.size - 1]), last)
+}
+
 // A move that the rules refuse is left out.
 pub fn replay(dig: Dig, moves: [Move]) -> Game {
+  claim played(dig, moves) == result
+
   var game = Game(dig.bog())
-  for move in moves {
+  for done, move in moves {
+    invariant played(dig, moves[..done]) == game
+
     match move {
       :probe(nw, ne) => _ = game.probe(Cell { nw, ne }) catch _ { continue }
       :step(heading) => _ = game.step(heading) catch _ { continue }

@@ -25,3 +25,54 @@ test "a new bog is never one that's been dug" {
 test "any saved moves can be replayed" (dig: Dig, moves: List<Move>) {
   expect replay(dig, moves).probes_used() <= moves.count(move => move is :probe(_, _))
 }
+
+type Offset = Int where -5 <= it <= 5
+
+// Unlike moves drawn at random, these mostly land in reach and on the road.
+type Whim = probe_nearby(nw: Offset, ne: Offset) | follow_road(u8) | step(Heading)
+
+// A dig by the rules in README.md, which shares no code with Game.
+data PlainDig { walked: Int = 1, probed: List<Cell> = [hex.origin], holes: List<Cell> = [] }
+
+fn PlainDig.apply(edit self, move: Move, road: [Cell], last_row: Int) {
+  if @walked == road.size or @holes.size == 2 { return }
+  here = road[@walked - 1]
+  match move {
+    :probe(nw, ne) => {
+      cell = Cell { nw, ne }
+      is_in_reach = 0 <= nw + ne <= last_row and here.distance_to(cell) <= 4
+      if is_in_reach and not @probed.has(cell) { @probed.push(cell) }
+    }
+    :step(heading) => {
+      cell = here.step(heading)
+      if road.has(cell) { @walked += 1 } else { @holes.push(cell) }
+    }
+  }
+}
+
+test "a replay makes every move that the rules allow, and no other" (dig: Dig, whims: List<Whim>) {
+  timbers = dig.bog().road.timbers
+  road = timbers.map(timber => timber.cell)
+  var model = PlainDig {}, moves = List<Move>()
+  for whim in whims {
+    here = road[model.walked - 1]
+    more: List<Move> = match whim {
+      :probe_nearby(nw, ne) => [:probe(here.nw + nw, here.ne + ne)]
+      :follow_road(count) =>
+        timbers[model.walked..].first_items(count % 16).map(timber => Move.step(timber.grain.into))
+      :step(heading) => [:step(heading)]
+    }
+
+    for move in more { model.apply(move, road, dig.site.terms.last_row) }
+    moves += more
+  }
+
+  notes = replay(dig, moves).notes
+  expect notes.trail == road[..model.walked] and notes.holes == model.holes
+  expect notes.readings.map(reading => reading.cell) == model.probed
+  expect notes.is_across == (model.walked == road.size)
+}
+
+test "a logbook reads back from its JSON" (book: Logbook) {
+  expect json.decode<Logbook>(json.encode(book)) == book
+}
