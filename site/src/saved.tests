@@ -54,3 +54,21 @@ test "the game goes on if what's saved is damaged, or nothing more can be saved"
   click(tab, at(1, 1))
   expect tally(tab) == "3 8 2"
 }
+
+// This is what people's browsers hold, so it's written out and not made by today's code.
+const first_moves = `{"probe":[3,4]},{"step":"north"},{"step":"north_west"}`
+
+fn sample_logbook(moves: Str) -> Text {
+  `{"entries":[{"dig":{"site":"moor","number":542},"moves":[` + moves + `]}]}`
+}
+
+test "a dig that an earlier version saved is resumed, and added to" {
+  set_time_limit(120s)
+  tab = open_sample()
+  tab.store(:local, "logbook", sample_logbook(first_moves))
+  tab.reload()
+  wait(2s)
+  expect tally(tab) == "1 8 1"
+  click(tab, at(5, 5), from: at(1, 1))
+  expect tab.stored(:local, "logbook") == sample_logbook(first_moves + `,{"probe":[5,5]}`)
+}

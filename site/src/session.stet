@@ -1,9 +1,8 @@
 // The dig that's in progress, and all that the player can do to it.
 import ./picture/stage { Stage }
-import ./rules/game { Game }
+import ./rules/attempt { Attempt }
 import ./rules/hex { Cell }
 import ./rules/lines
-import ./rules/logbook { Entry, Move }
 import ./rules/route { Route }
 import ./rules/score
 import ./rules/surveyor
@@ -14,13 +13,13 @@ import ./words
 pub live dig = saved.linked_dig else saved.latest_dig
 live saved_moves = saved.book.moves_in(@dig)
 
-var moves: List<Move> = []
-pub var play = Game(@dig.bog())
+var current = Attempt.resume(saved.book, @dig)
 pub var plan = Route {}
 pub var is_walking = false
 pub var message: Text = words.welcome
 pub var scene = Stage {}
 
+pub live play = @current.game
 pub live par = surveyor.par(@dig.bog())
 pub live verdicts = lines.verdicts(@play.notes)
 pub live stakes = @plan.stakes(@play.notes.here())
@@ -36,23 +35,19 @@ task follow_address {
 task follow_other_tabs {
   restart on @saved_moves
 
-  if @saved_moves != @moves { load() }
+  if @saved_moves != @current.moves { load() }
 }
 
 fn load() {
-  @moves = @saved_moves
-  @play = logbook.replay(@dig, @moves)
+  @current = Attempt.resume(saved.book, @dig)
   @plan = Route {}
   @is_walking = false
   @scene = stage.opening(@play.notes.here(), @scene.camera)
-  @message = if @moves.is_empty() { words.welcome } else { words.welcome_back }
+  @message = if @current.moves.is_empty() { words.welcome } else { words.welcome_back }
   if @play.outcome() != :under_way { finish() }
 }
 
-fn record(move: Move) {
-  @moves.push(move)
-  saved.write(Entry { dig: @dig, moves: @moves, score: @result })
-}
+fn save() { saved.write(@current.entry(@par)) }
 
 pub fn advance(seconds: F64, width: F64, height: F64) {
   @scene.is_still = Window.matches_media("(prefers-reduced-motion: reduce)")
@@ -62,7 +57,7 @@ pub fn advance(seconds: F64, width: F64, height: F64) {
 pub fn probe(cell: Cell) {
   if not @can_act { return }
   before = @play.notes
-  found = @play.probe(cell) catch _ {
+  found = @current.probe(cell) catch _ {
     @message = if before.terms.is_bog(cell) { words.out_of_reach } else { words.ashore }
     return
   }
@@ -71,7 +66,7 @@ pub fn probe(cell: Cell) {
     @message = words.reading(found, @play.notes) + words.settled(before, @play.notes)
     @scene.push_rod(cell)
     if found is none { sound.squelch() } else { sound.knock() }
-    record(:probe(cell.nw, cell.ne))
+    save()
   } else {
     @message = "Same as before. {words.reading(found, @play.notes)}"
   }
@@ -133,8 +128,8 @@ task follow_route {
 fn take_step() {
   cell = @stakes[0]
   heading = @plan.steps.remove(0)
-  footing = @play.step(heading) catch _ { panic("the route is cleared when the game ends") }
-  record(:step(heading))
+  footing = @current.step(heading) catch _ { panic("the route is cleared when the game ends") }
+  save()
   if footing == :firm {
     @scene.tread(cell)
     if @play.outcome() == :crossed { sound.fanfare() } else { sound.footfall() }

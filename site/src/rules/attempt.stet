@@ -1,0 +1,54 @@
+// A game together with the moves that are saved for it, so that neither can change without the
+// other.
+import ./game { Footing, Game }
+import ./hex { Cell, Heading }
+import ./logbook { Entry, Logbook, Move }
+import ./notes { Reading }
+import ./score
+import ./sites { Dig }
+import ./wood { Wood }
+
+pub type Attempt { pub readonly dig: Dig, pub readonly moves: List<Move>, pub readonly game: Game }
+  claim logbook.played(@dig, @moves) == @game
+
+// A bog that the logbook doesn't have is begun at the shore.
+pub fn Attempt.resume(book: Logbook, dig: Dig) -> Attempt {
+  claim result.dig == dig and result.moves == book.moves_in(dig)
+
+  moves = book.moves_in(dig)
+  Attempt { dig, game: logbook.replay(dig, moves), moves }
+}
+
+pub fn Attempt.probe(edit self, cell: Cell) -> Wood? {
+  claim succeeds == (old @game.outcome() == :under_way and old @game.notes.can_reach(cell))
+  claim if succeeds { @game.notes.reading_at(cell) == Reading { cell, wood: result } }
+  claim @dig == old @dig and (old @moves).is_prefix_of(@moves)
+
+  is_new = @game.notes.reading_at(cell) is none
+  found = @game.probe(cell)
+  if is_new { @moves.push(:probe(cell.nw, cell.ne)) }
+  found
+}
+
+pub fn Attempt.step(edit self, heading: Heading) -> Footing {
+  claim succeeds == (old @game.outcome() == :under_way)
+  claim if succeeds { @dig == old @dig and @moves == old @moves + [Move.step(heading)] }
+  claim if succeeds { (result == :firm) == (@game.notes.holes == old @game.notes.holes) }
+
+  footing = @game.step(heading)
+  @moves.push(:step(heading))
+  footing
+}
+
+pub fn Attempt.entry(self, par: Int) -> Entry {
+  Entry { dig: @dig, moves: @moves, score: score.of(@game, par) }
+}
+
+// Whatever else the logbook holds, a resumed dig is the dig that was left. This is only for the
+// proof.
+pub fn resumes_as_it_was_left(left: Attempt, par: Int, take book: Logbook) -> Bool {
+  claim result
+
+  book.write(left.entry(par))
+  Attempt.resume(book, left.dig) == left
+}
