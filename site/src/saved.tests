@@ -72,3 +72,19 @@ test "a dig that an earlier version saved is resumed, and added to" {
   click(tab, at(5, 5), from: at(1, 1))
   expect tab.stored(:local, "logbook") == sample_logbook(first_moves + `,{"probe":[5,5]}`)
 }
+
+test "a tab that missed another's moves takes them up, and gives back neither probe nor boot" {
+  set_time_limit(120s)
+  tab = open_sample()
+  tab.store(:local, "logbook", sample_logbook(first_moves), is_heard: false)
+  if each(true, false) {
+    click(tab, at(2, 2))
+  } else {
+    drag(tab, [at(0, 0), at(3, 3)])
+    tab.click("Walk")
+  }
+
+  wait(3s)
+  expect tab.stored(:local, "logbook") == sample_logbook(first_moves)
+  expect tally(tab) == "1 8 1" and message(tab) == "You're back where you left off."
+}

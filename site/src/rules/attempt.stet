@@ -44,9 +44,10 @@ pub fn Attempt.entry(self, par: Int) -> Entry {
   Entry { dig: @dig, moves: @moves, score: score.of(@game, par) }
 }
 
-// Whatever else the logbook holds, a resumed dig is the dig that was left. This is only for the
-// proof.
+// A resumed dig is the dig that was left, unless another tab had already taken it some other way.
+// Nothing calls this, since it's only here to be proved.
 pub fn resumes_as_it_was_left(left: Attempt, par: Int, take book: Logbook) -> Bool {
+  proved require book.moves_in(left.dig).is_prefix_of(left.moves)
   claim result
 
   book.write(left.entry(par))

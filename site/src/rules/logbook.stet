@@ -20,12 +20,22 @@ pub Entry is Json
 pub data Logbook { entries: List<Entry> = [] }
 pub Logbook is Json
 
+// An entry that doesn't carry on from the one that's here is ignored. It comes from a tab that has
+// missed another's moves, and would undo them.
 pub fn Logbook.write(edit self, take entry: Entry) {
-  claim @moves_in((old entry).dig) == (old entry).moves
-  claim every dig: Dig {
-    dig == (old entry).dig or @moves_in(dig) == (old self).moves_in(dig)
+  spec written = old entry
+  claim if (old self).moves_in(written.dig).is_prefix_of(written.moves) {
+    @entries.first() == written and @moves_in(written.dig) == written.moves
+  } else {
+    identical(self, old self)
   }
 
+  claim every dig: Dig { dig == written.dig or @moves_in(dig) == (old self).moves_in(dig) }
+
+  // No probe or step is ever taken back.
+  claim every dig: Dig { (old self).moves_in(dig).is_prefix_of(@moves_in(dig)) }
+
+  if not entry.moves.starts_with(@moves_in(entry.dig)) { return }
   @entries.retain(other => other.dig != entry.dig)
   @entries.insert(0, entry)
 }
