@@ -10,7 +10,13 @@ import ./panel
 import ./preferences
 import ./profile
 import ./report
+import ./rules/logbook
+import ./rules/sites { Dig }
+import ./rules/surveyor
 import ./session
+
+// A Game hides its bog until the dig is over, and the page can't get round that by making another.
+claim never uses Dig.bog except [logbook.replay, surveyor.par]
 
 var shows_atlas = false
 var shows_help = false

@@ -36,8 +36,8 @@ fn paint(pen: Pen, tile: CanvasPattern) {
   scene = session.scene
   notes = session.play.notes
   land.paint(pen, scene, tile, session.dig.site)
-  if scene.is_raising() {
-    timbers.paint(pen, scene, session.play.bog, notes)
+  if scene.is_raising() and session.play.raised() is some(bog) {
+    timbers.paint(pen, scene, bog, notes)
   } else {
     survey.paint(pen, scene, notes, session.verdicts, @shown_lines)
   }

@@ -11,7 +11,7 @@ const bottom = 112.0
 live finds = session.play.notes.finds()
 
 // The road is kept out of the section, and out of its scale, until the dig is over.
-live raised: List<Wood> = if session.result is none { [] } else { session.play.bog.road.timbers }
+live raised: List<Wood> = session.play.raised()?.road.timbers else []
 
 live depths = (@finds + @raised).map(found => found.depth)
 live shallowest = ((@depths.min() else 0) - 6).floor_div(10) * 10

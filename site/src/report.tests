@@ -1,7 +1,7 @@
 import test_tabs { BrowserTab, TestColor, css, wait }
 import ./driver { click, drag, finish_from_first_bend, message, open_sample, walk }
 import ./picture/camera { Point, middle }
-import ./rules/helpers { at, sample_game }
+import ./rules/helpers { at, sample_bog }
 import ./rules/hex { Cell }
 
 with test_tabs
@@ -9,7 +9,7 @@ with test_tabs
 // What's painted a little north of a cell's middle, once the camera has drawn back.
 fn color_from_afar(tab: BrowserTab, cell: Cell) -> TestColor {
   box = tab.bounding_box(css("#bog"))
-  road = sample_game().bog.road.timbers.map(timber => timber.cell)
+  road = sample_bog().road.timbers.map(timber => timber.cell)
   pixel = camera.overlooking(road, box.width, box.height).project(middle(cell) + Point { y: 0.15 })
   tab.color_at(css("#bog"), pixel.x, pixel.y)
 }

@@ -20,7 +20,7 @@ pub var message: Text = words.welcome
 pub var scene = Stage {}
 
 pub live play = @current.game
-pub live par = surveyor.par(@dig.bog())
+pub live par = surveyor.par(@dig)
 pub live verdicts = lines.verdicts(@play.notes)
 pub live stakes = @plan.stakes(@play.notes.here())
 pub live result = score.of(@play, @par)
@@ -44,7 +44,7 @@ fn load() {
   @is_walking = false
   @scene = stage.opening(@play.notes.here(), @scene.camera)
   @message = if @current.moves.is_empty() { words.welcome } else { words.welcome_back }
-  if @play.outcome() != :under_way { finish() }
+  finish_if_over()
 }
 
 fn save() { saved.write(@current.entry(@par)) }
@@ -141,10 +141,11 @@ fn take_step() {
   }
 
   if footing == :sank or @play.outcome() != :under_way { @plan = Route {} }
-  if @play.outcome() != :under_way { finish() }
+  finish_if_over()
 }
 
-fn finish() {
-  @scene.raise(@play.bog.road.timbers.map(timber => timber.cell))
+fn finish_if_over() {
+  bog = @play.raised() else return
+  @scene.raise(bog.road.timbers.map(timber => timber.cell))
   @message = words.ending(@play, @par)
 }

@@ -44,7 +44,7 @@ pub fn reading(struck: Wood?, notes: Notes) -> Text {
   claim every game: Game {
     if game.notes == notes and struck is some(found) {
       not result.ends_with(
-        if game.bog.road.has(found.cell) { "It's a stump." } else { "It's the road." }
+        if game.road().has(found.cell) { "It's a stump." } else { "It's the road." }
       )
     }
   }
@@ -73,8 +73,8 @@ pub fn settled(before: Notes, after: Notes) -> Text {
 }
 
 pub fn ending(finished: Game, par: Int) -> Text {
-  if finished.outcome() == :bogged {
-    left = finished.bog.road.timbers.size - finished.notes.trail.size
+  if finished.outcome() == :bogged and finished.raised() is some(bog) {
+    left = bog.road.timbers.size - finished.notes.trail.size
     return "Both boots gone, with {left.with_noun("step", "steps")} to go. Here's where the road lay."
   }
 

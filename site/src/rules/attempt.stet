@@ -21,7 +21,10 @@ pub fn Attempt.resume(book: Logbook, dig: Dig) -> Attempt {
 
 pub fn Attempt.probe(edit self, cell: Cell) -> Wood? {
   claim succeeds == (old @game.outcome() == :under_way and old @game.notes.can_reach(cell))
-  claim if succeeds { @game.notes.reading_at(cell) == Reading { cell, wood: result } }
+  claim if succeeds {
+    @game.notes.reading_at(cell) == Reading { cell, wood: result }
+  }
+
   claim @dig == old @dig and (old @moves).is_prefix_of(@moves)
 
   is_new = @game.notes.reading_at(cell) is none
@@ -32,8 +35,13 @@ pub fn Attempt.probe(edit self, cell: Cell) -> Wood? {
 
 pub fn Attempt.step(edit self, heading: Heading) -> Footing {
   claim succeeds == (old @game.outcome() == :under_way)
-  claim if succeeds { @dig == old @dig and @moves == old @moves + [Move.step(heading)] }
-  claim if succeeds { (result == :firm) == (@game.notes.holes == old @game.notes.holes) }
+  claim if succeeds {
+    @dig == old @dig and @moves == old @moves + [Move.step(heading)]
+  }
+
+  claim if succeeds {
+    (result == :firm) == (@game.notes.holes == old @game.notes.holes)
+  }
 
   footing = @game.step(heading)
   @moves.push(:step(heading))

@@ -2,7 +2,7 @@
 import ./bog { Bog }
 import ./hex { Cell, Heading }
 import ./notes { Notes, Reading, Verdict }
-import ./road
+import ./road { Road }
 import ./wood { Wood }
 
 // Each false step costs a boot, and nobody goes on barefoot.
@@ -12,7 +12,8 @@ pub type Outcome = under_way | crossed | bogged
 pub type Refusal = out_of_reach | over
 pub type Footing = firm | sank
 
-pub type Game { pub readonly bog: Bog, pub readonly notes: Notes }
+// The bog is private, so code in other files has only the notes until `raised` gives it up.
+pub type Game { bog: Bog, pub readonly notes: Notes }
   claim @notes.terms == @bog.road.terms
   // The walker has followed the road from its start, without missing a timber.
   claim 1 <= @notes.trail.size <= @bog.road.timbers.size
@@ -41,6 +42,16 @@ pub fn Game.new(take bog: Bog) -> Game {
   is_across = bog.road.timbers.size == 1
   notes = Notes { terms: bog.road.terms, trail: [hex.origin], readings: [landing], is_across }
   Game { bog, notes }
+}
+
+// Claims may look under the moss through these two, which no code can call.
+pub spec fn Game.buried(self) -> Bog { @bog }
+pub spec fn Game.road(self) -> Road { @bog.road }
+
+pub fn Game.raised(self) -> read Bog? {
+  claim if @outcome() == :under_way { result is none } else { result == @bog }
+
+  if @outcome() == :under_way { none } else { @bog }
 }
 
 pub fn Game.probes_used(self) -> Int { @notes.readings.size - 1 }

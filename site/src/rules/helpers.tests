@@ -1,5 +1,6 @@
 import codec
 import sha256 { Sha256 }
+import ./bog { Bog }
 import ./game { Game }
 import ./hex { Cell }
 import ./sites { Dig, Site }
@@ -8,7 +9,9 @@ pub fn at(nw: Int, ne: Int) -> Cell { Cell { nw, ne } }
 
 // This road goes three cells north, four north-east, eight north and four north-west to the shore.
 // Its stumps are at (5, 5), (7, 7), (13, 13) and (13, 17).
-pub fn sample_game() -> Game { Game(Dig { site: :moor, number: 542 }.bog()) }
+pub fn sample_bog() -> Bog { Dig { site: :moor, number: 542 }.bog() }
+
+pub fn sample_game() -> Game { Game(sample_bog()) }
 
 // A short digest of what `describe` says about each of a site's 9,999 bogs.
 pub fn fingerprint(site: Site, describe: fn(Dig) -> Text) -> Text {

@@ -18,7 +18,7 @@ pub data Line { pieces: List<Piece>, weight: F64 }
 
 // Whether the line is the real road, for `count` cells from the one underfoot or else to the shore.
 pub spec fn Line.is_real(self, game: Game, count: Int) -> Bool {
-  (timbers, underfoot) = (game.bog.road.timbers, game.notes.trail.size - 1)
+  (timbers, underfoot) = (game.road().timbers, game.notes.trail.size - 1)
   @pieces.size == min(count, timbers.size - underfoot) and every i in 0..@pieces.size {
     @pieces[i].cell == timbers[underfoot + i].cell
       and @pieces[i].grain == timbers[underfoot + i].grain
@@ -82,29 +82,28 @@ fn Line.continuations(self, notes: Notes) -> List<Line> {
   pieces = outs.map(out => Piece { cell, grain: Grain { into: steps[steps.size - 1], out } })
   prove every game: Game {
     if @is_right_so_far(game, notes) {
-      steps.size <= game.bog.road.timbers.size
-        and cell == game.bog.road.timbers[steps.size - 1].cell
+      steps.size <= game.road().timbers.size and cell == game.road().timbers[steps.size - 1].cell
     }
   }
 
   prove every game: Game {
-    if @is_right_so_far(game, notes) { game.bog.road.sets_out(steps) }
+    if @is_right_so_far(game, notes) { game.road().sets_out(steps) }
   }
 
   prove every game: Game {
-    if @is_right_so_far(game, notes) { outs.has(game.bog.road.timbers[steps.size - 1].grain.out) }
+    if @is_right_so_far(game, notes) { outs.has(game.road().timbers[steps.size - 1].grain.out) }
   }
 
   prove every game: Game {
     if @is_right_so_far(game, notes) {
-      pieces.has(Piece { cell, grain: game.bog.road.timbers[steps.size - 1].grain })
+      pieces.has(Piece { cell, grain: game.road().timbers[steps.size - 1].grain })
     }
   }
 
   fitting = pieces.filter(piece => piece.fits(notes))
   prove every game: Game {
     if @is_right_so_far(game, notes) {
-      fitting.has(Piece { cell, grain: game.bog.road.timbers[steps.size - 1].grain })
+      fitting.has(Piece { cell, grain: game.road().timbers[steps.size - 1].grain })
     }
   }
 
@@ -123,13 +122,13 @@ fn chance(grain: Grain, choices: Int) -> F64 {
 
 fn Piece.fits(self, notes: Notes) -> Bool {
   claim every game: Game {
-    every timber in game.bog.road.timbers {
+    every timber in game.road().timbers {
       if game.notes == notes and timber.cell == @cell and timber.grain == @grain { result }
     }
   }
 
   prove every game: Game {
-    every index, timber in game.bog.road.timbers { is_uncontradicted(timber, game.notes) }
+    every index, timber in game.road().timbers { is_uncontradicted(timber, game.notes) }
   } by {
     nothing_contradicts_a_timber(game, index)
   }
@@ -151,19 +150,19 @@ fn Line.is_steady(self, notes: Notes) -> Bool {
   for index, cell in notes.trail + @pieces[1..].map(piece => piece.cell) {
     invariant every game: Game {
       if @is_right_so_far(game, notes) and last_known is some((earlier, depth)) {
-        0 <= earlier < index and depth == game.bog.road.timbers[earlier].depth
+        0 <= earlier < index and depth == game.road().timbers[earlier].depth
       }
     }
 
     found = notes.wood_at(cell) else continue
     prove every game: Game {
       if @is_right_so_far(game, notes) {
-        index < game.bog.road.timbers.size and cell == game.bog.road.timbers[index].cell
+        index < game.road().timbers.size and cell == game.road().timbers[index].cell
       }
     }
 
     prove every game: Game {
-      if @is_right_so_far(game, notes) { found == game.bog.road.timbers[index] }
+      if @is_right_so_far(game, notes) { found == game.road().timbers[index] }
     } by {
       notes_know_a_timber(game, index)
     }
@@ -174,7 +173,7 @@ fn Line.is_steady(self, notes: Notes) -> Bool {
           (found.depth - depth).abs() <= road.most_drift * (index - earlier)
         }
       } by {
-        road.drift_adds_up(game.bog.road, earlier, index)
+        road.drift_adds_up(game.road(), earlier, index)
       }
 
       if (found.depth - depth).abs() > road.most_drift * (index - earlier) { return false }
@@ -197,7 +196,7 @@ fn Line.misses_no_timber(self, notes: Notes) -> Bool {
 // Whether the cell has been walked already, is on the line, or could be still to come.
 fn Line.has_room_for(self, cell: Cell, notes: Notes) -> Bool {
   claim every game: Game {
-    if @is_right_so_far(game, notes) and game.bog.road.has(cell) { result }
+    if @is_right_so_far(game, notes) and game.road().has(cell) { result }
   }
 
   next = @next_cell(notes)
@@ -213,7 +212,7 @@ pub type SurePart = whole | up_to_middle | nothing
 pub fn sure_part(piece: Piece, open: [Line]) -> SurePart {
   claim every game: Game {
     if has_the_road(open, game) and result != :nothing {
-      any timber in game.bog.road.timbers {
+      any timber in game.road().timbers {
         timber.cell == piece.cell
           and timber.grain.into == piece.grain.into
           and (result == :up_to_middle or timber.grain.out == piece.grain.out)
@@ -229,7 +228,9 @@ pub fn sure_part(piece: Piece, open: [Line]) -> SurePart {
 // A verdict on each find. Where its ends leave a doubt, the rules of bend and depth may not.
 pub fn verdicts(notes: Notes) -> Map<Cell, Verdict> {
   claim every game: Game {
-    every cell, verdict in result { if game.notes == notes { game.bears_out(verdict, cell) } }
+    every cell, verdict in result {
+      if game.notes == notes { game.bears_out(verdict, cell) }
+    }
   }
 
   // Every find has one, and it's in no doubt once an end of its grain has been probed.
@@ -248,7 +249,9 @@ pub fn verdicts(notes: Notes) -> Map<Cell, Verdict> {
 
 fn judge(found: Wood, notes: Notes, open: [Line]) -> Verdict {
   claim every game: Game {
-    if game.notes == notes and game.bog.probe(found.cell) == found and (if notes.is_across { open.is_empty() } else { has_the_road(open, game) }) {
+    if game.notes == notes
+        and game.buried().probe(found.cell) == found
+        and (if notes.is_across { open.is_empty() } else { has_the_road(open, game) }) {
       game.bears_out(result, found.cell)
     }
   }
@@ -256,15 +259,26 @@ fn judge(found: Wood, notes: Notes, open: [Line]) -> Verdict {
   by_ends = notes.verdict(found)
   if by_ends != :unsure {
     prove every game: Game {
-      if game.notes == notes and game.bog.probe(found.cell) == found { game.bears_out(by_ends, found.cell) }
-    } by { verdicts_are_true(game, found) }
+      if game.notes == notes and game.buried().probe(found.cell) == found {
+        game.bears_out(by_ends, found.cell)
+      }
+    } by {
+      verdicts_are_true(game, found)
+    }
+
     return by_ends
   }
 
   if not open.any(line => line.has_room_for(found.cell, notes)) { return :stump }
   if not open.all(line => line.grain_at(found.cell) is not none) { return :unsure }
-  prove every line in open { any piece in line.pieces { piece.cell == found.cell } }
-  prove every game: Game { if has_the_road(open, game) { game.bog.road.has(found.cell) } }
+  prove every line in open {
+    any piece in line.pieces { piece.cell == found.cell }
+  }
+
+  prove every game: Game {
+    if has_the_road(open, game) { game.road().has(found.cell) }
+  }
+
   :timber
 }
 
@@ -280,9 +294,9 @@ spec fn is_uncontradicted(timber: Wood, notes: Notes) -> Bool {
 }
 
 proof fn nothing_contradicts_a_timber(game: Game, index: Int) {
-  require 0 <= index < game.bog.road.timbers.size
-  claim is_uncontradicted(game.bog.road.timbers[index], game.notes)
+  require 0 <= index < game.road().timbers.size
+  claim is_uncontradicted(game.road().timbers[index], game.notes)
 
   notes_know_a_timber(game, index)
-  if index + 1 < game.bog.road.timbers.size { notes_know_a_timber(game, index + 1) }
+  if index + 1 < game.road().timbers.size { notes_know_a_timber(game, index + 1) }
 }

@@ -49,8 +49,9 @@ test "whatever the player does, the real road is among the lines, and no verdict
   acts: List<Act>,
   start: u8,
 ) {
-  var game = Game(dig.bog())
-  timbers = dig.bog().road.timbers
+  bog = dig.bog()
+  var game = Game(bog)
+  timbers = bog.road.timbers
   for timber in timbers[1..1 + start % timbers.size] { _ = game.step(timber.grain.into) }
   for act in acts + [:walk] {
     if game.outcome() != :under_way { return }
@@ -58,12 +59,12 @@ test "whatever the player does, the real road is among the lines, and no verdict
     real = rest.first_items(5).map(timber => Piece { cell: timber.cell, grain: timber.grain })
     expect possible(game.notes).any(line => line.pieces == real)
     for cell, verdict in verdicts(game.notes) {
-      expect verdict != (if game.bog.road.has(cell) { Verdict.stump } else { Verdict.timber })
+      expect verdict != (if bog.road.has(cell) { Verdict.stump } else { Verdict.timber })
     }
 
     // Cells with wood are listed a second time, since they teach the most.
     near = game.notes.cells_in_reach()
-    targets = near.filter(cell => game.bog.probe(cell) is not none) + near
+    targets = near.filter(cell => bog.probe(cell) is not none) + near
     match act {
       :probe(choice) => _ = game.probe(targets[choice % targets.size])
       :walk => _ = game.step(rest[0].grain.out)

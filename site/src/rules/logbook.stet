@@ -30,7 +30,9 @@ pub fn Logbook.write(edit self, take entry: Entry) {
     identical(self, old self)
   }
 
-  claim every dig: Dig { dig == written.dig or @moves_in(dig) == (old self).moves_in(dig) }
+  claim every dig: Dig {
+    dig == written.dig or @moves_in(dig) == (old self).moves_in(dig)
+  }
 
   // No probe or step is ever taken back.
   claim every dig: Dig { (old self).moves_in(dig).is_prefix_of(@moves_in(dig)) }

@@ -4,6 +4,7 @@ import ./game { Game }
 import ./hex { Cell, Heading }
 import ./lines { Line }
 import ./notes { Notes }
+import ./sites { Dig }
 
 // Par allows this many more probes than she needs, since she works out the odds and a player won't.
 const allowance = 1
@@ -13,13 +14,23 @@ type Advice = probe(Cell) | step(Heading)
 fn advise(notes: Notes) -> Advice {
   claim every game: Game {
     if game.notes == notes and result is :step(heading) {
-      game.bog.road.has(notes.here().step(heading))
+      game.road().has(notes.here().step(heading))
     }
   }
 
   open = lines.possible(notes)
   heading = open[0].pieces[0].grain.out
-  if open.all(line => line.pieces[0].grain.out == heading) { return :step(heading) }
+  if open.all(line => line.pieces[0].grain.out == heading) {
+    // One of those lines is the real road, so this is the way to its next timber.
+    prove every game: Game {
+      if game.notes == notes {
+        game.road().timbers[notes.trail.size - 1].grain.out == heading
+          and game.road().timbers[notes.trail.size].cell == notes.here().step(heading)
+      }
+    }
+
+    return :step(heading)
+  }
 
   cells = Set.of(open.flat_map(line => line.pieces.map(piece => piece.cell)))
   untried = cells.keys().filter(cell => notes.reading_at(cell) is none)
@@ -39,11 +50,13 @@ fn doubt_left(open: [Line], cell: Cell) -> F64 {
 
 fn cross(take bog: Bog) -> Game {
   // So par can always be made, with both boots.
-  claim identical(result.bog, old bog) and result.notes.is_across and result.notes.holes.is_empty()
+  claim identical(result.buried(), old bog)
+    and result.notes.is_across
+    and result.notes.holes.is_empty()
 
   var game = Game(bog)
   while game.outcome() == :under_way {
-    invariant identical(game.bog, old bog) and game.notes.holes.is_empty()
+    invariant identical(game.buried(), old bog) and game.notes.holes.is_empty()
 
     match advise(game.notes) {
       :probe(cell) => _ = game.probe(cell) catch _ { panic("her lines are within reach") }
@@ -54,4 +67,4 @@ fn cross(take bog: Bog) -> Game {
   game
 }
 
-pub fn par(bog: Bog) -> Int { cross(bog).probes_used() + allowance }
+pub fn par(dig: Dig) -> Int { cross(dig.bog()).probes_used() + allowance }

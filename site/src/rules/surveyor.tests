@@ -27,7 +27,7 @@ test "at every site, skipping ahead saves more than one probe in seven" (site: S
 // A shared challenge quotes its par, and a finished dig's stars are worked out from it again. These
 // also show that the surveyor neither panics nor hangs in any bog that the page offers. There's a
 // test for each site so that they run side by side.
-fn par_fingerprint(site: Site) -> Text { fingerprint(site, dig => "{par(dig.bog())}") }
+fn par_fingerprint(site: Site) -> Text { fingerprint(site, dig => "{par(dig)}") }
 
 test "no par has changed on the moor" {
   set_time_limit(5m)
