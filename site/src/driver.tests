@@ -1,17 +1,20 @@
 // Steps that the page tests share.
-import test_tabs { BrowserTab, css, open_blank_tab, wait }
+import test_tabs { BrowserTab, TestColor, css, open_blank_tab, wait }
 import ./picture/camera { Point, middle }
 import ./rules/helpers { at }
 import ./rules/hex { Cell }
 
-// The bog that rules/helpers.tests describes. Few frames are drawn, to keep the tests quick.
-pub fn open_sample() -> BrowserTab {
-  tab = open_blank_tab()
+// Few frames are drawn, to keep the tests quick.
+pub fn open_bog(address: Str, browser: Str = "tab") -> BrowserTab {
+  tab = open_blank_tab(browser: browser)
   tab.set_frame_rate(2)
-  tab.visit("/?site=moor&bog=542")
+  tab.visit(address)
   wait(2s)
   tab
 }
+
+// The bog that rules/helpers.tests describes.
+pub fn open_sample() -> BrowserTab { open_bog("/?site=moor&bog=542") }
 
 // Where some ground is on the canvas, once the walker has come to rest on `from`.
 fn pixel(tab: BrowserTab, ground: Point, from: Cell) -> Point {
@@ -35,6 +38,18 @@ pub fn color(tab: BrowserTab, cell: Cell, east: F64, north: F64, from: Cell = he
   at = pixel(tab, middle(cell) + Point { x: east, y: north }, from)
   found = tab.color_at(css("#bog"), at.x, at.y)
   "#{found.r.hex(2)}{found.g.hex(2)}{found.b.hex(2)}"
+}
+
+// The color at the middle of each cell in reach, and of the ring of cells just beyond.
+pub fn colors_around(tab: BrowserTab, here: Cell) -> List<(Cell, TestColor)> {
+  box = tab.bounding_box(css("#bog"))
+  lens = camera.following(middle(here), box.width.round(), box.height.round())
+  shown = here.within(5).filter(cell => lens.cell_at(lens.project(middle(cell))) == cell)
+  expect shown.size > 40
+  shown.map(cell => {
+    at = lens.project(middle(cell))
+    (cell, tab.color_at(css("#bog"), at.x, at.y))
+  })
 }
 
 pub fn message(tab: BrowserTab) -> Text { tab.texts(css(".message")).join("") }
