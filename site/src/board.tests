@@ -1,5 +1,7 @@
 import test_tabs { BoundingBox, BrowserTab, TestColor, css, wait }
-import ./driver { click, colors_around, drag, open_bog, point_at, tally, walk }
+import ./driver {
+  click, color, colors_around, drag, message, open_bog, open_sample, point_at, tally, walk,
+}
 import ./rules/helpers { at }
 import ./rules/hex { Cell }
 import ./rules/sites { Dig }
@@ -51,7 +53,7 @@ fn sights_in(dig: Dig) -> List<Sight> {
   drag(tab, [here, at(6, 6)], from: here)
   point_at(tab, at(5, 5), from: here)
   sights.push(look(tab, dig, here))
-  expect tally(tab) == "2 23 1" and driver.message(tab).starts_with("4 stakes set.")
+  expect tally(tab) == "2 23 1" and message(tab).starts_with("4 stakes set.")
 
   click(tab, at(3, 3), from: here)
   sights.push(look(tab, dig, here))
@@ -65,4 +67,53 @@ test "two bogs look and read alike until a probe tells them apart" with test_tab
   last = one.size - 1
   for i in 0..last { expect one[i] == twin[i] }
   expect one[last].words != twin[last].words and one[last].colors != twin[last].colors
+}
+
+// A row of pixels through the drifting mist, a column down the ground, and the cells nearby.
+fn snapshot(tab: BrowserTab, here: Cell) -> List<TestColor> {
+  box = tab.bounding_box(css("#bog"))
+  var colors = colors_around(tab, here).map(((_, color)) => color)
+  for i in 0..30 {
+    share = F64(i) / 30.0
+    colors.push(tab.color_at(css("#bog"), box.width * share, box.height * 0.2))
+    colors.push(tab.color_at(css("#bog"), box.width * 0.47, box.height * share))
+  }
+
+  colors
+}
+
+// This lets one frame show the latest move, and then watches for two seconds.
+fn is_at_rest(tab: BrowserTab, here: Cell = hex.origin) -> Bool {
+  wait(500ms)
+  before = snapshot(tab, here)
+  wait(2s)
+  snapshot(tab, here) == before
+}
+
+test "the picture rests between moves exactly when less motion is asked for" with test_tabs {
+  set_time_limit(240s)
+  is_reduced = each(true, false)
+  tab = open_sample()
+  tab.set_reduced_motion(is_reduced)
+  expect is_at_rest(tab) == is_reduced
+
+  click(tab, at(3, 3))
+  expect is_at_rest(tab) == is_reduced
+  expect color(tab, at(3, 3), 0.0, -0.4) == "#d9c7a5"
+
+  here = at(1, 1)
+  drag(tab, [at(0, 0), here])
+  tab.click("Walk")
+  expect is_at_rest(tab, here) == is_reduced
+
+  drag(tab, [here, at(2, 1)], from: here)
+  tab.click("Walk")
+  expect is_at_rest(tab, here) == is_reduced
+
+  // The finale begins a moment after the last step.
+  drag(tab, [here, at(1, 2)], from: here)
+  tab.click("Walk")
+  wait(1s)
+  expect is_at_rest(tab, here) == is_reduced
+  expect tally(tab) == "1 8 0"
 }
