@@ -1,6 +1,8 @@
+import json
 import test_tabs { wait }
 import ./driver { click, drag, message, open_sample, tally, walk }
 import ./rules/helpers { at }
+import ./rules/surveyor
 
 with test_tabs
 
@@ -87,4 +89,20 @@ test "a tab that missed another's moves takes them up, and gives back neither pr
   wait(3s)
   expect tab.stored(:local, "logbook") == sample_logbook(first_moves)
   expect tally(tab) == "1 8 1" and message(tab) == "You're back where you left off."
+}
+
+// The bogs are pinned by tests that run as native code, and the page runs as JavaScript.
+test "a link leads the browser to the road and the par that are pinned" {
+  set_time_limit(120s)
+  tab = open_sample()
+  for site in Site.all {
+    dig = Dig { site, number: 9999 }
+    moves = dig.bog().road.timbers[1..].map(timber => logbook.Move.step(timber.grain.into))
+    tab.store(:local, "logbook", json.encode(Logbook {
+      entries: [Entry { dig, moves, score: none }],
+    }))
+
+    tab.visit("/?site={site.name}&bog=9999")
+    expect message(tab).starts_with("Across in 0 probes, {surveyor.par(dig)} under par.")
+  }
 }
