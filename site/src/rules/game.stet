@@ -150,6 +150,5 @@ pub proof fn notes_know_a_timber(game: Game, index: Int) {
   claim if game.notes.reading_at(timber.cell) is some(reading) { reading.wood == timber }
   claim game.notes.verdict(timber) != :stump and not game.notes.holes.has(timber.cell)
 
-  prove game.bog.probe(timber.cell) == timber
   verdicts_are_true(game, timber)
 }

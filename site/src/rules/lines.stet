@@ -80,31 +80,21 @@ fn Line.continuations(self, notes: Notes) -> List<Line> {
   steps = notes.headings() + @pieces.map(piece => piece.grain.out)
   outs = Heading.all.filter(out => route.may_follow(steps, out, notes.terms.straights))
   pieces = outs.map(out => Piece { cell, grain: Grain { into: steps[steps.size - 1], out } })
-  prove every game: Game {
-    if @is_right_so_far(game, notes) {
-      steps.size <= game.road().timbers.size and cell == game.road().timbers[steps.size - 1].cell
-    }
-  }
-
-  prove every game: Game {
-    if @is_right_so_far(game, notes) { game.road().sets_out(steps) }
-  }
-
-  prove every game: Game {
-    if @is_right_so_far(game, notes) { outs.has(game.road().timbers[steps.size - 1].grain.out) }
-  }
-
-  prove every game: Game {
-    if @is_right_so_far(game, notes) {
-      pieces.has(Piece { cell, grain: game.road().timbers[steps.size - 1].grain })
-    }
-  }
-
   fitting = pieces.filter(piece => piece.fits(notes))
+
+  // The road's next timber gets through each of those filters.
   prove every game: Game {
     if @is_right_so_far(game, notes) {
-      fitting.has(Piece { cell, grain: game.road().timbers[steps.size - 1].grain })
+      cell == game.road().timbers[steps.size - 1].cell
+        and fitting.has(Piece { cell, grain: game.road().timbers[steps.size - 1].grain })
     }
+  } by {
+    prove steps.size <= game.road().timbers.size
+    spec timber = game.road().timbers[steps.size - 1]
+    prove cell == timber.cell
+    prove game.road().sets_out(steps)
+    prove outs.has(timber.grain.out)
+    prove pieces.has(Piece { cell, grain: timber.grain })
   }
 
   fitting.map(piece => {
@@ -156,14 +146,9 @@ fn Line.is_steady(self, notes: Notes) -> Bool {
 
     found = notes.wood_at(cell) else continue
     prove every game: Game {
-      if @is_right_so_far(game, notes) {
-        index < game.road().timbers.size and cell == game.road().timbers[index].cell
-      }
-    }
-
-    prove every game: Game {
       if @is_right_so_far(game, notes) { found == game.road().timbers[index] }
     } by {
+      prove index < game.road().timbers.size and cell == game.road().timbers[index].cell
       notes_know_a_timber(game, index)
     }
 
@@ -297,6 +282,7 @@ proof fn nothing_contradicts_a_timber(game: Game, index: Int) {
   require 0 <= index < game.road().timbers.size
   claim is_uncontradicted(game.road().timbers[index], game.notes)
 
+  // Its own cell holds this timber, and the cell ahead holds the next or is ashore.
   notes_know_a_timber(game, index)
   if index + 1 < game.road().timbers.size { notes_know_a_timber(game, index + 1) }
 }

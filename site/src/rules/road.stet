@@ -77,7 +77,6 @@ pub fn lay(terms: Terms, edit rng: Rng) -> Road {
   while terms.is_bog(last.ahead()) {
     // What's laid so far keeps every rule of a Road, except that it hasn't reached the far shore.
     invariant timbers.size > 0 and timbers[0].cell == hex.origin
-    invariant timbers[0].grain.into == :north
     invariant last == timbers[timbers.size - 1]
     invariant every timber in timbers { terms.is_bog(timber.cell) and timber.grain.is_gentle() }
     invariant every i in 1..timbers.size { follows(timbers[i - 1], timbers[i]) }
