@@ -26,27 +26,43 @@ There are four sites, with 9,999 bogs each. The address names the bog, so a link
 - **It never turns more sharply than the site's limit:** 60° in a cell, with one, two or three straight cells between bends.
 - **Every stump can be exposed.** From any timber where you can reach a stump, you can also reach a cell at one end of its grain, and a probe there finds nothing that leads back to it. That test never condemns a real timber.
 - **Probing a cell twice gives the same answer,** and adds no second reading. While a dig is under way, a probe is accepted exactly when its cell is in the bog and within reach.
-- **A step is firm exactly when it lands on the road.** Otherwise it leaves one hole, and the walker where they were.
+- **A step is firm exactly when it lands on the road.** Otherwise it adds a hole in the cell that was stepped on, and leaves the walker and the older holes where they were. The notes say that the walker is across exactly when the game does.
+- **The real road is always among the sketched lines, and a gold line is road.**
+- **Wood that's judged to be road is road, and wood that's judged a stump is one,** whether by its ends, by a step, or by bend and depth. A reading never says "It's the road." of a stump, or "It's a stump." of the road. No find stays in doubt once an end of its grain has been probed.
+- **Par can be made.** The surveyor who sets it sees only the notes, and gets across with both boots.
+- **Each star is earned exactly when its label says,** and there's no score until the dig is over.
+- **The page can't read the road or the stumps until the dig is over,** and the compiler refuses page code that makes the bog again to look. Two games with the same notes still have the same notes after any probe or step that both answer alike. Par comes from the hidden road, and is shown on purpose.
+- **A resumed dig is the dig that was left,** unless another tab had already taken it some other way. Then the saved dig stands, since writing in the logbook never takes back a move.
 
-The proofs are about calls that return. They don't rule out a panic, such as an overflow.
+The proofs are about calls that return. They don't rule out a panic, such as an overflow, or a hang. They stop at the rules: none says what a view or the canvas draws, or that the browser kept a save.
 
 ### Only tested
 
+- No timber, stump or par has changed in any of the 39,996 bogs, and the surveyor finishes in each. Those tests run as native code, and a page test checks one road and its par at each site in the browser.
 - Bogs have at least half the stumps that their site asks for, and a site and a number always make the same bog.
-- The grid's distances and angles, which the claims share with the code. One test measures whole roads again by trigonometry.
-- The real road can always be staked, and is always among the sketched lines.
-- Wood that the page calls road is road, and wood that it calls a stump is one. That's proved where the verdict comes from the ends of the grain or from a step, and only tested where it comes from bend and depth.
-- A bog can be crossed without guessing. Over 30 bogs at each site, skipping ahead saves more than one probe in seven.
-- Stars, saving, the controls, and what the page says and draws. Page tests read back the figures, the depth chart and some of the canvas's pixels.
+- The grid's angles, which the claims share with the code. One test measures whole roads again by trigonometry. Its distances are proved.
+- The real road can always be staked.
+- The hints say as much as they should. No line runs through a hole, bare peat or the wrong grain, and there are examples of lines that turn gold, and of doubts that bend and depth settle. The proofs only say that a hint is never wrong.
+- The canvas, the depth chart and the sentence "So the wood at…" show the lines and verdicts that were worked out.
+- Two bogs with the same par and the same answers look and read alike, apart from their numbers. One pair is compared at five moments, by the page's text, the depth chart and a pixel in each nearby cell.
+- Over 30 bogs at each site, skipping ahead saves more than one probe in seven.
+- The page saves each move, a logbook reads back from its JSON, an older save still loads, and a tab takes up another's moves.
+- With reduced motion, the picture cuts to each move's outcome and then rests, even in the finale.
+- The controls, and the rest of what the page says and draws. Page tests read back the figures, the depth chart and some of the canvas's pixels.
 
-Nothing tests how the sounds sound, or the reduced-motion mode.
+Nothing tests how the sounds sound.
+
+### Checked as it runs
+
+- A saved logbook is checked as it's read, and one that's damaged counts as empty. Its moves are played again under the rules, which leave out any that they refuse.
+- Each save is checked against the newest logbook. A tab that missed another's moves loses its own latest one, and takes up the saved dig. A browser has no lock on its storage, so two saves within a few milliseconds can still lose one.
 
 ## The code
 
-- site/src/rules has the game and its claims, with no vars or views. Start at road.stet, bog.stet and game.stet.
+- site/src/rules has the game and its claims, with no vars or views. Start at road.stet, bog.stet and game.stet. The hints are proved in lines.stet, resuming in attempt.stet, and what stays hidden in secrecy.stet.
 - site/src/picture paints the canvas. It isn't given the road or the stumps until the dig is over.
 - site/src has the state, in session.stet and saved.stet, and the views.
 
-Links and saved digs name a bog by its number, so changing how bogs are generated spoils them. A test in sites.tests is there to notice.
+Links and saved digs name a bog by its number, so changing how bogs are generated spoils them. Digests in sites.tests and surveyor.tests are there to notice. Those of par take about a minute.
 
 The page uses Stet's look, icons, dialog, toasts, tooltips, shortcuts and data_table. It leaves out extra/zoomable, because a drag marks the route and the camera moves by itself; extra/undo, because only stakes can be taken back, one at a time from the end; and tabs, because Probe and Mark switch a tool and not a panel.

@@ -14,6 +14,17 @@ test "bare peat rules out every line through it" {
   expect possible(game.notes).size == 6
 }
 
+test "a hole rules out every line through it" {
+  var game = sample_game()
+  expect game.step(:north) == :firm
+
+  // It can go straight, or bend either way in one of five cells. If it bends underfoot, it can also
+  // bend back in the last of them.
+  expect possible(game.notes).size == 13
+  expect game.step(:north_west) == :sank
+  expect possible(game.notes).size == 11
+}
+
 test "two timbers that meet settle all the cells before them" {
   var game = sample_game()
   _ = game.probe(at(3, 3))
@@ -58,6 +69,13 @@ test "whatever the player does, the real road is among the lines, and no verdict
     rest = timbers[game.notes.trail.size - 1..]
     real = rest.first_items(5).map(timber => Piece { cell: timber.cell, grain: timber.grain })
     expect possible(game.notes).any(line => line.pieces == real)
+    for piece in possible(game.notes).flat_map(line => line.pieces) {
+      expect not game.notes.holes.has(piece.cell)
+      if game.notes.reading_at(piece.cell) is some(reading) {
+        expect reading.wood?.grain == piece.grain
+      }
+    }
+
     for cell, verdict in verdicts(game.notes) {
       expect verdict != (if bog.road.has(cell) { Verdict.stump } else { Verdict.timber })
     }
