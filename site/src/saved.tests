@@ -91,6 +91,19 @@ test "a tab that missed another's moves takes them up, and gives back neither pr
   expect tally(tab) == "1 8 1" and message(tab) == "You're back where you left off."
 }
 
+// A browser has no lock, so a tab on another bog can save over moves that it never saw.
+test "a save from another bog that lacks this dig gives back neither probe nor boot" {
+  set_time_limit(120s)
+  tab = open_sample()
+  tab.store(:local, "logbook", sample_logbook(first_moves))
+  expect tally(tab) == "1 8 1"
+  other = `{"dig":{"site":"fen","number":7},"moves":[{"step":"north"}]}`
+  tab.store(:local, "logbook", `{"entries":[` + other + `]}`)
+  expect tally(tab) == "1 8 1"
+  tab.reload()
+  expect tally(tab) == "1 8 1" and (tab.stored(:local, "logbook") else "").contains(other)
+}
+
 // The bogs are pinned by tests that run as native code, and the page runs as JavaScript.
 test "a link leads the browser to the road and the par that are pinned" {
   set_time_limit(120s)
