@@ -104,6 +104,30 @@ test "a save from another bog that lacks this dig gives back neither probe nor b
   expect tally(tab) == "1 8 1" and (tab.stored(:local, "logbook") else "").contains(other)
 }
 
+// What the logbook is overwritten with, and then the moves and the tally that should stand.
+fn overwrites() -> List<(Text?, Text, Text)> {
+  (behind, ahead) = (`{"probe":[3,4]}`, first_moves + `,{"probe":[2,2]}`)
+  parted = behind + `,{"probe":[1,1]}`
+  [
+    (none, first_moves, "1 8 1"),
+    ("[peat", first_moves, "1 8 1"),
+    (sample_logbook(""), first_moves, "1 8 1"),
+    (sample_logbook(behind), first_moves, "1 8 1"),
+    (sample_logbook(ahead), ahead, "2 8 1"),
+    (sample_logbook(parted), parted, "2 8 2"),
+  ]
+}
+
+test "whatever is saved over a dig, its tab gives up a move only for a different one" {
+  set_time_limit(240s)
+  (written, moves, figures) = overwrites()[each(0..overwrites().size)]
+  tab = open_sample()
+  tab.store(:local, "logbook", sample_logbook(first_moves))
+  tab.store(:local, "logbook", written)
+  expect tally(tab) == figures
+  expect tab.stored(:local, "logbook") == sample_logbook(moves)
+}
+
 // The bogs are pinned by tests that run as native code, and the page runs as JavaScript.
 test "a link leads the browser to the road and the par that are pinned" {
   set_time_limit(120s)
