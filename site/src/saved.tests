@@ -110,7 +110,6 @@ fn overwrites() -> List<(Text?, Text, Text)> {
   parted = behind + `,{"probe":[1,1]}`
   [
     (none, first_moves, "1 8 1"),
-    ("[peat", first_moves, "1 8 1"),
     (sample_logbook(""), first_moves, "1 8 1"),
     (sample_logbook(behind), first_moves, "1 8 1"),
     (sample_logbook(ahead), ahead, "2 8 1"),
@@ -126,6 +125,18 @@ test "whatever is saved over a dig, its tab gives up a move only for a different
   tab.store(:local, "logbook", written)
   expect tally(tab) == figures
   expect tab.stored(:local, "logbook") == sample_logbook(moves)
+}
+
+// A newer version may have written such text, so it's left alone until there's a move to save.
+test "a dig outlasts a save that can't be read, and its next move puts it all back" {
+  set_time_limit(120s)
+  tab = open_sample()
+  tab.store(:local, "logbook", sample_logbook(first_moves))
+  tab.store(:local, "logbook", "[peat")
+  wait(2s)
+  expect tally(tab) == "1 8 1" and tab.stored(:local, "logbook") == "[peat"
+  click(tab, at(5, 5), from: at(1, 1))
+  expect tab.stored(:local, "logbook") == sample_logbook(first_moves + `,{"probe":[5,5]}`)
 }
 
 // The bogs are pinned by tests that run as native code, and the page runs as JavaScript.

@@ -35,7 +35,11 @@ task follow_address {
 task follow_other_tabs {
   restart on @saved_moves
 
-  if @saved_moves != @current.moves { load() }
+  if @saved_moves == @current.moves { return }
+
+  // A browser has no lock, so another tab can save over moves that it never saw.
+  is_behind = @current.dig == @dig and @current.moves.starts_with(@saved_moves)
+  if is_behind { save() } else { load() }
 }
 
 fn load() {
