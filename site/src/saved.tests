@@ -91,6 +91,20 @@ test "a tab that missed another's moves takes them up, and gives back neither pr
   expect tally(tab) == "1 8 1" and message(tab) == "You're back where you left off."
 }
 
+test "a dig that can't be read costs no other dig, and its text is put aside" {
+  set_time_limit(120s)
+  tab = open_sample()
+  unknown = `{"dig":{"site":"heath","number":7},"moves":[]}`
+  text = sample_logbook(first_moves).replace(`"entries":[`, `"entries":[` + unknown + ",")
+  tab.store(:local, "logbook", text)
+  tab.reload()
+  wait(2s)
+  expect tally(tab) == "1 8 1"
+  click(tab, at(5, 5), from: at(1, 1))
+  expect tab.stored(:local, "logbook") == sample_logbook(first_moves + `,{"probe":[5,5]}`)
+  expect tab.stored_keys(:local).any(name => tab.stored(:local, name) == text)
+}
+
 // A browser has no lock, so a tab on another bog can save over moves that it never saw.
 test "a save from another bog that lacks this dig gives back neither probe nor boot" {
   set_time_limit(120s)
