@@ -4,7 +4,7 @@ import storage
 import ./rules/logbook { Entry, Logbook }
 import ./rules/sites { BogNumber, Dig, Site }
 
-live slot = storage.slot("logbook", Logbook {})
+live slot = storage.slot("logbook", Logbook {}, from_text: logbook.from_text)
 
 pub live book = @slot.value
 pub live linked_dig = read_address(router.query("site"), router.query("bog"))

@@ -20,6 +20,8 @@ pub Entry is Json
 pub data Logbook { entries: List<Entry> = [] }
 pub Logbook is Json
 
+pub fn from_text(text: Str) -> Logbook? { json.try_decode<Logbook>(text) }
+
 // An entry that doesn't carry on from the one that's here is ignored. It comes from a tab that has
 // missed another's moves, and would undo them.
 pub fn Logbook.write(edit self, take entry: Entry) {
