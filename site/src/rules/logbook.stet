@@ -20,7 +20,15 @@ pub Entry is Json
 pub data Logbook { entries: List<Entry> = [] }
 pub Logbook is Json
 
-pub fn from_text(text: Str) -> Logbook? { json.try_decode<Logbook>(text) }
+data RawLogbook { entries: List<json.RawJson> = [] }
+RawLogbook is Json
+
+// An entry that can't be read is left out, and costs no other.
+pub fn from_text(text: Str) -> Logbook? {
+  if json.try_decode<Logbook>(text) is some(whole) { return whole }
+  raw = try json.try_decode<RawLogbook>(text)
+  Logbook { entries: raw.entries.filter_map(entry => json.try_decode<Entry>(entry.text())) }
+}
 
 // An entry that doesn't carry on from the one that's here is ignored. It comes from a tab that has
 // missed another's moves, and would undo them.
