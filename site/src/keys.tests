@@ -39,3 +39,21 @@ test "keys do nothing to the bog while the help is open" {
   press_all(tab, "up p")
   expect tally(tab) == "1 8 2"
 }
+
+test "the keys can stake further than the rod reaches, but can't probe there" {
+  set_time_limit(120s)
+  tab = open_sample()
+  press_all(tab, "up up up m right right right right m")
+  expect message(tab).starts_with("7 stakes set.")
+  tab.press("p")
+  expect message(tab).starts_with("That's beyond your rod.") and tally(tab) == "0 8 2"
+}
+
+test "the aim doesn't go off the foot of the canvas" {
+  set_time_limit(120s)
+  tab = open_sample()
+  press_all(tab, "up up up m w")
+  wait(3s)
+  press_all(tab, "down down down")
+  expect tab.texts(css(".bearing")) == ["1 south"]
+}
