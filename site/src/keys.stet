@@ -1,5 +1,6 @@
 // Playing by keyboard. One list of commands feeds both the keys and the help.
 import widgets/shortcuts { Command }
+import ./aiming
 import ./rules/hex { Cell, Heading }
 import ./session
 
@@ -46,7 +47,7 @@ pub fn press(event: KeyEvent, hovered: Cell?) {
 }
 
 fn aim_at(cell: Cell) {
-  if session.play.notes.can_reach(cell) { @aim = cell }
+  if aiming.can_aim_at(cell, session.play.notes, session.scene.camera) { @aim = cell }
 }
 
 // Tells a screen reader where the keys point.
