@@ -12,8 +12,8 @@ test "a bog can be crossed by keyboard alone, and leads on to the next site" {
   tab = open_sample()
   expect tab.has_text(css(".nudge"), "Find it, and cross.")
 
-  // The second step north-east would be out of reach, so the aim stays put.
-  press_all(tab, "up up up right right p")
+  // A step south would be ashore, so the aim stays put.
+  press_all(tab, "down up up up right p")
   expect tab.texts(css(".bearing")) == ["3 north, 1 north-east"]
   expect message(tab).starts_with("Wood at 123 cm. The grain runs north-east.")
   expect tab.has_text(css(".nudge"), "Drag from your feet")
