@@ -1,5 +1,6 @@
 import test_tabs { BrowserTab, css, wait }
-import ./driver { message, open_sample, tally }
+import ./driver { message, open_sample, point_at, tally }
+import ./rules/helpers { at }
 
 with test_tabs
 
@@ -56,4 +57,12 @@ test "the aim doesn't go off the foot of the canvas" {
   wait(3s)
   press_all(tab, "down down down")
   expect tab.texts(css(".bearing")) == ["1 south"]
+}
+
+test "the arrows work while the mouse rests on dry land" {
+  set_time_limit(120s)
+  tab = open_sample()
+  point_at(tab, at(-1, -1))
+  press_all(tab, "left p")
+  expect tab.texts(css(".bearing")) == ["0 north, 1 north-west"] and tally(tab) == "1 8 2"
 }
