@@ -1,5 +1,6 @@
 import test_tabs { BrowserTab, css, wait }
 import ./driver { message, open_sample, point_at, tally }
+import ./picture/camera { Point }
 import ./rules/helpers { at }
 
 with test_tabs
@@ -65,4 +66,25 @@ test "the arrows work while the mouse rests on dry land" {
   point_at(tab, at(-1, -1))
   press_all(tab, "left p")
   expect tab.texts(css(".bearing")) == ["0 north, 1 north-west"] and tally(tab) == "1 8 2"
+}
+
+test "the arrows start under a mouse that's in reach, and otherwise at the walker" {
+  set_time_limit(240s)
+  tab = open_sample()
+  point_at(tab, at(2, 3))
+  tab.press("up")
+  expect tab.texts(css(".bearing")) == ["3 north, 1 north-east"]
+
+  box = tab.bounding_box(css("#bog"))
+  lens = camera.following(Point {}, box.width, box.height)
+  for down in [0.1, 0.195, 0.25, 0.4, 0.7, 0.98] {
+    for across in [0.01, 0.25, 0.5, 0.99] {
+      pixel = Point { x: box.width * across, y: box.height * down }
+      is_in_reach =
+        lens.cell_at(pixel) is some(cell) and cell.row() >= 0 and cell.distance_to(at(0, 0)) <= 4
+      tab.point_at(css("#bog"), pixel.x, pixel.y)
+      tab.press("up")
+      expect (tab.texts(css(".bearing")) == ["1 north"]) == not is_in_reach
+    }
+  }
 }
