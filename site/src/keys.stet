@@ -35,9 +35,12 @@ task aim_from_the_walker {
 pub fn press(event: KeyEvent, hovered: Cell?) {
   order = @listener.press(event, commands) else return
   cell = @aim else hovered else @here
+
+  // A mouse that's out of reach has most likely just been left there.
+  start = @aim else (if session.play.notes.can_reach(cell) { cell } else { @here })
   match order {
-    :aim(heading) => aim_at(cell.step(heading))
-    :aim_back => aim_at(cell.step_back(:north))
+    :aim(heading) => aim_at(start.step(heading))
+    :aim_back => aim_at(start.step_back(:north))
     :probe => session.probe(cell)
     :mark => session.mark(cell)
     :pull_stake => session.pull_stake()
