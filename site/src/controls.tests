@@ -97,3 +97,39 @@ test "three fingers on the bog waste no probe" {
   for finger in [3, 2, 1] { tab.finger_up(finger: finger) }
   expect tally(tab) == "0 8 2"
 }
+
+// Each way that up to three fingers can touch `count` times in all, with one always down until the
+// end. A finger's number stands for putting it down, or for lifting it if it's down.
+fn touch_orders(count: Int, down: [Int]) -> List<List<Int>> {
+  if count == 0 and down.is_empty() { return [[]] }
+  var orders = List<List<Int>>()
+  if count > 0 and [1, 2, 3].first_where(finger => not down.has(finger)) is some(free) {
+    orders += touch_orders(count - 1, down + [free]).map(rest => [free] + rest)
+  }
+
+  if count > 0 and down.size == 1 { return orders }
+  for lifted in down {
+    others = down.filter(finger => finger != lifted)
+    orders += touch_orders(count, others).map(rest => [lifted] + rest)
+  }
+
+  orders
+}
+
+test "a touch probes only if it's alone on the bog from start to finish" {
+  set_time_limit(240s)
+  tab = open_sample()
+  for count in [3, 2, 1] {
+    for order in touch_orders(count, []) {
+      for i, finger in order {
+        if order[..i].count(earlier => earlier == finger) % 2 == 0 {
+          tab.finger_down(css("#bog"), 300.0 + 80.0 * F64(finger), 450.0, finger: finger)
+        } else {
+          tab.finger_up(finger: finger)
+        }
+      }
+
+      expect (order, tally(tab)) == (order, if count == 1 { "1 8 2" } else { "0 8 2" })
+    }
+  }
+}
