@@ -1,4 +1,5 @@
 // The pointer and the toolbar. A click uses the chosen tool, and a drag always marks.
+import browser
 import icons { Icon }
 import ./keys
 import ./picture/camera { Point }
@@ -21,9 +22,15 @@ pub fn cursor() -> Cell? { session.scene.camera.cell_at(try @hover) }
 
 fn pixel_of(event: PointerEvent) -> Point { Point { x: event.x, y: event.y } }
 
+// A finger isn't primary if another was down when it landed.
+fn is_primary(event: PointerEvent) -> Bool {
+  browser.event_of(event.handle)?.as<browser.PointerEvent>()?.is_primary == true
+}
+
 pub fn press(event: PointerEvent) {
   // A second finger calls off the first, since a pinch isn't meant as a probe.
   if @held.take() is some(first) and first.pointer != event.id { return }
+  if not is_primary(event) { return }
   if event.button != 0 and event.button != 2 { return }
   @hover = pixel_of(event)
   cell = cursor() else return
