@@ -133,3 +133,12 @@ test "a touch probes only if it's alone on the bog from start to finish" {
     }
   }
 }
+
+test "a double click on a past dig opens it, and wastes no probe there" {
+  set_time_limit(120s)
+  tab = open_sample()
+  click(tab, at(3, 3))
+  tab.click("Bogs")
+  tab.double_click("Sedge Moor 542")
+  expect not tab.is_visible(css(".atlas")) and tally(tab) == "1 8 2"
+}
