@@ -142,3 +142,26 @@ test "a double click on a past dig opens it, and wastes no probe there" {
   tab.double_click("Sedge Moor 542")
   expect not tab.is_visible(css(".atlas")) and tally(tab) == "1 8 2"
 }
+
+test "however a double click closes a dialog, the bog only hears the click after it" {
+  set_time_limit(240s)
+
+  // The last two are outside the dialog.
+  (opener, target, x, y) = each(
+    ("Bogs", ".sites button:first-child", 20.0, 20.0),
+    ("Bogs", ".atlas > header button", 5.0, 20.0),
+    ("Help", ".help > header button", 5.0, 20.0),
+    ("Bogs", ".atlas", -40.0, 300.0),
+    ("Help", ".help", -40.0, 300.0),
+  )
+
+  tab = open_sample()
+  tab.click(opener)
+  tab.point_at(css(target), x, y)
+  tab.double_click(css(target))
+  expect not tab.is_visible(css("dialog"))
+  expect message(tab).starts_with("The first timber") and tally(tab).starts_with("0 ")
+  wait(1s)
+  click(tab, at(1, 1))
+  expect tally(tab).starts_with("1 ")
+}
