@@ -2,7 +2,7 @@
 import fields
 import icons { Icon }
 import extra/data_table
-import widgets/dialog
+import ./modal { Modal }
 import ./rules/logbook { Entry }
 import ./rules/score { Star }
 import ./rules/sites { BogNumber, Dig, Site }
@@ -29,13 +29,7 @@ fn row_for(entry: Entry) -> Row {
 }
 
 pub view Atlas(on.close) {
-  <dialog.Dialog class="atlas" aria-label="Choose a bog" on.close={on.close()}>
-    <header>
-      <h2>"Choose a bog"</h2>
-      <button class="ghost icon" aria-label="Close" on.click={on.close()}>
-        <Icon name={icons.x}/>
-      </button>
-    </header>
+  <Modal title="Choose a bog" class="atlas" on.close={on.close()}>
     <div class="sites">
       for site in Site.all {
         <button
@@ -52,7 +46,7 @@ pub view Atlas(on.close) {
       }
     </div>
     <PastDigs on.open={on.close()}/>
-  </dialog.Dialog>
+  </Modal>
 }
 
 view PastDigs(on.open) {

@@ -9,6 +9,10 @@ import ./session
 // A press that slips by fewer pixels than this is still a click.
 const slip = 12.0
 
+// The two presses of a double click or tap are at most this far apart.
+const double_click_ms = 500.0
+const double_click_pixels = 40.0
+
 pub type Tool = probe | mark
 
 data Press { pointer: Int, pixel: Point, cell: Cell, tool: Tool, is_drag: Bool = false }
@@ -16,6 +20,7 @@ data Press { pointer: Int, pixel: Point, cell: Cell, tool: Tool, is_drag: Bool =
 pub var tool = Tool.probe
 var held: Press? = none
 var hover: Point? = none
+var dialog_press: PointerEvent? = none
 
 // The ground can slide under a pointer that's at rest, so this is worked out for each frame.
 pub fn cursor() -> Cell? { session.scene.camera.cell_at(try @hover) }
@@ -27,10 +32,19 @@ fn is_primary(event: PointerEvent) -> Bool {
   browser.event_of(event.handle)?.as<browser.PointerEvent>()?.is_primary == true
 }
 
+// If the first half of a double click closes a dialog, the second lands on the bog behind it.
+fn is_meant_for_dialog(event: PointerEvent) -> Bool {
+  first = @dialog_press else return false
+  distance = (event.client_x - first.client_x).hypot(event.client_y - first.client_y)
+  distance <= double_click_pixels and event.time_stamp - first.time_stamp <= double_click_ms
+}
+
+pub fn press_dialog(event: PointerEvent) { @dialog_press = event }
+
 pub fn press(event: PointerEvent) {
   // A second finger calls off the first, since a pinch isn't meant as a probe.
   if @held.take() is some(first) and first.pointer != event.id { return }
-  if not is_primary(event) { return }
+  if not is_primary(event) or is_meant_for_dialog(event) { return }
   if event.button != 0 and event.button != 2 { return }
   @hover = pixel_of(event)
   cell = cursor() else return

@@ -1,18 +1,11 @@
-import icons { Icon }
-import widgets/dialog
 import widgets/shortcuts
 import ./keys
+import ./modal { Modal }
 import ./saved
 import ./session
 
 pub view Help(on.close) {
-  <dialog.Dialog class="help" aria-label="How to play" on.close={on.close()}>
-    <header>
-      <h2>"How to play"</h2>
-      <button class="ghost icon" aria-label="Close" on.click={on.close()}>
-        <Icon name={icons.x}/>
-      </button>
-    </header>
+  <Modal title="How to play" class="help" on.close={on.close()}>
     <p>
       "A plank road runs under this bog from shore to shore. Nothing else will bear your weight."
     </p>
@@ -40,7 +33,7 @@ pub view Help(on.close) {
       <summary>"Keys"</summary>
       <shortcuts.Sheet commands={keys.commands}/>
     </details>
-  </dialog.Dialog>
+  </Modal>
 }
 
 // A newcomer is told what the game is for, and after a first probe, what comes next.
