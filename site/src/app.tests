@@ -1,6 +1,7 @@
 import test_tabs { css, wait }
-import ./driver { click, color, message, open_sample, tally }
+import ./driver { click, color, message, open_sample, tally, visit_crossed }
 import ./rules/helpers { at }
+import ./rules/sites { Site }
 
 with test_tabs
 
@@ -101,6 +102,15 @@ test "on a phone, either way up, the bog and its buttons fit on one screen" {
     click(tab, at(3, 4))
     expect message(tab).contains("Wood at 123 cm.")
   }
+}
+
+test "the way on to the last site fits a narrow phone" {
+  set_time_limit(120s)
+  tab = open_sample()
+  tab.resize(320, 568)
+  visit_crossed(tab, Dig { site: Site.moss, number: 5 })
+  button = tab.bounding_box("On to Drowned Forest")
+  expect button.x + button.width <= 320.0
 }
 
 test "random clicks, keys and reloads never break the page" {

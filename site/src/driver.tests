@@ -1,8 +1,11 @@
 // Steps that the page tests share.
+import json
 import test_tabs { BrowserTab, TestColor, css, open_blank_tab, wait }
 import ./picture/camera { Point, middle }
 import ./rules/helpers { at }
 import ./rules/hex { Cell }
+import ./rules/logbook { Entry, Logbook, Move }
+import ./rules/sites { Dig }
 
 // Few frames are drawn, to keep the tests quick.
 pub fn open_bog(address: Str, browser: Str = "tab") -> BrowserTab {
@@ -15,6 +18,14 @@ pub fn open_bog(address: Str, browser: Str = "tab") -> BrowserTab {
 
 // The bog that rules/helpers.tests describes.
 pub fn open_sample() -> BrowserTab { open_bog("/?site=moor&bog=542") }
+
+// Goes to a bog that the logbook says was crossed without a probe.
+pub fn visit_crossed(tab: BrowserTab, dig: Dig) {
+  moves = dig.bog().road.timbers[1..].map(timber => Move.step(timber.grain.into))
+  book = Logbook { entries: [Entry { dig, moves, score: none }] }
+  tab.store(:local, "logbook", json.encode(book))
+  tab.visit("/?site={dig.site.name}&bog={dig.number}")
+}
 
 // Where some ground is on the canvas, once the walker has come to rest on `from`.
 fn pixel(tab: BrowserTab, ground: Point, from: Cell) -> Point {

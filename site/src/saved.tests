@@ -1,6 +1,5 @@
-import json
 import test_tabs { wait }
-import ./driver { click, drag, message, open_sample, tally, walk }
+import ./driver { click, drag, message, open_sample, tally, visit_crossed, walk }
 import ./rules/helpers { at }
 import ./rules/surveyor
 
@@ -159,12 +158,7 @@ test "a link leads the browser to the road and the par that are pinned" {
   tab = open_sample()
   for site in Site.all {
     dig = Dig { site, number: 9999 }
-    moves = dig.bog().road.timbers[1..].map(timber => logbook.Move.step(timber.grain.into))
-    tab.store(:local, "logbook", json.encode(Logbook {
-      entries: [Entry { dig, moves, score: none }],
-    }))
-
-    tab.visit("/?site={site.name}&bog=9999")
+    visit_crossed(tab, dig)
     expect message(tab).starts_with("Across in 0 probes, {surveyor.par(dig)} under par.")
   }
 }
