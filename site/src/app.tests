@@ -113,6 +113,27 @@ test "the way on to the last site fits a narrow phone" {
   expect button.x + button.width <= 320.0
 }
 
+test "at every site, before and after a crossing, each button fits a phone and holds its label" {
+  set_time_limit(240s)
+  (width, height) = each((320, 568), (568, 320))
+  tab = open_sample()
+  tab.resize(width, height)
+  for site in Site.all {
+    for is_crossed in [false, true] {
+      if is_crossed {
+        visit_crossed(tab, Dig { site, number: 9999 })
+      } else {
+        tab.visit("/?site={site.name}&bog=9998")
+      }
+
+      expect not tab.overflows_horizontally(css("html, button"))
+      for box in tab.bounding_boxes(css("button")) {
+        expect box.x + box.width <= F64(width) and box.y + box.height <= F64(height)
+      }
+    }
+  }
+}
+
 test "random clicks, keys and reloads never break the page" {
   set_time_limit(240s)
   open_sample().run_random_steps(60)
