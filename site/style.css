@@ -203,7 +203,7 @@ dialog h2 { font: 500 1.5rem var(--font-heading); }
   .message { font-size: 1rem; }
   dialog { padding: 1rem; }
   .atlas :is(th, td) { padding-inline: 0.3rem; }
-  .tools .primary { flex: 1; }
+  .tools .primary { flex: 1 1 auto; padding-block: 0; line-height: 1.1; white-space: normal; }
 }
 
 /* A phone on its side has no height to spare, so the bar goes beside the bog. */
