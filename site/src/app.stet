@@ -14,6 +14,9 @@ import ./rules/logbook
 import ./rules/sites { Dig }
 import ./rules/surveyor
 import ./session
+import ./sound { Speaker }
+
+with Speaker = sound.WebAudio {}
 
 // A Game hides its bog until the dig is over, and the page can't get round that by making another.
 claim never uses Dig.bog except [logbook.replay, surveyor.par]

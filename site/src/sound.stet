@@ -2,8 +2,15 @@
 import browser
 import ./preferences
 
-// A browser allows sound only after a click or a key press, so this is made for the first tone.
-var audio: AudioContext? = none
+pub type Wave = sine | triangle
+
+// The pitches are in hertz, and the times in seconds.
+pub data Tone { wave: Wave, from: F64, to: F64, length: F64, delay: F64 }
+
+// It's a port so that a test can listen.
+pub port Speaker {
+  play(tone: Tone)
+}
 
 pub fn squelch() {
   tone(:sine, 260.0, 70.0, 0.3)
@@ -31,20 +38,35 @@ pub fn fanfare() {
   }
 }
 
-// The pitches are in hertz, and the times in seconds.
-fn tone(wave: OscillatorType, from: F64, to: F64, length: F64, delay: F64 = 0.0) {
-  if not preferences.has_sound { return }
+fn tone(wave: Wave, from: F64, to: F64, length: F64, delay: F64 = 0.0) {
+  if preferences.has_sound { Speaker.play(Tone { wave, from, to, length, delay }) }
+}
+
+// A browser allows sound only after a click or a key press, so this is made for the first tone.
+var audio: AudioContext? = none
+
+fn open_audio() -> AudioContext? {
   if @audio is none and window.supports("AudioContext") { @audio = AudioContext() }
-  context = @audio else return
-  start = context.current_time + delay
-  source = OscillatorNode(context, frequency: from, type: wave)
-  source.frequency.set_value_at_time(from, start)
-  source.frequency.exponential_ramp_to_value_at_time(to, start + length)
-  volume = GainNode(context)
-  volume.gain.set_value_at_time(0.18, start)
-  volume.gain.exponential_ramp_to_value_at_time(0.001, start + length)
-  source.connect(volume)
-  volume.connect(context.destination)
-  source.start(start)
-  source.stop(start + length)
+  @audio
+}
+
+pub data WebAudio {}
+
+pub WebAudio is Speaker {
+  fn play(self, tone: Tone) {
+    context = open_audio() else return
+    start = context.current_time + tone.delay
+    end = start + tone.length
+    shape: OscillatorType = if tone.wave == :sine { :sine } else { :triangle }
+    source = OscillatorNode(context, frequency: tone.from, type: shape)
+    source.frequency.set_value_at_time(tone.from, start)
+    source.frequency.exponential_ramp_to_value_at_time(tone.to, end)
+    volume = GainNode(context)
+    volume.gain.set_value_at_time(0.18, start)
+    volume.gain.exponential_ramp_to_value_at_time(0.001, end)
+    source.connect(volume)
+    volume.connect(context.destination)
+    source.start(start)
+    source.stop(end)
+  }
 }
