@@ -10,6 +10,9 @@ pub data Tone { wave: Wave, from: F64, to: F64, length: F64, delay: F64 }
 // It's a port so that a test can listen.
 pub port Speaker {
   play(tone: Tone)
+
+  // Stops every tone, including those that are still to come.
+  hush()
 }
 
 pub fn squelch() {
@@ -50,6 +53,13 @@ fn open_audio() -> AudioContext? {
   @audio
 }
 
+action close_audio() {
+  overlap if running
+
+  context = @audio.take() else return
+  await context.close()
+}
+
 pub data WebAudio {}
 
 pub WebAudio is Speaker {
@@ -69,4 +79,6 @@ pub WebAudio is Speaker {
     source.start(start)
     source.stop(end)
   }
+
+  fn hush(self) { close_audio() }
 }

@@ -1,11 +1,12 @@
-import test_tabs
-import ./driver { click, open_sample }
+import test_tabs { wait }
+import ./driver { click, message, open_sample }
 import ./rules/helpers { at }
 
 type Silence {}
 
 Silence is Speaker {
   fn play(self, _tone: Tone) {}
+  fn hush(self) {}
 }
 
 with test_tabs, Speaker = Silence {}
@@ -20,4 +21,18 @@ test "peat squelches and wood knocks, unless the page is muted" {
   tab.click("Mute")
   click(tab, at(2, 2))
   expect Speaker.play.calls.size == 5
+}
+
+test "Mute stops a fanfare that's on its way" {
+  set_time_limit(120s)
+  tab = open_sample()
+  for (way, count) in [("up", 3), ("right", 4), ("up", 4), ("up", 4), ("left", 4)] {
+    for name in "{"{way} ".repeat(count)} m w".words() { tab.press(name) }
+    wait(2s)
+  }
+
+  expect message(tab).starts_with("Across") and Speaker.hush.calls.size == 0
+  expect Speaker.play.calls.any(call => call.args.tone.delay > 3.0)
+  tab.click("Mute")
+  expect Speaker.hush.calls.size == 1
 }
