@@ -36,3 +36,20 @@ test "Mute stops a fanfare that's on its way" {
   tab.click("Mute")
   expect Speaker.hush.calls.size == 1
 }
+
+test "however the page is muted, it's silent from then until it's unmuted" {
+  set_time_limit(120s)
+  is_from_another_tab = each(false, true)
+  tab = open_sample()
+  for round in 1..=2 {
+    before = Speaker.play.calls.size
+    click(tab, at(round, round))
+    heard = Speaker.play.calls.size
+    expect heard > before
+    if is_from_another_tab { tab.store(:local, "has-sound", "false") } else { tab.click("Mute") }
+    expect Speaker.hush.calls.size == round
+    click(tab, at(round, 0))
+    expect Speaker.play.calls.size == heard
+    tab.click("Unmute")
+  }
+}
