@@ -45,6 +45,12 @@ fn tone(wave: Wave, from: F64, to: F64, length: F64, delay: F64 = 0.0) {
   if preferences.has_sound { Speaker.play(Tone { wave, from, to, length, delay }) }
 }
 
+task hush_when_muted {
+  run while not preferences.has_sound
+
+  Speaker.hush()
+}
+
 // A browser allows sound only after a click or a key press, so this is made for the first tone.
 var audio: AudioContext? = none
 
