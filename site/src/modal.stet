@@ -4,7 +4,12 @@ import widgets/dialog
 import ./controls
 
 pub view Modal(title: Str, class: Literal, on.close, children: view()) {
-  <dialog.Dialog class={class} aria-label={title} on.close={on.close()} on.pointerdown={controls.press_dialog(event)}>
+  <dialog.Dialog
+    class={class}
+    aria-label={title}
+    on.close={on.close()}
+    on.pointerdown={controls.press_dialog(event)}
+  >
     <header>
       <h2>{title}</h2>
       <button class="ghost icon" aria-label="Close" on.click={on.close()}>
