@@ -68,7 +68,8 @@ pub fn Game.outcome(self) -> Outcome {
 
 // Pushes the rod in. A cell that's been probed before costs nothing.
 pub fn Game.probe(edit self, cell: Cell) -> Wood? {
-  claim succeeds == (old @outcome() == :under_way and old @notes.can_reach(cell))
+  spec underfoot = old @bog.road.timbers[@notes.trail.size - 1].cell
+  claim succeeds == (old @outcome() == :under_way and @bog.road.terms.can_reach(underfoot, cell))
   claim if fails { identical(self, old self) } else { result == @bog.probe(cell) }
   claim identical(@bog, old @bog)
   claim identical(@notes, Notes { ..old @notes, readings: @notes.readings })

@@ -55,7 +55,7 @@ spec fn are_touching(a: Cell, b: Cell) -> Bool {
   (columns == 0 and rows.abs() == 2) or (columns.abs() == 1 and rows.abs() == 1)
 }
 
-spec fn fewest_steps(from: Cell, to: Cell) -> Int {
+pub spec fn fewest_steps(from: Cell, to: Cell) -> Int {
   (nw, ne) = (to.nw - from.nw, to.ne - from.ne)
   if (nw < 0) == (ne < 0) { max(nw.abs(), ne.abs()) } else { nw.abs() + ne.abs() }
 }

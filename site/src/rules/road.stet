@@ -25,6 +25,8 @@ pub data Terms {
 pub fn Terms.is_bog(self, cell: Cell) -> Bool { 0 <= cell.row() <= @last_row }
 
 pub fn Terms.can_reach(self, from: Cell, cell: Cell) -> Bool {
+  claim result == (0 <= cell.nw + cell.ne <= @last_row and hex.fewest_steps(from, cell) <= @reach)
+
   @is_bog(cell) and from.distance_to(cell) <= @reach
 }
 

@@ -13,10 +13,14 @@ pub table Star | label: Str {
 
 pub fn of(played: Game, par: Int) -> Score? {
   claim (result is none) == (played.outcome() == :under_way)
+
+  // The first reading is given at the shore, and each of the others took one probe.
+  spec probes = played.notes.readings.size - 1
+  claim if result is some(score) { score.probes == probes and score.par == par }
   claim if result is some(score) {
     score.earns(:crossed) == played.notes.is_across
       and score.earns(:dry) == (played.notes.is_across and played.notes.holes.is_empty())
-      and score.earns(:thrifty) == (played.notes.is_across and played.probes_used() <= par)
+      and score.earns(:thrifty) == (played.notes.is_across and probes <= par)
   }
 
   if played.outcome() == :under_way { return none }

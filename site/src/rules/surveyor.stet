@@ -49,7 +49,6 @@ fn doubt_left(open: [Line], cell: Cell) -> F64 {
 }
 
 fn cross(take bog: Bog) -> Game {
-  // So par can always be made, with both boots.
   claim identical(result.buried(), old bog)
     and result.notes.is_across
     and result.notes.holes.is_empty()
@@ -67,4 +66,14 @@ fn cross(take bog: Bog) -> Game {
   game
 }
 
-pub fn par(dig: Dig) -> Int { cross(dig.bog()).probes_used() + allowance }
+pub fn par(dig: Dig) -> Int {
+  // This very bog can be crossed with both boots, and a probe to spare.
+  claim any game: Game {
+    game.buried() == dig.bog()
+      and game.notes.is_across
+      and game.notes.holes.is_empty()
+      and game.probes_used() + 1 == result
+  }
+
+  cross(dig.bog()).probes_used() + allowance
+}
