@@ -49,6 +49,9 @@ pub fn Attempt.step(edit self, heading: Heading) -> Footing {
 }
 
 pub fn Attempt.entry(self, par: Int) -> Entry {
+  // The logbook gets the stars that the dig earned.
+  claim result.score == score.of(@game, par)
+
   Entry { dig: @dig, moves: @moves, score: score.of(@game, par) }
 }
 

@@ -44,6 +44,9 @@ pub fn Logbook.write(edit self, take entry: Entry) {
     dig == written.dig or @moves_in(dig) == (old self).moves_in(dig)
   }
 
+  // Every other dig keeps its whole entry, and so its stars.
+  claim every other in old @entries { other.dig == written.dig or @entries.has(other) }
+
   // No probe or step is ever taken back.
   claim every dig: Dig { (old self).moves_in(dig).is_prefix_of(@moves_in(dig)) }
 
