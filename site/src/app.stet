@@ -10,7 +10,7 @@ import ./panel
 import ./preferences
 import ./profile
 import ./report
-import ./rules/logbook
+import ./rules/game { Game }
 import ./rules/sites { Dig }
 import ./rules/surveyor
 import ./session
@@ -18,8 +18,11 @@ import ./sound { Speaker }
 
 with Speaker = sound.WebAudio {}
 
-// A Game hides its bog until the dig is over, and the page can't get round that by making another.
-claim never uses Dig.bog except [logbook.replay, surveyor.par]
+// A Game hides its bog until the dig is over. These stop the rest of the page from getting round
+// that, by making the bog again or by playing on a copy of the game.
+claim never uses Dig.bog except [session.resumed, surveyor.par]
+claim never uses Game.probe except [session.resumed, surveyor.par, session.probe]
+claim never uses Game.step except [session.resumed, surveyor.par, session.take_step]
 
 var shows_atlas = false
 var shows_help = false

@@ -13,7 +13,7 @@ import ./words
 pub live dig = saved.linked_dig else saved.latest_dig
 live saved_moves = saved.book.moves_in(@dig)
 
-var current = Attempt.resume(saved.book, @dig)
+var current = resumed()
 pub var plan = Route {}
 pub var is_walking = false
 pub var message: Text = words.welcome
@@ -42,8 +42,10 @@ task follow_other_tabs {
   if is_behind { save() } else { load() }
 }
 
+fn resumed() -> Attempt { Attempt.resume(saved.book, @dig) }
+
 fn load() {
-  @current = Attempt.resume(saved.book, @dig)
+  @current = resumed()
   @plan = Route {}
   @is_walking = false
   @scene = stage.opening(@play.notes.here(), @scene.camera)
