@@ -45,3 +45,43 @@ test "the real road can always be staked, from wherever the walker has got to" (
   for timber in timbers[start..] { route.end_at(timber.cell, game.notes) }
   expect route.stakes(game.notes.here()) == timbers[start..].map(timber => timber.cell)
 }
+
+// The limits as the page states them, with none of the route's code.
+fn is_shaped_like_a_road(steps: [Heading], straights: Int) -> Bool {
+  var last_bend: Int? = none
+  for i in 1..steps.size {
+    turn = (steps[i].degrees - steps[i - 1].degrees).abs()
+    if turn == 0 { continue }
+    if turn > 60 or (last_bend is some(earlier) and i - earlier - 1 < straights) { return false }
+    last_bend = i
+  }
+
+  true
+}
+
+test "a stake is accepted exactly when the trail and the route could be a road" (
+  dig: Dig,
+  walked: u8,
+  headings: List<Heading>,
+) {
+  var game = Game(dig.bog())
+  timbers = dig.bog().road.timbers
+  var steps = timbers[..1 + walked % timbers.size].map(timber => timber.grain.into)
+  for heading in steps[1..] { _ = game.step(heading) }
+
+  var route = Route {}, end = game.notes.here()
+  for heading in headings {
+    cell = end.step(heading)
+    if cell.row() > dig.site.terms.last_row {
+      expect route.end_at(cell, game.notes) fails Misfit.ashore
+    } else if is_shaped_like_a_road(steps + [heading], dig.site.terms.straights) {
+      route.end_at(cell, game.notes)
+      steps.push(heading)
+      end = cell
+    } else {
+      expect route.end_at(cell, game.notes) fails Misfit.too_sharp
+    }
+
+    expect route.steps == steps[game.notes.trail.size..]
+  }
+}
