@@ -14,8 +14,8 @@ live finds = session.play.notes.finds()
 live raised: List<Wood> = session.play.raised()?.road.timbers else []
 
 live depths = (@finds + @raised).map(found => found.depth)
-live shallowest = ((@depths.min() else 0) - 6).floor_div(10) * 10
-live deepest = ((@depths.max() else 0) + 6).ceil_div(10) * 10
+live shallowest = ((@depths.min() else panic("the first timber is known")) - 6).floor_div(10) * 10
+live deepest = ((@depths.max() else panic("the first timber is known")) + 6).ceil_div(10) * 10
 
 fn across(cell: Cell) -> F64 {
   left + (right - left) * F64(cell.row()) / F64(session.play.notes.terms.last_row)
