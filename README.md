@@ -8,13 +8,22 @@ It's written in Stet, whose pages are experimental, and has only been tried in C
     stet prove
     stet test           # the page tests need Chromium
 
+## Open questions
+
+The spec doesn't settle these.
+
+- **Should par be shown before the dig is over?** It is, and it comes from the hidden road, so it's a hint. Of the moor's first 2,000 bogs, all 60 with a par of 7 run north for their first four steps, and none with 16 or more does. It could be kept for the end.
+- **Should stakes be kept?** A reload, another bog or another tab's move clears those that haven't been walked. They could be saved with the dig.
+- **Should a dig outlast a browser that's killed?** Up to a minute of moves can be lost then. Stet's `:unsent` area would keep them, but every logbook would have to be moved there.
+- **Should the page stop a step that's known to be false?** A player may walk onto bare peat that they've probed, or into the same hole twice, and it costs a boot. It could refuse the stake.
+
 ## Playing
 
 - **Probe** by clicking a cell up to four away. Wood tells you its depth and its grain.
 - **Mark** a route by dragging from your feet, by right-clicking, or with the Mark tool. It can go beyond your reach, but it has to be a shape that a road could have.
 - **Walk** it. A false step costs one of your two boots, and losing both ends the dig.
 
-Probes never run out, but skipping ahead uses fewer. There's a star for crossing, one for keeping both boots, and one for making par, which is one more probe than a built-in surveyor needs without guessing. Dotted lines sketch where the road could run, and you can turn them off. Help lists the keys.
+Probes never run out, but skipping ahead uses fewer. There's a star for crossing, one for keeping both boots, and one for making par, which is one more probe than a built-in surveyor needs without guessing. Dotted lines sketch where the road could run, and you can turn them off. Help lists the keys. The arrows aim at any cell of the bog that shows, starting from the mouse if that's within reach, and otherwise from your feet.
 
 There are four sites, with 9,999 bogs each. The address names the bog, so a link gives a friend the same one. The browser keeps every probe and step, so a dig can be resumed but not started over. Stakes that haven't been walked aren't kept.
 
@@ -29,9 +38,9 @@ There are four sites, with 9,999 bogs each. The address names the bog, so a link
 - **A step is firm exactly when it lands on the road.** Otherwise it adds a hole in the cell that was stepped on, and leaves the walker and the older holes where they were. The notes say that the walker is across exactly when the game does.
 - **The real road is always among the sketched lines, and a gold line is road.**
 - **Wood that's judged to be road is road, and wood that's judged a stump is one,** whether by its ends, by a step, or by bend and depth. A reading never says "It's the road." of a stump, or "It's a stump." of the road. No find stays in doubt once an end of its grain has been probed.
-- **Par can be made.** The surveyor who sets it sees only the notes, and gets across with both boots.
-- **Each star is earned exactly when its label says,** and there's no score until the dig is over.
-- **The page can't read the road or the stumps until the dig is over,** and the compiler refuses page code that makes the bog again to look. Two games with the same notes still have the same notes after any probe or step that both answer alike. Par comes from the hidden road, and is shown on purpose.
+- **Par can be made.** The surveyor who sets it sees only the notes, and gets across that very bog with both boots and a probe to spare.
+- **Each star is earned exactly when its label says,** and there's no score until the dig is over. A dig's entry in the logbook has that score, and writing it keeps every other dig's entry.
+- **A game doesn't give up its road or its stumps until the dig is over.** The compiler refuses page code that makes the bog again, replays it or plays on a copy. It lets off par, and the three functions in session.stet that resume, probe and step, so those are only tested. Two games with the same notes still have the same notes after any probe or step that both answer alike. Par does tell something of the hidden road, as the first open question says.
 - **A resumed dig is the dig that was left,** unless another tab had already taken it some other way. Then the saved dig stands, since writing in the logbook never takes back a move.
 
 The proofs are about calls that return. They don't rule out a panic, such as an overflow, or a hang. They stop at the rules: none says what a view or the canvas draws, or that the browser kept a save.
@@ -41,21 +50,23 @@ The proofs are about calls that return. They don't rule out a panic, such as an 
 - No timber, stump or par has changed in any of the 39,996 bogs, and the surveyor finishes in each. Those tests run as native code, and a page test checks one road and its par at each site in the browser.
 - Bogs have at least half the stumps that their site asks for, and a site and a number always make the same bog.
 - The grid's angles, which the claims share with the code. One test measures whole roads again by trigonometry. Its distances are proved.
-- The real road can always be staked.
+- The real road can always be staked, and a stake is refused only if it's ashore, out of line or too sharp a turn.
 - The hints say as much as they should. No line runs through a hole, bare peat or the wrong grain, and there are examples of lines that turn gold, and of doubts that bend and depth settle. The proofs only say that a hint is never wrong.
 - The canvas, the depth chart and the sentence "So the wood at…" show the lines and verdicts that were worked out.
 - Two bogs with the same par and the same answers look and read alike, apart from their numbers. One pair is compared at five moments, by the page's text, the depth chart and a pixel in each nearby cell.
 - Over 30 bogs at each site, skipping ahead saves more than one probe in seven.
-- The page saves each move, a logbook reads back from its JSON, an older save still loads, and a tab takes up another's moves.
+- The page saves each move, a logbook reads back from its JSON, an older save still loads, and a tab takes up another's moves, or puts back its own if they've been saved over.
 - With reduced motion, the picture cuts to each move's outcome and then rests, even in the finale.
+- Neither a touch with several fingers nor a double click in a dialog spends a probe.
+- Mute stops the sounds at once, even those that are still to come. That's tested with a fake speaker.
 - The controls, and the rest of what the page says and draws. Page tests read back the figures, the depth chart and some of the canvas's pixels.
 
 Nothing tests how the sounds sound.
 
 ### Checked as it runs
 
-- A saved logbook is checked as it's read, and one that's damaged counts as empty. Its moves are played again under the rules, which leave out any that they refuse.
-- Each save is checked against the newest logbook. A tab that missed another's moves loses its own latest one, and takes up the saved dig. A browser has no lock on its storage, so two saves within a few milliseconds can still lose one.
+- A saved logbook is checked as it's read, and a dig that can't be read is left out. If the text isn't a logbook at all, it counts as empty. Either way, the next save puts the old text aside. A dig's moves are played again under the rules, which leave out any that they refuse.
+- Each save is checked against the newest logbook. A tab that missed another's moves loses its own latest one, and takes up the saved dig. A browser has no lock on its storage, so if two tabs save within a few milliseconds, a move can still be lost: when they made different moves in one bog, or when the tab that was saved over has already left its bog.
 
 ## The code
 
