@@ -8,15 +8,6 @@ It's written in Stet, whose pages are experimental, and has only been tried in C
     stet prove
     stet test           # the page tests need Chromium
 
-## Open questions
-
-The spec doesn't settle these.
-
-- **Should par be shown before the dig is over?** It is, and it comes from the hidden road, so it's a hint. Of the moor's first 2,000 bogs, all 60 with a par of 7 run north for their first four steps, and none with 16 or more does. It could be kept for the end.
-- **Should stakes be kept?** A reload, another bog or another tab's move clears those that haven't been walked. They could be saved with the dig.
-- **Should a dig outlast a browser that's killed?** Up to a minute of moves can be lost then. Stet's `:unsent` area would keep them, but every logbook would have to be moved there.
-- **Should the page stop a step that's known to be false?** A player may walk onto bare peat that they've probed, or into the same hole twice, and it costs a boot. It could refuse the stake.
-
 ## Playing
 
 - **Probe** by clicking a cell up to four away. Wood tells you its depth and its grain.
@@ -25,7 +16,27 @@ The spec doesn't settle these.
 
 Probes never run out, but skipping ahead uses fewer. There's a star for crossing, one for keeping both boots, and one for making par, which is one more probe than a built-in surveyor needs without guessing. Dotted lines sketch where the road could run, and you can turn them off. Help lists the keys. The arrows aim at any cell of the bog that shows, starting from the mouse if that's within reach, and otherwise from your feet.
 
-There are four sites, with 9,999 bogs each. The address names the bog, so a link gives a friend the same one. The browser keeps every probe and step, so a dig can be resumed but not started over. Stakes that haven't been walked aren't kept.
+There are four sites, with 9,999 bogs each. The address names the bog, so a link gives a friend the same one. The browser keeps every probe and step, so a dig can be resumed but not started over.
+
+Once the finale comes to rest, every timber, stump and hole is whole on the canvas, whether the dig was crossed or lost.
+
+### Stakes that are known to be false
+
+A boot is the price of a guess. So however it's marked, no cell of a route may:
+
+- enter a hole, probed bare peat, or wood that the page calls a stump;
+- enter or leave known wood except along its grain, even the first timber, the wood underfoot or wood that's in doubt.
+
+A refused mark costs nothing, and leaves the stakes as they were. It says which it met first: a hole, peat, a stump or the grain, in that order within one cell. Being ashore, out of line or too sharp a turn comes before those. A drag passes silently over any cell that doesn't fit, and gives one of those four reasons if it's released there.
+
+When a probe rules out stakes, the longest start of the route that could still be staked stays, and the page says how many came up. Unprobed moss is the player's own guess, wherever the sketched lines run, and whether or not they're shown.
+
+### Limits
+
+- Par shows from the start, though it hints at the road.
+- Stakes that haven't been walked aren't saved. A reload, another bog or another tab's move clears them.
+- A browser that's killed may lose its last moves.
+- Where two tabs disagree, the saved dig wins. One of two saves made within milliseconds may be lost.
 
 ## The rules that it keeps
 
@@ -40,7 +51,7 @@ There are four sites, with 9,999 bogs each. The address names the bog, so a link
 - **Wood that's judged to be road is road, and wood that's judged a stump is one,** whether by its ends, by a step, or by bend and depth. A reading never says "It's the road." of a stump, or "It's a stump." of the road. No find stays in doubt once an end of its grain has been probed.
 - **Par can be made.** The surveyor who sets it sees only the notes, and gets across that very bog with both boots and a probe to spare.
 - **Each star is earned exactly when its label says,** and there's no score until the dig is over. A dig's entry in the logbook has that score, and writing it keeps every other dig's entry.
-- **A game doesn't give up its road or its stumps until the dig is over.** The compiler refuses page code that makes the bog again, replays it or plays on a copy. It lets off par, and the three functions in session.stet that resume, probe and step, so those are only tested. Two games with the same notes still have the same notes after any probe or step that both answer alike. Par does tell something of the hidden road, as the first open question says.
+- **A game doesn't give up its road or its stumps until the dig is over.** The compiler refuses page code that makes the bog again, replays it or plays on a copy. It lets off par, and the three functions in session.stet that resume, probe and step, so those are only tested. Two games with the same notes still have the same notes after any probe or step that both answer alike. Par does tell something of the hidden road.
 - **A resumed dig is the dig that was left,** unless another tab had already taken it some other way. Then the saved dig stands, since writing in the logbook never takes back a move.
 
 The proofs are about calls that return. They don't rule out a panic, such as an overflow, or a hang. They stop at the rules: none says what a view or the canvas draws, or that the browser kept a save.
