@@ -1,5 +1,5 @@
 import test_tabs { css, wait }
-import ./driver { click, drag, message, open_sample, tally, walk }
+import ./driver { click, drag, lose_both_boots, message, open_sample, tally }
 import ./rules/helpers { at }
 
 with test_tabs
@@ -29,10 +29,7 @@ test "a finished dig is logged and can be shared, and Back shows it still finish
   tab.click("Bogs")
   expect tab.is_visible("No digs yet.")
   tab.click("Close")
-  for _ in 0..2 {
-    drag(tab, [at(0, 0), at(1, 0)])
-    walk(tab)
-  }
+  lose_both_boots(tab)
 
   tab.click("Copy a challenge")
   copied = tab.copied() else ""

@@ -16,7 +16,7 @@ test "the twin bogs differ under the moss" {
   (one, twin) = (straight_on.bog(), turning_off.bog())
   expect one.probe(at(4, 4)) == twin.probe(at(4, 4))
   expect one.road.has(at(4, 4)) and not twin.road.has(at(4, 4))
-  expect one.probe(at(1, 0)) is not none and twin.probe(at(1, 0)) is none
+  expect one.probe(at(3, 2)) is none and twin.probe(at(3, 2)) is not none
   expect one.road.timbers.size != twin.road.timbers.size
 }
 
@@ -42,14 +42,12 @@ fn sights_in(dig: Dig) -> List<Sight> {
   }
 
   // This step sinks over a stump in one bog, and over bare peat in the other.
-  drag(tab, [at(0, 0), at(1, 0)])
+  here = at(2, 2)
+  drag(tab, [at(0, 0), here, at(3, 2)])
   walk(tab)
-  sights.push(look(tab, dig))
+  sights.push(look(tab, dig, here))
 
   // These stakes, and the pointer, end up over the road in only one of them.
-  here = at(2, 2)
-  drag(tab, [at(0, 0), here])
-  walk(tab)
   drag(tab, [here, at(6, 6)], from: here)
   point_at(tab, at(5, 5), from: here)
   sights.push(look(tab, dig, here))

@@ -89,3 +89,11 @@ pub fn finish_from_first_bend(tab: BrowserTab) {
     walk(tab)
   }
 }
+
+// Takes one step along the sample's road, and then falls off each side of it.
+pub fn lose_both_boots(tab: BrowserTab) {
+  drag(tab, [at(0, 0), at(1, 1), at(2, 1)])
+  walk(tab)
+  drag(tab, [at(1, 1), at(1, 2)], from: at(1, 1))
+  walk(tab)
+}

@@ -1,5 +1,5 @@
 import test_tabs { BrowserTab, TestColor, css, wait }
-import ./driver { click, drag, finish_from_first_bend, message, open_sample, walk }
+import ./driver { click, drag, finish_from_first_bend, lose_both_boots, message, open_sample, walk }
 import ./picture/camera { Point, middle }
 import ./rules/helpers { at, sample_bog }
 import ./rules/hex { Cell }
@@ -52,12 +52,9 @@ test "a dry crossing under par earns three stars and a find, and raises the road
 test "losing both boots earns nothing, but still shows the road" {
   set_time_limit(120s)
   tab = open_sample()
-  for wrong in [at(1, 0), at(0, 1)] {
-    drag(tab, [at(0, 0), wrong])
-    walk(tab)
-  }
+  lose_both_boots(tab)
 
-  ending = "Both boots gone, with 19 steps to go. Here's where the road lay."
+  ending = "Both boots gone, with 18 steps to go. Here's where the road lay."
   expect message(tab) == ending
   expect tab.is_visible("0 of 3 stars") and not tab.is_visible("A jade axe head")
   wait(4s)
