@@ -23,7 +23,8 @@ pub view Help(on.close) {
       <li>
         <b>"Mark and walk. "</b>
         "Drag from your feet to stake a route, or choose Mark and click. You may stake further than you can "
-        "probe, but a false step costs a boot, and you have only two."
+        "probe, but a false step costs a boot, and you have only two. "
+        "You can't stake into a hole, probed peat or a known stump, or across the grain of known wood."
       </li>
     </ol>
     <p>

@@ -20,6 +20,10 @@ pub fn misfit(reason: Misfit, straights: Int) -> Text {
     :out_of_line =>
       "Mark a cell in a straight line north, north-west or north-east of your route's end."
     :too_sharp => "The road can't turn so sharply: {wood.sharpest_turn}° at most, and then {straights.with_noun("straight cell", "straight cells")}."
+    :blocked(:hole) => "That route runs into the hole that took your boot."
+    :blocked(:peat) => "That route runs into bare peat."
+    :blocked(:stump) => "That route runs into a stump."
+    :blocked(:grain) => "That route cuts across the grain of known wood."
   }
 }
 

@@ -1,13 +1,17 @@
 // The way that the player has staked out, and hasn't walked yet.
 import ./hex { Cell, Heading }
-import ./notes { Notes }
+import ./lines
+import ./notes { Notes, Verdict }
 import ./road { Road }
 import ./wood { Grain }
 
 // It's kept as steps from where the walker stands, so it can't have a gap.
 pub data Route { steps: List<Heading> = [] }
 
-pub type Misfit = ashore | out_of_line | too_sharp
+// What the player has been shown that makes a step false.
+pub type Obstacle = hole | peat | stump | grain
+
+pub type Misfit = ashore | out_of_line | too_sharp | blocked(Obstacle)
 
 pub fn Route.stakes(self, from: Cell) -> List<Cell> {
   var cells = List<Cell>()
@@ -16,7 +20,8 @@ pub fn Route.stakes(self, from: Cell) -> List<Cell> {
 }
 
 // Makes `cell` the end of the route: by pulling up the stakes beyond it, or else by adding a
-// straight run. Only a shape that a road could have is accepted, which gives nothing away.
+// straight run. It has to be a shape that a road could have, and not known to be false. The notes
+// settle both, so a refusal gives nothing away.
 pub fn Route.end_at(edit self, cell: Cell, notes: Notes) {
   cells = [notes.here()] + @stakes(notes.here())
   if cells.find(cell) is some(count) {
@@ -31,7 +36,32 @@ pub fn Route.end_at(edit self, cell: Cell, notes: Notes) {
     fail Misfit.too_sharp
   }
 
-  @steps.grow_by(end.distance_to(cell), heading)
+  longer = Route { steps: @steps + List.filled(end.distance_to(cell), heading) }
+  if longer.first_obstacle(notes) is some((_, met)) { fail Misfit.blocked(met) }
+  self = longer
+}
+
+// The first step that's known to be false: how many come before it, and what it meets.
+fn Route.first_obstacle(self, notes: Notes) -> (Int, Obstacle)? {
+  verdicts = lines.verdicts(notes)
+  var from = notes.here()
+  for count, heading in @steps {
+    if obstacle(from, heading, notes, verdicts) is some(met) { return (count, met) }
+    from = from.step(heading)
+  }
+
+  none
+}
+
+// A step leaves one cell before it enters the next, so the grain that it leaves is met first.
+fn obstacle(from: Cell, heading: Heading, notes: Notes, verdicts: Map<Cell, Verdict>) -> Obstacle? {
+  if notes.wood_at(from) is some(left) and left.grain.out != heading { return :grain }
+  cell = from.step(heading)
+  if notes.holes.has(cell) { return :hole }
+  reading = try notes.reading_at(cell)
+  entered = reading.wood else return :peat
+  if verdicts[cell] == :stump { return :stump }
+  if entered.grain.into != heading { :grain } else { none }
 }
 
 // Whether a road that has taken these steps could take `next`.

@@ -59,7 +59,7 @@ fn is_shaped_like_a_road(steps: [Heading], straights: Int) -> Bool {
   true
 }
 
-test "a stake is accepted exactly when the trail and the route could be a road" (
+test "over unprobed moss, a stake is accepted exactly when the route could be a road" (
   dig: Dig,
   walked: u8,
   headings: List<Heading>,
@@ -74,14 +74,55 @@ test "a stake is accepted exactly when the trail and the route could be a road" 
     cell = end.step(heading)
     if cell.row() > dig.site.terms.last_row {
       expect route.end_at(cell, game.notes) fails Misfit.ashore
-    } else if is_shaped_like_a_road(steps + [heading], dig.site.terms.straights) {
+    } else if not is_shaped_like_a_road(steps + [heading], dig.site.terms.straights) {
+      expect route.end_at(cell, game.notes) fails Misfit.too_sharp
+    } else if end == hex.origin and heading != :north {
+      expect route.end_at(cell, game.notes) fails Misfit.blocked(:grain)
+    } else {
       route.end_at(cell, game.notes)
       steps.push(heading)
       end = cell
-    } else {
-      expect route.end_at(cell, game.notes) fails Misfit.too_sharp
     }
 
     expect route.steps == steps[game.notes.trail.size..]
   }
+}
+
+// This road goes three cells north, and then eight north-west. There's a stump at (7, 7).
+fn first_moor() -> Game { Game(Dig { site: :moor, number: 1 }.bog()) }
+
+test "known wood can only be left along its grain, even if it's underfoot or in doubt" {
+  var game = first_moor(), route = Route {}
+  expect route.end_at(at(2, 0), game.notes) fails Misfit.blocked(:grain)
+  expect game.probe(at(2, 2))?.grain == wood.straight(:north)
+  expect lines.verdicts(game.notes)[at(2, 2)] == :unsure
+  route.end_at(at(2, 2), game.notes)
+  expect route.end_at(at(2, 4), game.notes) fails Misfit.blocked(:grain)
+  expect route.steps == [:north, :north]
+
+  for _ in 0..2 { _ = game.step(route.steps.remove(0)) }
+  expect route.end_at(at(2, 4), game.notes) fails Misfit.blocked(:grain)
+}
+
+test "known wood can only be entered along its grain" {
+  var game = Game(Dig { site: :moss, number: 3 }.bog()), route = Route {}
+  expect game.probe(at(2, 4))?.grain == wood.straight(:north)
+  route.end_at(at(2, 2), game.notes)
+  expect route.end_at(at(2, 4), game.notes) fails Misfit.blocked(:grain)
+  route.end_at(at(2, 3), game.notes)
+  expect route.steps.size == 3
+}
+
+test "a run is refused for what it meets first, and a hole comes before the peat under it" {
+  var game = first_moor(), route = Route {}
+  for _ in 0..3 { _ = game.step(:north) }
+  for cell in [at(7, 7), at(2, 2)] { _ = game.probe(cell) }
+  expect route.end_at(at(8, 8), game.notes) fails Misfit.blocked(:stump)
+  _ = game.probe(at(4, 4))
+  expect route.end_at(at(8, 8), game.notes) fails Misfit.blocked(:peat)
+  expect game.step(:north) == :sank
+  expect route.end_at(at(8, 8), game.notes) fails Misfit.blocked(:hole)
+  _ = game.probe(at(3, 3))
+  expect route.end_at(at(8, 8), game.notes) fails Misfit.blocked(:grain)
+  expect route.end_at(at(16, 16), game.notes) fails Misfit.ashore
 }
