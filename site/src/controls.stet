@@ -71,8 +71,9 @@ pub fn move(event: PointerEvent) {
 
 pub fn release(event: PointerEvent) {
   start = @held.take() else return
-  if start.pointer != event.id or start.is_drag or cursor() is none { return }
-  use_tool(start.tool, start.cell)
+  cell = cursor() else return
+  if start.pointer != event.id { return }
+  if start.is_drag { session.end_drag(cell) } else { use_tool(start.tool, start.cell) }
 }
 
 pub fn forget_pointer() {

@@ -90,16 +90,18 @@ pub fn mark(cell: Cell) {
   @message = words.staked(@stakes.size)
 }
 
-// A drag passes over cells that aren't meant, so it says nothing about those that don't fit, and
-// may move the last stake.
+// A drag passes over cells that aren't meant, so it says nothing about those that don't fit.
 pub fn drag_to(cell: Cell) {
   if not @can_act { return }
-  for spared in [@plan.steps.size, max(@plan.steps.size - 1, 0)] {
-    var trial = Route { steps: @plan.steps[..spared] }
-    trial.end_at(cell, @play.notes) catch _ { continue }
-    @plan = trial
-    @message = words.staked(@stakes.size)
-    return
+  @plan = @plan.dragged_to(cell, @play.notes) catch _ { return }
+  @message = words.staked(@stakes.size)
+}
+
+// The cell where it's released is meant, so the player is told if that's known to be false.
+pub fn end_drag(cell: Cell) {
+  if not @can_act { return }
+  _ = @plan.dragged_to(cell, @play.notes) catch reason {
+    if reason is :blocked(_) { @message = words.misfit(reason, @play.notes.terms.straights) }
   }
 }
 

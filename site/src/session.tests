@@ -15,7 +15,7 @@ fn right_click(tab: BrowserTab, cell: Cell, from: Cell = hex.origin) {
   tab.right_click(css("#bog"))
 }
 
-type Marker = tool | right_button | keys
+type Marker = tool | right_button | dragging | keys
 
 test "however it's marked, a hole can't take the other boot" {
   set_time_limit(240s)
@@ -32,6 +32,7 @@ test "however it's marked, a hole can't take the other boot" {
     match marker {
       :tool => click(tab, cell, from: here)
       :right_button => right_click(tab, cell, from: here)
+      :dragging => drag(tab, [here, cell], from: here)
       :keys => {
         point_at(tab, here, from: here)
         for _ in 0..distance { tab.press("up") }
@@ -60,6 +61,31 @@ test "a mark across the grain costs nothing, and leaves the stakes as they were"
   expect message(tab) == across_the_grain
   driver.walk(tab)
   expect message(tab).ends_with("2 steps along the road.") and tally(tab) == "1 8 2"
+}
+
+test "a drag passes silently over a false cell, and gives the reason only if it ends there" {
+  set_time_limit(120s)
+  tab = open_first_moor()
+  click(tab, at(4, 4))
+  point_at(tab, at(0, 0))
+  tab.pointer_down()
+  for cell in [at(3, 3), at(4, 4)] { point_at(tab, cell) }
+  expect message(tab).starts_with("3 stakes set.")
+  tab.pointer_up()
+  expect message(tab) == "That route runs into bare peat."
+
+  drag(tab, [at(3, 3), at(4, 4), at(4, 3)])
+  expect message(tab).starts_with("4 stakes set.")
+
+  // One that ends out of line still says nothing.
+  drag(tab, [at(4, 3), at(1, 3)])
+  expect message(tab).starts_with("4 stakes set.")
+
+  // This would have moved the last stake, which stays where it was.
+  drag(tab, [at(4, 3), at(4, 4)])
+  expect message(tab) == "That route runs into bare peat."
+  driver.walk(tab)
+  expect message(tab).ends_with("4 steps along the road.") and tally(tab) == "1 8 2"
 }
 
 test "unprobed moss is the player's own guess, even off a gold line, with or without the sketch" {

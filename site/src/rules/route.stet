@@ -41,6 +41,18 @@ pub fn Route.end_at(edit self, cell: Cell, notes: Notes) {
   self = longer
 }
 
+// A drag wobbles, so it may move the last stake to get a shape that fits.
+pub fn Route.dragged_to(self, cell: Cell, notes: Notes) -> Route {
+  var trial = self
+  trial.end_at(cell, notes) catch reason {
+    if reason is :blocked(_) { fail reason }
+    trial.steps.pop()
+    trial.end_at(cell, notes)
+  }
+
+  trial
+}
+
 // The first step that's known to be false: how many come before it, and what it meets.
 fn Route.first_obstacle(self, notes: Notes) -> (Int, Obstacle)? {
   verdicts = lines.verdicts(notes)
