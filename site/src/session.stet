@@ -70,6 +70,8 @@ pub fn probe(cell: Cell) {
 
   if before.reading_at(cell) is none {
     @message = words.reading(found, @play.notes) + words.settled(before, @play.notes)
+    pulled = @plan.pull_up_false_stakes(@play.notes)
+    if pulled > 0 { @message += words.pulled_up(pulled) }
     @scene.push_rod(cell)
     if found is none { sound.squelch() } else { sound.knock() }
     save()

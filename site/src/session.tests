@@ -88,6 +88,40 @@ test "a drag passes silently over a false cell, and gives the reason only if it 
   expect message(tab).ends_with("4 steps along the road.") and tally(tab) == "1 8 2"
 }
 
+test "a probe that finds peat pulls up the stakes from there on" {
+  set_time_limit(120s)
+  tab = open_first_moor()
+  right_click(tab, at(5, 5))
+  expect message(tab).starts_with("5 stakes set.")
+  click(tab, at(4, 4))
+  expect message(tab) == "Soft peat all the way down. 2 stakes come up."
+  right_click(tab, at(4, 4))
+  expect message(tab) == "That route runs into bare peat."
+  driver.walk(tab)
+  expect message(tab).ends_with("3 steps along the road.") and tally(tab) == "1 8 2"
+}
+
+test "a probe off the route can pull up stakes, by showing a stump or the grain underfoot" {
+  set_time_limit(120s)
+  tab = open_first_moor()
+  here = at(3, 3)
+  right_click(tab, here)
+  driver.walk(tab)
+  click(tab, at(7, 7), from: here)
+  expect message(tab) == "Wood at 132 cm. The grain runs north. Road, or a stump?"
+  right_click(tab, at(7, 7), from: here)
+  expect message(tab).starts_with("4 stakes set.")
+
+  click(tab, at(2, 2), from: here)
+  expect message(tab).ends_with("So the wood at 132 cm is a stump. 1 stake comes up.")
+  right_click(tab, at(7, 7), from: here)
+  expect message(tab) == "That route runs into a stump."
+
+  click(tab, here, from: here)
+  expect message(tab).ends_with("bends from north to north-west. It's the road. 3 stakes come up.")
+  expect tab.is_disabled("Walk") and tally(tab) == "3 8 2"
+}
+
 test "unprobed moss is the player's own guess, even off a gold line, with or without the sketch" {
   set_time_limit(120s)
   tab = open_first_moor()

@@ -32,6 +32,9 @@ pub fn staked(count: Int) -> Text {
   "{count.with_noun("stake", "stakes")} set. Walk when you trust the route."
 }
 
+// A sentence to add.
+pub fn pulled_up(count: Int) -> Text { " {count.with_noun("stake comes", "stakes come")} up." }
+
 pub fn walked(count: Int) -> Text {
   "The moss trembles, but holds. That's {count.with_noun("step", "steps")} along the road."
 }

@@ -53,6 +53,14 @@ pub fn Route.dragged_to(self, cell: Cell, notes: Notes) -> Route {
   trial
 }
 
+// Keeps the longest start of the route that could still be staked, and returns how many came up.
+pub fn Route.pull_up_false_stakes(edit self, notes: Notes) -> Int {
+  (kept, _) = @first_obstacle(notes) else return 0
+  pulled = @steps.size - kept
+  @steps.truncate(kept)
+  pulled
+}
+
 // The first step that's known to be false: how many come before it, and what it meets.
 fn Route.first_obstacle(self, notes: Notes) -> (Int, Obstacle)? {
   verdicts = lines.verdicts(notes)

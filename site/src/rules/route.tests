@@ -1,3 +1,4 @@
+import random
 import ./game { Game }
 import ./helpers { at, sample_game }
 import ./sites { Dig }
@@ -125,4 +126,82 @@ test "a run is refused for what it meets first, and a hole comes before the peat
   _ = game.probe(at(3, 3))
   expect route.end_at(at(8, 8), game.notes) fails Misfit.blocked(:grain)
   expect route.end_at(at(16, 16), game.notes) fails Misfit.ashore
+}
+
+// The rule in the ticket's words. It goes a cell at a time, where the route's code goes by steps.
+fn first_met(steps: [Heading], notes: Notes) -> Obstacle? {
+  verdicts = lines.verdicts(notes)
+  for i, cell in [notes.here()] + Route { steps }.stakes(notes.here()) {
+    if notes.holes.has(cell) { return :hole }
+    for reading in notes.readings.filter(taken => taken.cell == cell) {
+      found = reading.wood else return :peat
+      if verdicts[cell] == :stump { return :stump }
+      if i > 0 and steps[i - 1] != found.grain.into { return :grain }
+      if i < steps.size and steps[i] != found.grain.out { return :grain }
+    }
+  }
+
+  none
+}
+
+// Marks a straight run, and expects the answer that the rules give.
+fn check_mark(edit route: Route, heading: Heading, length: Size, notes: Notes) {
+  before = copy route
+  wanted = Route { steps: route.steps + List.filled(length, heading) }
+  cell = wanted.stakes(notes.here())[wanted.steps.size - 1]
+  if not notes.terms.is_bog(cell) {
+    expect route.end_at(cell, notes) fails Misfit.ashore
+  } else if not is_shaped_like_a_road(notes.headings() + wanted.steps, notes.terms.straights) {
+    expect route.end_at(cell, notes) fails Misfit.too_sharp
+  } else if first_met(wanted.steps, notes) is some(met) {
+    route.end_at(cell, notes) catch reason { expect reason == :blocked(met) }
+  } else {
+    route.end_at(cell, notes)
+    expect route == wanted
+    return
+  }
+
+  expect route == before
+}
+
+fn check_pulling_up(edit route: Route, notes: Notes) {
+  var kept = copy route.steps
+  while first_met(kept, notes) is not none { kept.pop() }
+  count = route.steps.size - kept.size
+  expect route.pull_up_false_stakes(notes) == count
+  expect route.steps == kept
+}
+
+test "whatever the player does, stakes are refused and pulled up just as the rules say" (
+  dig: Dig,
+  seed: u16,
+) {
+  bog = dig.bog()
+  var game = Game(bog), route = Route {}, rng = random.new(seed)
+  while game.outcome() == :under_way {
+    for _ in 0..4 {
+      if rng.chance(0.3) { route.steps.truncate(rng.below(3)) }
+      check_mark(edit route, Heading.all[rng.below(3)], rng.between(1, 5), game.notes)
+    }
+
+    // Half of the probes are for wood, since that teaches the most.
+    wants_wood = rng.chance(0.5)
+    near = game.notes.cells_in_reach().filter(cell => not wants_wood or bog.probe(cell) is not none)
+    _ = game.probe(near[rng.below(near.size)])
+    check_pulling_up(edit route, game.notes)
+
+    onward = bog.road.timbers[game.notes.trail.size].grain.into
+    heading = if game.boots_left() == 2 and rng.chance(0.2) {
+      Heading.all[rng.below(3)]
+    } else {
+      onward
+    }
+
+    if game.step(heading) == :firm and route.steps.first() == heading {
+      route.steps.remove(0)
+      check_pulling_up(edit route, game.notes)
+    } else {
+      route = Route {}
+    }
+  }
 }
