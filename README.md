@@ -29,7 +29,9 @@ A boot is the price of a guess. So however it's marked, no cell of a route may:
 
 A refused mark costs nothing, and leaves the stakes as they were. It says which it met first: a hole, peat, a stump or the grain, in that order within one cell. Being ashore, out of line or too sharp a turn comes before those. A drag passes silently over any cell that doesn't fit, and gives one of those four reasons if it's released there.
 
-When a probe rules out stakes, the longest start of the route that could still be staked stays, and the page says how many came up. Unprobed moss is the player's own guess, wherever the sketched lines run, and whether or not they're shown.
+When a probe rules out stakes, the longest start of the route that could still be staked stays, and the page says how many came up. A step can also show that staked wood is a stump. Those stakes come up in the same way, and the walk stops so that the page can say why.
+
+Unprobed moss is the player's own guess, wherever the sketched lines run, and whether or not they're shown.
 
 ### Limits
 

@@ -127,8 +127,16 @@ task follow_route {
   run while @is_walking
 
   loop {
+    before = @play.notes
     take_step()
-    if @stakes.is_empty() { break }
+
+    // A step can show that wood ahead is a stump. The walk stops, or its next step would hide why.
+    pulled = @plan.pull_up_false_stakes(@play.notes)
+    if pulled > 0 {
+      @message += words.settled(before, @play.notes) + words.pulled_up(pulled)
+    }
+
+    if pulled > 0 or @stakes.is_empty() { break }
     await sleep(Duration.from_ms((stage.step_seconds * 1000.0).to_int_clamped()))
   }
 

@@ -122,6 +122,24 @@ test "a probe off the route can pull up stakes, by showing a stump or the grain 
   expect tab.is_disabled("Walk") and tally(tab) == "3 8 2"
 }
 
+test "a step that shows a staked stump pulls up its stake, and stops the walk to say so" {
+  set_time_limit(120s)
+  tab = open_bog("/?site=forest&bog=142")
+  here = at(1, 1)
+  right_click(tab, here)
+  driver.walk(tab)
+  click(tab, at(5, 5), from: here)
+  expect message(tab).ends_with("Road, or a stump?")
+  right_click(tab, at(5, 5), from: here)
+  expect message(tab).starts_with("4 stakes set.")
+
+  driver.walk(tab)
+  news = "2 steps along the road. So the wood at 140 cm is a stump. 1 stake comes up."
+  expect message(tab).ends_with(news)
+  driver.walk(tab)
+  expect message(tab).ends_with("4 steps along the road.") and tally(tab).ends_with(" 2")
+}
+
 test "unprobed moss is the player's own guess, even off a gold line, with or without the sketch" {
   set_time_limit(120s)
   tab = open_first_moor()
