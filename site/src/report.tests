@@ -1,26 +1,30 @@
 import test_tabs { BrowserTab, TestColor, css, wait }
 import ./driver { click, drag, finish_from_first_bend, lose_both_boots, message, open_sample, walk }
 import ./picture/camera { Point, middle }
-import ./rules/helpers { at, sample_bog }
+import ./picture/stage { Stage }
+import ./rules/helpers { at, crossed, sample_dig }
 import ./rules/hex { Cell }
 
 with test_tabs
 
 // What's painted a little north of a cell's middle, once the camera has drawn back.
-fn color_from_afar(tab: BrowserTab, cell: Cell) -> TestColor {
+fn color_from_afar(tab: BrowserTab, cell: Cell, dig: Dig) -> TestColor {
   box = tab.bounding_box(css("#bog"))
-  road = sample_bog().road.timbers.map(timber => timber.cell)
-  pixel = camera.overlooking(road, box.width, box.height).project(middle(cell) + Point { y: 0.15 })
+  var scene = Stage { is_still: true }
+  scene.raise(crossed(dig))
+  scene.advance(10.0, hex.origin, box.width.round(), box.height.round())
+  pixel = scene.spot(middle(cell) + Point { y: 0.15 })
+  expect 0.0 <= pixel.x < box.width and 0.0 <= pixel.y < box.height
   tab.color_at(css("#bog"), pixel.x, pixel.y)
 }
 
-fn shows_stump(tab: BrowserTab, cell: Cell) -> Bool {
-  color = color_from_afar(tab, cell)
+fn shows_stump(tab: BrowserTab, cell: Cell, dig: Dig = sample_dig) -> Bool {
+  color = color_from_afar(tab, cell, dig)
   color.b > 100 and color.r - color.b < 35
 }
 
-fn shows_plank(tab: BrowserTab, cell: Cell) -> Bool {
-  color = color_from_afar(tab, cell)
+fn shows_plank(tab: BrowserTab, cell: Cell, dig: Dig = sample_dig) -> Bool {
+  color = color_from_afar(tab, cell, dig)
   color.r > 190 and color.r - color.b > 80
 }
 

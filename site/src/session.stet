@@ -163,7 +163,7 @@ fn take_step() {
 }
 
 fn finish_if_over() {
-  bog = @play.raised() else return
-  @scene.raise(bog.road.timbers.map(timber => timber.cell))
+  if @play.outcome() == :under_way { return }
+  @scene.raise(@play)
   @message = words.ending(@play, @par)
 }

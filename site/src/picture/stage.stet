@@ -1,4 +1,5 @@
 // All that moves in the picture: the camera, the walker and the quaking of the peat.
+import ../rules/game { Game }
 import ../rules/hex { Cell }
 import ./camera { Camera, Point, middle }
 
@@ -76,7 +77,9 @@ pub fn Stage.fall_into(edit self, cell: Cell) {
 }
 
 // The finale waits for the last step, or the last fall, to be over.
-pub fn Stage.raise(edit self, take road: List<Cell>) {
+pub fn Stage.raise(edit self, finished: Game) {
+  bog = finished.raised() else panic("the dig is over")
+  road = bog.road.timbers.map(timber => timber.cell)
   @finale = Finale { road, since: @now + (@plunge?.seconds else (2.0 * step_seconds)) }
 }
 

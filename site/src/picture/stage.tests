@@ -1,3 +1,4 @@
+import ../rules/helpers { crossed, sample_dig }
 import ../rules/hex { Heading }
 
 type Happening = probe(Heading) | tread(Heading) | fall(Heading) | raise
@@ -35,7 +36,7 @@ fn sets_moving(edit stage: Stage, edit here: Cell, happening: Happening) -> Bool
       stage.tread(here)
     }
     :raise => {
-      stage.raise([hex.origin, here, Cell { nw: 15, ne: 15 }])
+      stage.raise(crossed(sample_dig))
       while not stage.is_raising() { stage.advance(frame, here, 800.0, 600.0) }
     }
   }

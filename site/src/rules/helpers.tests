@@ -9,7 +9,9 @@ pub fn at(nw: Int, ne: Int) -> Cell { Cell { nw, ne } }
 
 // This road goes three cells north, four north-east, eight north and four north-west to the shore.
 // Its stumps are at (5, 5), (7, 7), (13, 13) and (13, 17).
-pub fn sample_bog() -> Bog { Dig { site: :moor, number: 542 }.bog() }
+pub const sample_dig = Dig { site: :moor, number: 542 }
+
+pub fn sample_bog() -> Bog { sample_dig.bog() }
 
 pub fn sample_game() -> Game { Game(sample_bog()) }
 
@@ -18,4 +20,10 @@ pub fn fingerprint(site: Site, describe: fn(Dig) -> Text) -> Text {
   var hash = Sha256()
   for number in 1..=9999 { hash.add("{describe(Dig { site, number })}\n") }
   codec.hex(hash.digest()[..8])
+}
+
+pub fn crossed(dig: Dig) -> Game {
+  var game = Game(dig.bog())
+  for timber in dig.bog().road.timbers[1..] { _ = game.step(timber.grain.into) }
+  game
 }
