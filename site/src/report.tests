@@ -1,30 +1,35 @@
 import test_tabs { BrowserTab, TestColor, css, wait }
-import ./driver { click, drag, finish_from_first_bend, lose_both_boots, message, open_sample, walk }
+import ./driver {
+  click, drag, finish_from_first_bend, lose_both_boots, message, open_sample, visit_crossed, walk,
+}
 import ./picture/camera { Point, middle }
+import ./picture/outlines
 import ./picture/stage { Stage }
 import ./rules/helpers { at, crossed, sample_dig }
 import ./rules/hex { Cell }
+import ./rules/wood
 
 with test_tabs
 
-// What's painted a little north of a cell's middle, once the camera has drawn back.
-fn color_from_afar(tab: BrowserTab, cell: Cell, dig: Dig) -> TestColor {
+// What's painted over some ground, at the height of a plank, once the camera has drawn back.
+fn color_from_afar(tab: BrowserTab, ground: Point, dig: Dig) -> TestColor {
   box = tab.bounding_box(css("#bog"))
   var scene = Stage { is_still: true }
   scene.raise(crossed(dig))
   scene.advance(10.0, hex.origin, box.width.round(), box.height.round())
-  pixel = scene.spot(middle(cell) + Point { y: 0.15 })
+  pixel = scene.spot(ground) - Point { y: 0.1 * scene.camera.scale(ground.y) }
   expect 0.0 <= pixel.x < box.width and 0.0 <= pixel.y < box.height
   tab.color_at(css("#bog"), pixel.x, pixel.y)
 }
 
 fn shows_stump(tab: BrowserTab, cell: Cell, dig: Dig = sample_dig) -> Bool {
-  color = color_from_afar(tab, cell, dig)
+  color = color_from_afar(tab, middle(cell), dig)
   color.b > 100 and color.r - color.b < 35
 }
 
 fn shows_plank(tab: BrowserTab, cell: Cell, dig: Dig = sample_dig) -> Bool {
-  color = color_from_afar(tab, cell, dig)
+  grain = dig.bog().probe(cell)?.grain else wood.straight(:north)
+  color = color_from_afar(tab, outlines.along(cell, grain, 0.5), dig)
   color.r > 190 and color.r - color.b > 80
 }
 
@@ -65,4 +70,23 @@ test "losing both boots earns nothing, but still shows the road" {
   expect shows_plank(tab, at(3, 5))
   tab.click(css("#bog"))
   expect message(tab) == ending
+}
+
+test "the finale shows the whole road and all four stumps, even one that's far to the side" {
+  set_time_limit(120s)
+  (dig, width, height) =
+    each((Dig { site: :moor, number: 203 }, 1280, 800), (Dig { site: :moor, number: 6 }, 390, 800))
+
+  tab = open_sample()
+  tab.resize(width, height)
+  visit_crossed(tab, dig)
+  wait(10s)
+  bog = dig.bog()
+
+  // The walker stands in front of the last two timbers.
+  for timber in bog.road.timbers[..bog.road.timbers.size - 2] {
+    expect shows_plank(tab, timber.cell, dig)
+  }
+
+  expect bog.stumps.count(stump => shows_stump(tab, stump.cell, dig)) == 4
 }
