@@ -1,5 +1,6 @@
 import ../rules/helpers { crossed, sample_dig }
 import ../rules/hex { Heading }
+import ../rules/sites { Dig }
 
 type Happening = probe(Heading) | tread(Heading) | fall(Heading) | raise
 
@@ -62,4 +63,46 @@ test "a still stage cuts straight to each outcome" (happenings: List<Happening>)
 test "otherwise, everything that happens takes time" (happening: Happening) {
   var stage = Stage {}, here = hex.origin
   expect sets_moving(edit stage, edit here, happening)
+}
+
+// Whether the cell is painted, with room for all that can be there. The trench under a timber is
+// the widest, at 0.8 cells from the middle, and a stump is the tallest, at under 0.4.
+fn is_whole(stage: Stage, cell: Cell) -> Bool {
+  corners = [(-0.8, -0.8), (0.8, -0.8), (-0.8, 0.8), (0.8, 0.8)]
+  stage.rise(cell) == 1.0 and corners.all(((x, y)) => {
+    spot = stage.spot(middle(cell) + Point { x, y })
+    0.0 < spot.x < stage.camera.width and 0.4 * stage.cell_size(cell) < spot.y < stage.camera.height
+  })
+}
+
+// Follows the road for a while, and then tries both wrong ways.
+fn lost(dig: Dig, walked: u8) -> Game {
+  var game = Game(dig.bog())
+  steps = dig.bog().road.timbers[1..].map(timber => timber.grain.into)
+  count = walked % steps.size
+  for heading in steps[..count] { _ = game.step(heading) }
+  for heading in Heading.all.filter(way => way != steps[count]) { _ = game.step(heading) }
+  game
+}
+
+const canvas_sizes = [
+  (944.0, 716.0), (390.0, 488.0), (320.0, 380.0), (328.0, 320.0), (880.0, 256.0), (561.0, 1900.0),
+  (3500.0, 400.0),
+]
+
+test "at rest, any finale has every timber, stump and hole whole on the canvas" (
+  dig: Dig,
+  lost_after: u8?,
+  is_still: Bool,
+) {
+  game = if lost_after is some(walked) { lost(dig, walked) } else { crossed(dig) }
+  bog = dig.bog()
+  for (width, height) in canvas_sizes {
+    var stage = Stage { is_still }
+    stage.advance(frame, game.notes.here(), width, height)
+    stage.raise(game)
+    for _ in 0..20 { stage.advance(0.5, game.notes.here(), width, height) }
+    for found in bog.road.timbers + bog.stumps { expect is_whole(stage, found.cell) }
+    for hole in game.notes.holes { expect is_whole(stage, hole) }
+  }
 }
