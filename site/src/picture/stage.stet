@@ -12,8 +12,8 @@ data Tremor { at: Point, since: F64, strength: F64 }
 // Something brief that's happening in one cell.
 pub data Gesture { cell: Cell, since: F64, seconds: F64 }
 
-// The raising of the road, for which the camera draws back.
-data Finale { road: List<Cell>, since: F64 }
+// The raising of the road, for which the camera draws back to show all of these cells.
+data Finale { cells: List<Cell>, since: F64 }
 
 pub data Stage {
   camera: Camera = camera.following(Point {}, 800.0, 600.0),
@@ -42,7 +42,7 @@ pub fn Stage.advance(edit self, seconds: F64, here: Cell, width: F64, height: F6
   if @plunge is some(fall) and @progress(fall) >= 1.0 { @plunge = none }
   @move_walker(here, seconds)
   if @finale is some(finale) and @is_raising() {
-    @move_camera(camera.overlooking(finale.road, width, height), seconds * 1.4)
+    @move_camera(camera.overlooking(finale.cells, width, height), seconds * 1.4)
   } else {
     @move_camera(camera.following(middle(here), width, height), seconds * 3.0)
   }
@@ -79,8 +79,8 @@ pub fn Stage.fall_into(edit self, cell: Cell) {
 // The finale waits for the last step, or the last fall, to be over.
 pub fn Stage.raise(edit self, finished: Game) {
   bog = finished.raised() else panic("the dig is over")
-  road = bog.road.timbers.map(timber => timber.cell)
-  @finale = Finale { road, since: @now + (@plunge?.seconds else (2.0 * step_seconds)) }
+  cells = (bog.road.timbers + bog.stumps).map(found => found.cell) + finished.notes.holes
+  @finale = Finale { cells, since: @now + (@plunge?.seconds else (2.0 * step_seconds)) }
 }
 
 pub fn Stage.is_raising(self) -> Bool { @finale is some(finale) and @now >= finale.since }
