@@ -23,16 +23,7 @@ pub fn Route.stakes(self, from: Cell) -> List<Cell> {
   }
 
   var cells = List<Cell>()
-  for heading in @steps {
-    invariant every game: Game {
-      if @follows_road(game, game.notes) and game.notes.trail.last() == from {
-        game.road().starts_along(game.notes.trail + cells)
-      }
-    }
-
-    cells.push((cells.last() else from).step(heading))
-  }
-
+  for heading in @steps { cells.push((cells.last() else from).step(heading)) }
   cells
 }
 
@@ -43,24 +34,28 @@ spec fn lead_to(steps: [Heading], cell: Cell, notes: Notes) -> Bool {
     and cell.ne == here.ne + steps.count(step => step != :north_west)
 }
 
-// Whether a step enters a hole, bare peat or a known stump, or crosses the grain of known wood.
+spec fn may_leave(cell: Cell, way: Heading, notes: Notes) -> Bool {
+  if notes.wood_at(cell) is some(found) { found.grain.out == way } else { true }
+}
+
+// It's no hole, and if it's been probed, it has wood that runs this way and isn't called a stump.
+spec fn may_enter(cell: Cell, way: Heading, notes: Notes, verdicts: Map<Cell, Verdict>) -> Bool {
+  if notes.holes.has(cell) { return false }
+  reading = notes.reading_at(cell) else return true
+  reading.wood is some(found) and found.grain.into == way and verdicts.get(cell) != :stump
+}
+
 spec fn is_known_false(
   steps: [Heading],
   index: Int,
   notes: Notes,
   verdicts: Map<Cell, Verdict>,
 ) -> Bool {
-  (any from: Cell {
-    lead_to(steps[..index], from, notes)
-      and notes.wood_at(from) is some(left)
-      and left.grain.out != steps[index]
-  })
-    or any to: Cell {
-      lead_to(steps[..index + 1], to, notes)
-        and (notes.holes.has(to)
-          or (notes.reading_at(to) is some(reading)
-            and (reading.wood?.grain.into != steps[index] or verdicts.get(to) == :stump)))
-    }
+  any cell: Cell {
+    (lead_to(steps[..index], cell, notes) and not may_leave(cell, steps[index], notes))
+      or (lead_to(steps[..index + 1], cell, notes)
+        and not may_enter(cell, steps[index], notes, verdicts))
+  }
 }
 
 spec fn are_clear(steps: [Heading], notes: Notes, verdicts: Map<Cell, Verdict>) -> Bool {
