@@ -11,7 +11,7 @@ It's written in Stet, whose pages are experimental, and has only been tried in C
 ## Playing
 
 - **Probe** by clicking a cell up to four away. Wood tells you its depth and its grain.
-- **Mark** a route by dragging from your feet, by right-clicking, or with the Mark tool. It can go beyond your reach, but it has to be a shape that a road could have.
+- **Mark** a route by dragging from your feet, by right-clicking, or with the Mark tool. It can go beyond your reach, but it has to be a shape that a road could have, and not known to be false.
 - **Walk** it. A false step costs one of your two boots, and losing both ends the dig.
 
 Probes never run out, but skipping ahead uses fewer. There's a star for crossing, one for keeping both boots, and one for making par, which is one more probe than a built-in surveyor needs without guessing. Dotted lines sketch where the road could run, and you can turn them off. Help lists the keys. The arrows aim at any cell of the bog that shows, starting from the mouse if that's within reach, and otherwise from your feet.
@@ -51,6 +51,8 @@ Unprobed moss is the player's own guess, wherever the sketched lines run, and wh
 - **A step is firm exactly when it lands on the road.** Otherwise it adds a hole in the cell that was stepped on, and leaves the walker and the older holes where they were. The notes say that the walker is across exactly when the game does.
 - **The real road is always among the sketched lines, and a gold line is road.**
 - **Wood that's judged to be road is road, and wood that's judged a stump is one,** whether by its ends, by a step, or by bend and depth. A reading never says "It's the road." of a stump, or "It's a stump." of the road. No find stays in doubt once an end of its grain has been probed.
+- **A mark never adds a stake that's known to be false,** and a refused one leaves the stakes as they were. Pulling up false stakes keeps the longest start of the route that has none, and counts the rest. Both are given only the notes.
+- **The real road can always be staked,** a timber at a time, and no stake is ever pulled up as false from a route that follows it.
 - **Par can be made.** The surveyor who sets it sees only the notes, and gets across that very bog with both boots and a probe to spare.
 - **Each star is earned exactly when its label says,** and there's no score until the dig is over. A dig's entry in the logbook has that score, and writing it keeps every other dig's entry.
 - **A game doesn't give up its road or its stumps until the dig is over.** The compiler refuses page code that makes the bog again, replays it or plays on a copy. It lets off par, and the three functions in session.stet that resume, probe and step, so those are only tested. Two games with the same notes still have the same notes after any probe or step that both answer alike. Par does tell something of the hidden road.
@@ -63,7 +65,9 @@ The proofs are about calls that return. They don't rule out a panic, such as an 
 - No timber, stump or par has changed in any of the 39,996 bogs, and the surveyor finishes in each. Those tests run as native code, and a page test checks one road and its par at each site in the browser.
 - Bogs have at least half the stumps that their site asks for, and a site and a number always make the same bog.
 - The grid's angles, which the claims share with the code. One test measures whole roads again by trigonometry. Its distances are proved.
-- The real road can always be staked, and a stake is refused only if it's ashore, out of line or too sharp a turn.
+- A stake is refused only if it's ashore, out of line, too sharp a turn or known to be false, and the reason is the first that it meets. A model checks that over whole digs.
+- Each way of marking keeps to those rules, and the page pulls up false stakes after each probe and step.
+- The finale has room for every timber, stump and hole, in crossed and lost digs on seven shapes of canvas. Page tests read back the stumps of two bogs that have one far to the side.
 - The hints say as much as they should. No line runs through a hole, bare peat or the wrong grain, and there are examples of lines that turn gold, and of doubts that bend and depth settle. The proofs only say that a hint is never wrong.
 - The canvas, the depth chart and the sentence "So the wood at…" show the lines and verdicts that were worked out.
 - Two bogs with the same par and the same answers look and read alike, apart from their numbers. One pair is compared at five moments, by the page's text, the depth chart and a pixel in each nearby cell.
