@@ -7,7 +7,7 @@ with test_tabs
 test "leaving in the middle of a walk starts afresh, and the old dig can be taken up again" {
   set_time_limit(120s)
   tab = open_sample()
-  click(tab, at(3, 3))
+  click(tab, at(2, 2))
   drag(tab, [at(0, 0), at(4, 4)])
   tab.click("Walk")
   tab.click("Bogs")
