@@ -14,7 +14,7 @@ It's written in Stet, whose pages are experimental, and has only been tried in C
 - **Mark** a route by dragging from your feet, by right-clicking, or with the Mark tool. It can go beyond your reach, but it has to be a shape that a road could have, and not known to be false.
 - **Walk** it. A false step costs one of your two boots, and losing both ends the dig.
 
-Probes never run out, but skipping ahead uses fewer. There's a star for crossing, one for keeping both boots, and one for making par, which is one more probe than a built-in surveyor needs without guessing. Dotted lines sketch where the road could run, and you can turn them off. Help lists the keys. The arrows aim at any cell of the bog that shows, starting from the mouse if that's within reach, and otherwise from your feet.
+In a single dig, probes never run out, but skipping ahead uses fewer. There's a star for crossing, one for keeping both boots, and one for making par, which is one more probe than a built-in surveyor needs without guessing. Dotted lines sketch where the road could run, and you can turn them off. Help lists the keys. The arrows aim at any cell of the bog that shows, starting from the mouse if that's within reach, and otherwise from your feet.
 
 There are four sites, with 9,999 bogs each. The address names the bog, so a link gives a friend the same one. The browser keeps every probe and step, so a dig can be resumed but not started over.
 
@@ -32,6 +32,28 @@ A refused mark costs nothing, and leaves the stakes as they were. It says which 
 When a probe rules out stakes, the longest start of the route that could still be staked stays, and the page says how many came up. A step can also show that staked wood is a stump. Those stakes come up in the same way, and the walk stops so that the page can say why.
 
 Unprobed moss is the player's own guess, wherever the sketched lines run, and whether or not they're shown.
+
+### Expeditions
+
+Expedition N, from 1 to 9,999, crosses bog N of each site in order, on one stock of probes. Its address is ?expedition=N, and Bogs offers a new one at random. Each bog is an ordinary dig, and losing both boots in one loses the expedition.
+
+- You set out with 4 probes. Arriving at each bog adds its par, and what's left is carried on.
+- A new probe takes one, and a repeat is free. With none in hand, a new probe is refused and reveals nothing, though being ashore or out of reach is said first.
+- A lost boot is replaced at the next bog for 2 probes, taken after par is added and never below zero.
+- A completed expedition scores its probes to spare. The best has the most, then the most stars, then the lowest number.
+
+No bog is dug twice:
+
+- An expedition begins with its first probe or step, and only if none of its bogs has been dug. From then on it holds all four, and if it's lost, it frees those that it never reached.
+- A held bog isn't offered as a new one. Its link shows its finale if it's finished, and otherwise opens the expedition where it stands.
+- An expedition's link opens its first unfinished bog, or its end. So does an address that names nothing, if it was played last.
+- Where an expedition doesn't exist or can't begin, the page says why, and opens what it would with no link.
+
+The ticket left these open, and they were decided so:
+
+- An earlier bog's finale shows the probes that were in hand as it ended. Its main button leads to the next bog, even if that's finished too, and its challenge is for that bog alone.
+- A tab that has made no move gives way as soon as another tab takes its bog, for an expedition or for a single dig.
+- An address that names both an expedition and a bog opens the expedition.
 
 ### Limits
 
