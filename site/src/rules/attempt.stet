@@ -3,24 +3,28 @@
 import ./game { Footing, Game }
 import ./hex { Cell, Heading }
 import ./logbook { Entry, Logbook, Move }
-import ./notes { Reading }
+import ./notes { Reading, Stock }
 import ./score
 import ./sites { Dig }
 import ./wood { Wood }
 
 pub type Attempt { pub readonly dig: Dig, pub readonly moves: List<Move>, pub readonly game: Game }
-  claim logbook.played(@dig, @moves) == @game
+  claim logbook.played(@dig, @moves, @game.notes.stock) == @game
 
 // A bog that the logbook doesn't have is begun at the shore.
-pub fn Attempt.resume(book: Logbook, dig: Dig) -> Attempt {
+pub fn Attempt.resume(book: Logbook, dig: Dig, stock: Stock? = none) -> Attempt {
   claim result.dig == dig and result.moves == book.moves_in(dig)
+  claim result.game.notes.stock == stock
 
   moves = book.moves_in(dig)
-  Attempt { dig, game: logbook.replay(dig, moves), moves }
+  Attempt { dig, game: logbook.replay(dig, moves, stock), moves }
 }
 
 pub fn Attempt.probe(edit self, cell: Cell) -> Wood? {
-  claim succeeds == (old @game.outcome() == :under_way and old @game.notes.can_reach(cell))
+  spec can_pay = old @game.in_hand() != 0 or old @game.notes.reading_at(cell) is not none
+  claim succeeds
+    == (old @game.outcome() == :under_way and old @game.notes.can_reach(cell) and can_pay)
+  claim if fails { identical(self, old self) }
   claim if succeeds {
     @game.notes.reading_at(cell) == Reading { cell, wood: result }
   }
@@ -62,5 +66,5 @@ pub fn resumes_as_it_was_left(left: Attempt, par: Int, take book: Logbook) -> Bo
   claim result
 
   book.write(left.entry(par))
-  Attempt.resume(book, left.dig) == left
+  Attempt.resume(book, left.dig, left.game.notes.stock) == left
 }

@@ -1,7 +1,7 @@
 // One attempt to cross one bog.
 import ./bog { Bog }
 import ./hex { Cell, Heading }
-import ./notes { Notes, Reading, Verdict }
+import ./notes { Notes, Reading, Stock, Verdict }
 import ./road { Road }
 import ./wood { Wood }
 
@@ -9,7 +9,7 @@ import ./wood { Wood }
 pub const boots = 2
 
 pub type Outcome = under_way | crossed | bogged
-pub type Refusal = out_of_reach | over
+pub type Refusal = out_of_reach | over | no_probes
 pub type Footing = firm | sank
 
 // The bog is private, so code in other files has only the notes until `raised` gives it up.
@@ -26,6 +26,8 @@ pub type Game { bog: Bog, pub readonly notes: Notes }
   claim every later in 0..@notes.readings.size {
     every earlier in 0..later { @notes.readings[earlier].cell != @notes.readings[later].cell }
   }
+  // No more probes have been used than were in hand.
+  claim if @notes.stock is some(stock) { @notes.readings.size - 1 <= stock }
   // Nobody has sunk where there's road, or where it runs out onto the far shore.
   claim every hole in @notes.holes { not @bog.road.has(hole) }
   claim not @notes.holes.has(@bog.road.landfall())
@@ -33,14 +35,21 @@ pub type Game { bog: Bog, pub readonly notes: Notes }
   // Nobody gets across barefoot, which is how a score tells that they crossed.
   claim not (@notes.is_across and @notes.holes.size == boots)
 
-pub fn Game.new(take bog: Bog) -> Game {
-  claim identical(result.bog, bog)
+pub fn Game.new(take bog: Bog, stock: Stock? = none) -> Game {
+  claim identical(result.bog, bog) and result.in_hand() == stock
   claim result.notes.trail == [hex.origin] and result.notes.holes.is_empty()
   claim result.notes.readings.size == 1 and result.notes.readings[0].cell == hex.origin
 
   landing = Reading { cell: hex.origin, wood: bog.probe(hex.origin) }
   is_across = bog.road.timbers.size == 1
-  notes = Notes { terms: bog.road.terms, trail: [hex.origin], readings: [landing], is_across }
+  notes = Notes {
+    terms: bog.road.terms,
+    trail: [hex.origin],
+    readings: [landing],
+    is_across,
+    stock,
+  }
+
   Game { bog, notes }
 }
 
@@ -56,6 +65,13 @@ pub fn Game.raised(self) -> read Bog? {
 
 pub fn Game.probes_used(self) -> Int { @notes.readings.size - 1 }
 
+// This is none if probes never run out.
+pub fn Game.in_hand(self) -> Int? {
+  claim if result is some(count) { count >= 0 }
+
+  (try @notes.stock) - @probes_used()
+}
+
 pub fn Game.boots_left(self) -> Int { boots - @notes.holes.size }
 
 pub fn Game.outcome(self) -> Outcome {
@@ -69,16 +85,22 @@ pub fn Game.outcome(self) -> Outcome {
 // Pushes the rod in. A cell that's been probed before costs nothing.
 pub fn Game.probe(edit self, cell: Cell) -> Wood? {
   spec underfoot = old @bog.road.timbers[@notes.trail.size - 1].cell
-  claim succeeds == (old @outcome() == :under_way and @bog.road.terms.can_reach(underfoot, cell))
+  spec is_repeat = (old @notes.readings).any(reading => reading.cell == cell)
+  spec is_in_reach = old @outcome() == :under_way and old @bog.road.terms.can_reach(underfoot, cell)
+  claim succeeds == (is_in_reach and (is_repeat or old @in_hand() != 0))
   claim if fails { identical(self, old self) } else { result == @bog.probe(cell) }
   claim identical(@bog, old @bog)
   claim identical(@notes, Notes { ..old @notes, readings: @notes.readings })
   claim if succeeds {
-    if (old @notes.readings).any(reading => reading.cell == cell) {
+    if is_repeat {
       identical(self, old self)
     } else {
       @notes.readings == old @notes.readings + [Reading { cell, wood: result }]
     }
+  }
+
+  claim if succeeds and old @in_hand() is some(count) {
+    @in_hand() == count - (if is_repeat { 0 } else { 1 })
   }
 
   // It never contradicts an earlier probe of the same cell.
@@ -88,8 +110,10 @@ pub fn Game.probe(edit self, cell: Cell) -> Wood? {
 
   if @outcome() != :under_way { fail Refusal.over }
   if not @notes.can_reach(cell) { fail Refusal.out_of_reach }
+  is_new = @notes.reading_at(cell) is none
+  if is_new and @in_hand() == 0 { fail Refusal.no_probes }
   found = @bog.probe(cell)
-  if @notes.reading_at(cell) is none { @notes.readings.push(Reading { cell, wood: found }) }
+  if is_new { @notes.readings.push(Reading { cell, wood: found }) }
   found
 }
 

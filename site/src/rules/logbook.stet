@@ -3,6 +3,7 @@
 import json { Json }
 import ./game { Game }
 import ./hex { Cell, Heading }
+import ./notes { Stock }
 import ./score { Score }
 import ./sites { Dig, Site }
 
@@ -86,21 +87,21 @@ fn after(take game: Game, move: Move) -> Game? {
   game
 }
 
-fn opening(dig: Dig) -> Game? { Game(dig.bog()) }
+fn opening(dig: Dig, stock: Stock?) -> Game? { Game(dig.bog(), stock) }
 
 // The game that comes of making these moves in turn.
-pub spec fn played(dig: Dig, moves: [Move]) -> Game? {
-  last = moves.last() else return opening(dig)
-  after(try played(dig, moves[..moves.size - 1]), last)
+pub spec fn played(dig: Dig, moves: [Move], stock: Stock?) -> Game? {
+  last = moves.last() else return opening(dig, stock)
+  after(try played(dig, moves[..moves.size - 1], stock), last)
 }
 
 // A move that the rules refuse is left out.
-pub fn replay(dig: Dig, moves: [Move]) -> Game {
-  claim played(dig, moves) == result
+pub fn replay(dig: Dig, moves: [Move], stock: Stock? = none) -> Game {
+  claim played(dig, moves, stock) == result and result.notes.stock == stock
 
-  var game = Game(dig.bog())
+  var game = Game(dig.bog(), stock)
   for done, move in moves {
-    invariant played(dig, moves[..done]) == game
+    invariant played(dig, moves[..done], stock) == game and game.notes.stock == stock
 
     match move {
       :probe(nw, ne) => _ = game.probe(Cell { nw, ne }) catch _ { continue }

@@ -32,7 +32,12 @@ type Offset = Int where -5 <= it <= 5
 type Whim = probe_nearby(nw: Offset, ne: Offset) | follow_road(u8) | step(Heading)
 
 // A dig by the rules in README.md, which shares no code with Game.
-data PlainDig { walked: Int = 1, probed: List<Cell> = [hex.origin], holes: List<Cell> = [] }
+data PlainDig {
+  in_hand: Int?,
+  walked: Int = 1,
+  probed: List<Cell> = [hex.origin],
+  holes: List<Cell> = [],
+}
 
 fn PlainDig.apply(edit self, move: Move, road: [Cell], last_row: Int) {
   if @walked == road.size or @holes.size == 2 { return }
@@ -41,7 +46,10 @@ fn PlainDig.apply(edit self, move: Move, road: [Cell], last_row: Int) {
     :probe(nw, ne) => {
       cell = Cell { nw, ne }
       is_in_reach = 0 <= nw + ne <= last_row and here.distance_to(cell) <= 4
-      if is_in_reach and not @probed.has(cell) { @probed.push(cell) }
+      if is_in_reach and not @probed.has(cell) and @in_hand != 0 {
+        @probed.push(cell)
+        @in_hand = @in_hand.map(count => count - 1)
+      }
     }
     :step(heading) => {
       cell = here.step(heading)
@@ -51,9 +59,10 @@ fn PlainDig.apply(edit self, move: Move, road: [Cell], last_row: Int) {
 }
 
 test "a replay makes every move that the rules allow, and no other" (dig: Dig, whims: List<Whim>) {
+  stock: Stock? = each(none, some(0), some(3))
   timbers = dig.bog().road.timbers
   road = timbers.map(timber => timber.cell)
-  var model = PlainDig {}, moves = List<Move>()
+  var model = PlainDig { in_hand: stock }, moves = List<Move>()
   for whim in whims {
     here = road[model.walked - 1]
     more: List<Move> = match whim {
@@ -67,7 +76,8 @@ test "a replay makes every move that the rules allow, and no other" (dig: Dig, w
     moves += more
   }
 
-  notes = replay(dig, moves).notes
+  expect replay(dig, moves, stock).in_hand() == model.in_hand
+  notes = replay(dig, moves, stock).notes
   expect notes.trail == road[..model.walked] and notes.holes == model.holes
   expect notes.readings.map(reading => reading.cell) == model.probed
   expect notes.is_across == (model.walked == road.size)

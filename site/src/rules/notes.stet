@@ -6,6 +6,8 @@ import ./wood { Wood }
 // What one probe found, where none is bare peat.
 pub data Reading { cell: Cell, wood: Wood? }
 
+pub type Stock = Int where it >= 0
+
 pub data Notes {
   terms: Terms,
   // The cells that have been walked, ending with the one underfoot.
@@ -15,6 +17,8 @@ pub data Notes {
   // Where a step went through the moss.
   holes: List<Cell> = [],
   is_across: Bool = false,
+  // The probes that were in hand at the near shore, or none if they never run out.
+  stock: Stock? = none,
 }
 
 pub fn Notes.here(self) -> Cell { @trail[@trail.size - 1] }
