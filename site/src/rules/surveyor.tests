@@ -1,9 +1,30 @@
+import ./expedition { Expedition }
+import ./score
 import ./helpers { fingerprint }
 import ./sites { Dig, Site }
 
 test "any bog can be crossed dry, with no guessing" (dig: Dig) {
   game = cross(dig.bog())
   expect game.outcome() == :crossed and game.notes.holes.is_empty()
+}
+
+test "any expedition can be completed on its stock, with no guessing" (number: sites.BogNumber) {
+  var journey = Expedition(number)
+  for site in Site.all {
+    dig = Dig { site, number }
+    arrival = journey.arrival_at(site, par(dig)) else panic("the bog before was crossed")
+    var game = Game(dig.bog(), arrival.stock())
+    while game.outcome() == :under_way {
+      match advise(game.notes) {
+        :probe(cell) => _ = game.probe(cell)
+        :step(heading) => expect game.step(heading) == :firm
+      }
+    }
+
+    expect journey.finish_leg(score.of(game, par(dig)) else panic("the dig is over"))
+  }
+
+  expect journey.to_spare() == 8 and journey.stars() == 12
 }
 
 // The probes needed by someone who only ever probes underfoot, and only where the road could bend.
