@@ -10,7 +10,7 @@ pub live book = @slot.value
 pub live linked_dig = read_address(router.query("site"), router.query("bog"))
 pub live latest_dig = @book.entries.first()?.dig else Dig { site: :moor, number: 1 }
 
-pub fn write(entry: Entry) { @slot.change(it => it.write(entry)) }
+pub fn write(entry: Entry) -> ignorable Bool { @slot.change(it => it.write(entry)) }
 
 pub fn address(dig: Dig) -> Href { "?site={dig.site.name}&bog={dig.number}" }
 

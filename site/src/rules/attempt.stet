@@ -52,17 +52,21 @@ pub fn Attempt.step(edit self, heading: Heading) -> Footing {
   footing
 }
 
+// Only an expedition's digs have a stock.
+pub fn Attempt.is_leg(self) -> Bool { @game.notes.stock is not none }
+
 pub fn Attempt.entry(self, par: Int) -> Entry {
   // The logbook gets the stars that the dig earned.
   claim result.score == score.of(@game, par)
 
-  Entry { dig: @dig, moves: @moves, score: score.of(@game, par) }
+  Entry { dig: @dig, moves: @moves, score: score.of(@game, par), is_leg: @is_leg() }
 }
 
 // A resumed dig is the dig that was left, unless another tab had already taken it some other way.
 // Nothing calls this, since it's only here to be proved.
 pub fn resumes_as_it_was_left(left: Attempt, par: Int, take book: Logbook) -> Bool {
   proved require book.moves_in(left.dig).is_prefix_of(left.moves)
+  proved require book.admits(left.dig, left.is_leg())
   claim result
 
   book.write(left.entry(par))

@@ -1,11 +1,12 @@
 // The record of every dig. Only the moves are kept, and a game is rebuilt by playing them again, so
 // nothing that's been saved can break a rule.
 import json { Json }
+import ./expedition { Expedition }
 import ./game { Game }
 import ./hex { Cell, Heading }
 import ./notes { Stock }
 import ./score { Score }
-import ./sites { Dig, Site }
+import ./sites { BogNumber, Dig, Site }
 
 // No bog comes near this size. The limit keeps an edited save from overflowing a sum.
 pub type Coordinate = Int where -1000 <= it <= 1000
@@ -13,9 +14,9 @@ pub type Coordinate = Int where -1000 <= it <= 1000
 pub type Move = probe(nw: Coordinate, ne: Coordinate) | step(Heading)
 pub Move is Json
 
-// The score is none until the dig is over.
-pub data Entry { dig: Dig, moves: List<Move>, score: Score? }
-pub Entry is Json
+// The score is none until the dig is over. A leg is a dig that's part of an expedition.
+pub data Entry { dig: Dig, moves: List<Move>, score: Score?, is_leg: Bool = false }
+pub Entry is Json { omits_defaults = true }
 
 // The entry that was played last comes first.
 pub data Logbook { entries: List<Entry> = [] }
@@ -31,11 +32,13 @@ pub fn from_text(text: Str) -> Logbook? {
   Logbook { entries: raw.entries.filter_map(entry => json.try_decode<Entry>(entry.text())) }
 }
 
-// An entry that doesn't carry on from the one that's here is ignored. It comes from a tab that has
-// missed another's moves, and would undo them.
-pub fn Logbook.write(edit self, take entry: Entry) {
+// An entry is refused if it doesn't carry on from the one that's here, or its bog isn't open to
+// that kind of dig. It comes from a tab that has missed another's moves, and would undo them.
+pub fn Logbook.write(edit self, take entry: Entry) -> ignorable Bool {
   spec written = old entry
-  claim if (old self).moves_in(written.dig).is_prefix_of(written.moves) {
+  spec carries_on = (old self).moves_in(written.dig).is_prefix_of(written.moves)
+  claim result == (carries_on and (old self).admits(written.dig, written.is_leg))
+  claim if result {
     @entries.first() == written and @moves_in(written.dig) == written.moves
   } else {
     identical(self, old self)
@@ -51,14 +54,62 @@ pub fn Logbook.write(edit self, take entry: Entry) {
   // No probe or step is ever taken back.
   claim every dig: Dig { (old self).moves_in(dig).is_prefix_of(@moves_in(dig)) }
 
-  if not entry.moves.starts_with(@moves_in(entry.dig)) { return }
+  if not entry.moves.starts_with(@moves_in(entry.dig)) { return false }
+  if not @admits(entry.dig, entry.is_leg) { return false }
   @entries.retain(other => other.dig != entry.dig)
   @entries.insert(0, entry)
+  true
+}
+
+pub fn Logbook.entry_for(self, dig: Dig) -> read Entry? {
+  @entries.first_where(other => other.dig == dig)
 }
 
 pub fn Logbook.moves_in(self, dig: Dig) -> List<Move> {
-  entry = @entries.first_where(other => other.dig == dig) else return []
+  entry = @entry_for(dig) else return []
   entry.moves
+}
+
+pub fn Logbook.is_dug(self, dig: Dig) -> Bool {
+  @entry_for(dig) is some(entry) and not entry.moves.is_empty()
+}
+
+pub fn Logbook.has_begun(self, number: BogNumber) -> Bool {
+  @entry_for(Dig { site: :moor, number }) is some(entry)
+    and entry.is_leg
+    and not entry.moves.is_empty()
+}
+
+// An expedition can begin only while this is none.
+pub fn Logbook.first_dug(self, number: BogNumber) -> Dig? {
+  claim (result is none) == every site: Site { @moves_in(Dig { site, number }).is_empty() }
+
+  Dig { site: try Site.all.first_where(site => @is_dug(Dig { site, number })), number }
+}
+
+// One that hasn't begun stands at the near shore of the moor.
+pub fn Logbook.expedition(self, number: BogNumber) -> Expedition {
+  var journey = Expedition(number)
+  if not @has_begun(number) { return journey }
+  for site in Site.all {
+    finished = @entry_for(Dig { site, number })?.score else break
+    if not journey.finish_leg(finished) { break }
+  }
+
+  journey
+}
+
+// Whether an expedition has taken this bog, or may yet reach it.
+pub fn Logbook.holds(self, dig: Dig) -> Bool {
+  if not @has_begun(dig.number) { return false }
+  not (@expedition(dig.number).progress() is :lost(site) and Int(site) < Int(dig.site))
+}
+
+// Whether this bog may be dug or shown as a leg of its expedition, or else as a single dig.
+pub fn Logbook.admits(self, dig: Dig, is_leg: Bool) -> Bool {
+  if not is_leg { return not @holds(dig) }
+  if not @has_begun(dig.number) { return dig.site == :moor and @first_dug(dig.number) is none }
+  Int(dig.site) <= Int(@expedition(dig.number).stands_at().site)
 }
 
 pub fn Logbook.most_stars(self, site: Site) -> Int {
@@ -66,11 +117,11 @@ pub fn Logbook.most_stars(self, site: Site) -> Int {
     else 0
 }
 
-// The first bog of a site that hasn't been dug, going round from the one after `number`.
+// The first bog of a site that's neither dug nor held, going round from the one after `number`.
 pub fn Logbook.untouched(self, site: Site, number: Size) -> Dig {
   for offset in 0..sites.last_number {
     dig = Dig { site, number: (number + offset) % sites.last_number + 1 }
-    if @moves_in(dig).is_empty() { return dig }
+    if not @is_dug(dig) and not @holds(dig) { return dig }
   }
 
   Dig { site, number: 1 }

@@ -22,6 +22,30 @@ test "a new bog is never one that's been dug" {
   expect book.untouched(:moor, 9998).number == 9999
 }
 
+fn leg(site: Site, number: sites.BogNumber, boots_left: Int) -> Entry {
+  Entry { ..entry(site, number, boots_left), is_leg: true }
+}
+
+test "an expedition begins on the moor, and only if none of its bogs has been dug" {
+  var book = Logbook { entries: [entry(:forest, 1, 2), entry(:fen, 1, 2)] }
+  expect book.first_dug(1) == Dig { site: :fen, number: 1 }
+  expect not book.write(leg(:moor, 1, 2)) and not book.write(leg(:fen, 2, 2))
+  expect book.write(leg(:moor, 2, 2))
+  expect book.has_begun(2) and not book.has_begun(1)
+}
+
+test "an expedition holds its bogs until it's lost, and then frees those that it never reached" {
+  var book = Logbook { entries: [leg(:moor, 1, 2)] }
+  expect Site.all.all(site => book.untouched(site, 0).number == 2)
+  expect not book.write(entry(:fen, 1, 2)) and not book.write(leg(:moss, 1, 2))
+
+  expect book.write(leg(:fen, 1, 0))
+  expect Site.all.map(site => book.untouched(site, 0).number) == [2, 2, 1, 1]
+  ended = book.expedition(1)
+  expect not book.write(leg(:moss, 1, 2)) and book.write(entry(:moss, 1, 2))
+  expect book.expedition(1) == ended and ended.progress() == :lost(:fen)
+}
+
 test "any saved moves can be replayed" (dig: Dig, moves: List<Move>) {
   expect replay(dig, moves).probes_used() <= moves.count(move => move is :probe(_, _))
 }
