@@ -1,0 +1,51 @@
+// Where an address leads, given what's been dug.
+import ./logbook { Logbook }
+import ./sites { BogNumber, Dig }
+
+// Each of these has an address of its own.
+pub type Link = bog(Dig) | expedition(BogNumber)
+
+// What an address asks for.
+pub type Request = link(Link) | unknown_expedition | nothing
+
+// Why an expedition's address opens something else.
+pub type Snag = unknown_expedition | already_dug(Dig)
+
+// The dig to show, and the link for the address to have meanwhile.
+pub data Landing { dig: Dig, is_leg: Bool, link: Link, snag: Snag? = none }
+
+pub fn follow(request: Request, book: Logbook) -> Landing {
+  // No address opens a held bog with endless probes, or a leg that hasn't been reached.
+  claim book.admits(result.dig, result.is_leg)
+
+  match request {
+    :link(:bog(dig)) => at_bog(dig, book)
+    :link(:expedition(number)) => {
+      if not book.has_begun(number) and book.first_dug(number) is some(dug) {
+        return Landing { ..latest(book), snag: :already_dug(dug) }
+      }
+
+      at_expedition(number, book)
+    }
+    :unknown_expedition => Landing { ..latest(book), snag: :unknown_expedition }
+    :nothing => latest(book)
+  }
+}
+
+fn at_bog(dig: Dig, book: Logbook) -> Landing {
+  is_leg = book.holds(dig)
+  if is_leg and Int(dig.site) >= book.expedition(dig.number).legs.size {
+    return at_expedition(dig.number, book)
+  }
+
+  Landing { dig, is_leg, link: :bog(dig) }
+}
+
+fn at_expedition(number: BogNumber, book: Logbook) -> Landing {
+  Landing { dig: book.expedition(number).stands_at(), is_leg: true, link: :expedition(number) }
+}
+
+fn latest(book: Logbook) -> Landing {
+  dig = book.entries.first()?.dig else Dig { site: :moor, number: 1 }
+  if book.holds(dig) { at_expedition(dig.number, book) } else { at_bog(dig, book) }
+}

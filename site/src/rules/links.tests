@@ -1,0 +1,166 @@
+import ./attempt { Attempt }
+import ./hex { Cell, Heading }
+import ./sites { Site }
+import ./surveyor
+
+// With two numbers and two tabs, deeds often meet in one bog.
+type Number = Int where 1 <= it <= 2
+type TabIndex = Int where 0 <= it <= 1
+
+type Deed =
+  | open_bog(Site, Number)
+  | open_expedition(Number)
+  | open_latest
+  | probe(u8)
+  | sink
+  | cross
+  | cross_and_go_on
+
+// The rules in README.md, with a stock that's counted up and down as it's played.
+data PlainDig { moves: Int = 0, is_over: Bool = false, in_hand: Int? = none }
+data PlainTrip { site: Site = :moor, in_hand: Int, is_lost: Bool = false }
+
+data PlainBook {
+  digs: Map<Dig, PlainDig> = Map(),
+  trips: Map<Int, PlainTrip> = Map(),
+  played_last: Link = :bog(Dig { site: :moor, number: 1 }),
+}
+
+fn PlainBook.holds(self, dig: Dig) -> Bool {
+  @trips.get(dig.number) is some(trip) and (not trip.is_lost or Int(dig.site) <= Int(trip.site))
+}
+
+fn PlainBook.in_the_way(self, number: BogNumber) -> Dig? {
+  if @trips.has(number) { return none }
+  Site.all.map(site => Dig { site, number }).first_where(dig => @digs.has(dig))
+}
+
+// The dig that a link shows, and whether it's a leg.
+fn PlainBook.opens(self, link: Link) -> (Dig, Bool) {
+  match link {
+    :bog(dig) if not @holds(dig) => (dig, false)
+    :bog(dig) if @digs.get(dig)?.is_over == true => (dig, true)
+    :bog(dig) => @opens(:expedition(dig.number))
+    :expedition(number) if @in_the_way(number) is not none => @opens(@played_last)
+    :expedition(number) => (Dig { site: @trips.get(number)?.site else :moor, number }, true)
+  }
+}
+
+// Takes in a tab's latest move, unless that tab was out of date.
+fn PlainBook.hear(edit self, tab: Attempt) -> Bool {
+  dig = tab.dig
+  if tab.moves.size != (@digs.get(dig)?.moves else 0) + 1 { return false }
+  if (if tab.is_leg() { @in_the_way(dig.number) is not none } else { @holds(dig) }) { return false }
+  (holes, is_across) = (tab.game.notes.holes.size, tab.game.notes.is_across)
+  @digs[dig] = PlainDig { moves: tab.moves.size, is_over: is_across or holes == 2 }
+  @played_last = if tab.is_leg() { :expedition(dig.number) } else { :bog(dig) }
+  if not tab.is_leg() { return true }
+
+  if not @trips.has(dig.number) {
+    @trips[dig.number] = PlainTrip { in_hand: 4 + surveyor.par(dig) }
+  }
+
+  edit trip = @trips[dig.number]
+  if tab.moves.last() is some(:probe(_, _)) { trip.in_hand -= 1 }
+  @digs[dig].in_hand = trip.in_hand
+  trip.is_lost = holes == 2
+  if is_across and Site.all.get(Int(dig.site) + 1) is some(site) {
+    trip.site = site
+    trip.in_hand = max(0, trip.in_hand + surveyor.par(Dig { ..dig, site }) - 2 * holes)
+  }
+
+  true
+}
+
+data World { book: Logbook = Logbook {}, model: PlainBook = PlainBook {} }
+
+fn World.open(self, link: Link?) -> Attempt {
+  landing = follow(if link is some(named) { :link(named) } else { :nothing }, @book)
+  expect (landing.dig, landing.is_leg) == @model.opens(link else @model.played_last)
+  in_the_way = if link is some(:expedition(number)) { @model.in_the_way(number) } else { none }
+  expect landing.snag == in_the_way.map(dig => Snag.already_dug(dig))
+  expect follow(:link(landing.link), @book) == Landing { ..landing, snag: none }
+
+  dig = landing.dig
+  arrival = @book.expedition(dig.number).arrival_at(dig.site, surveyor.par(dig))
+  Attempt.resume(@book, dig, if landing.is_leg { arrival?.stock() } else { none })
+}
+
+// A tab whose move is refused opens its bog's link afresh.
+fn World.save(edit self, edit tab: Attempt) {
+  // Two tabs may happen to make the same move, which then counts once.
+  is_saved = @book.entry_for(tab.dig) is some(entry)
+    and entry.moves == tab.moves
+    and entry.is_leg == tab.is_leg()
+  if is_saved { return }
+
+  par = if tab.game.outcome() == :under_way { 0 } else { surveyor.par(tab.dig) }
+  is_written = @book.write(tab.entry(par))
+  expect is_written == @model.hear(tab)
+  if not is_written {
+    tab = @open(:bog(tab.dig))
+  } else {
+    expect tab.game.in_hand() == @model.digs[tab.dig].in_hand
+  }
+}
+
+fn true_heading(tab: Attempt) -> Heading {
+  tab.dig.bog().road.timbers[tab.game.notes.trail.size - 1].grain.out
+}
+
+fn World.act(edit self, edit tab: Attempt, deed: Deed) {
+  match deed {
+    :open_bog(site, number) => tab = @open(:bog(Dig { site, number }))
+    :open_expedition(number) => tab = @open(:expedition(number))
+    :open_latest => tab = @open(none)
+    :probe(count) => for _ in 0..count % 32 {
+      notes = tab.game.notes
+      cell = notes.cells_in_reach().first_where(near => notes.reading_at(near) is none) else break
+      _ = tab.probe(cell) catch _ { break }
+      @save(edit tab)
+    }
+    :sink => {
+      _ = tab.step(if true_heading(tab) == :north { :north_west } else { :north }) catch _ {
+        return
+      }
+
+      @save(edit tab)
+    }
+    :cross => while tab.game.outcome() == :under_way {
+      _ = tab.step(true_heading(tab))
+      @save(edit tab)
+    }
+    :cross_and_go_on => {
+      @act(edit tab, :cross)
+      tab = @open(:expedition(tab.dig.number))
+    }
+  }
+}
+
+type Deeds = List<(TabIndex, Deed)> where it.size <= 40
+
+fn check_against_model(deeds: Deeds) -> World {
+  var world = World {}
+  var tabs = List.filled(2, world.open(:expedition(1)))
+  for (index, deed) in deeds {
+    world.act(edit tabs[index], deed)
+    for number, trip in world.model.trips {
+      is_over = world.model.digs.get(Dig { site: trip.site, number })?.is_over == true
+      score = if is_over and not trip.is_lost { some(trip.in_hand) } else { none }
+      expect trip.in_hand >= 0 and world.book.expedition(number).to_spare() == score
+    }
+  }
+
+  world
+}
+
+test "two tabs that never hear of each other's moves keep to a plain model" (deeds: Deeds) {
+  set_time_limit(120s)
+  _ = check_against_model(deeds)
+}
+
+test "a tab that's left behind on the moor gains nothing for an expedition that went on" {
+  onward: Deeds = List.filled(3, (0, Deed.cross_and_go_on))
+  start: Deeds = [(0, :probe(20)), (0, :sink), (0, :cross_and_go_on), (1, :cross)]
+  expect check_against_model(start + onward).book.expedition(1).to_spare() == 15 - 2 + 21 + 21
+}
