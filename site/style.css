@@ -72,7 +72,8 @@ aside h2 {
 
 .tally {
   display: grid;
-  grid-template-columns: repeat(3, 1fr);
+  grid-auto-flow: column;
+  grid-auto-columns: 1fr;
   gap: 0;
   margin-top: 1rem;
   padding: 0.6rem 0;

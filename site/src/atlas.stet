@@ -63,7 +63,7 @@ view PastDigs(on.open) {
     view cell(row, field) {
       match field {
         "site" => <a
-          href={saved.address(Dig { site: row.site, number: row.bog })}
+          href={saved.address(:bog(Dig { site: row.site, number: row.bog }))}
           on.click={on.open()}
         >
           "{row.site.title} {row.bog}"

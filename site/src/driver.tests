@@ -5,7 +5,9 @@ import ./picture/camera { Point, middle }
 import ./rules/helpers { at }
 import ./rules/hex { Cell }
 import ./rules/logbook { Entry, Logbook, Move }
+import ./rules/score
 import ./rules/sites { Dig }
+import ./rules/surveyor
 
 // Few frames are drawn, to keep the tests quick.
 pub fn open_bog(address: Str, browser: Str = "tab") -> BrowserTab {
@@ -22,8 +24,7 @@ pub fn open_sample() -> BrowserTab { open_bog("/?site=moor&bog=542") }
 // Goes to a bog that the logbook says was crossed without a probe.
 pub fn visit_crossed(tab: BrowserTab, dig: Dig) {
   moves = dig.bog().road.timbers[1..].map(timber => Move.step(timber.grain.into))
-  book = Logbook { entries: [Entry { dig, moves, score: none }] }
-  tab.store(:local, "logbook", json.encode(book))
+  store(tab, [Entry { dig, moves, score: none }])
   tab.visit("/?site={dig.site.name}&bog={dig.number}")
 }
 
@@ -65,7 +66,7 @@ pub fn colors_around(tab: BrowserTab, here: Cell) -> List<(Cell, TestColor)> {
 
 pub fn message(tab: BrowserTab) -> Text { tab.texts(css(".message")).join("") }
 
-// Probes, par and boots.
+// Any probes in hand, and then probes used, par and boots.
 pub fn tally(tab: BrowserTab) -> Text { tab.texts(css(".tally dd")).join(" ") }
 
 pub fn drag(tab: BrowserTab, cells: [Cell], from: Cell = hex.origin) {
@@ -96,4 +97,38 @@ pub fn lose_both_boots(tab: BrowserTab) {
   walk(tab)
   drag(tab, [at(1, 1), at(1, 2)], from: at(1, 1))
   walk(tab)
+}
+
+pub fn place(tab: BrowserTab) -> Text { tab.texts(css(".place")).join("") }
+
+// Aims by the arrow keys at a cell so far from the walker, and then presses a key.
+pub fn press_at(tab: BrowserTab, nw: Int, ne: Int, key: Str) {
+  north = min(nw, ne)
+  arrows = "up ".repeat(north) + "left ".repeat(nw - north) + "right ".repeat(ne - north)
+  for name in (arrows + key).words() { tab.press(name) }
+}
+
+// Walks the real road to the far shore, from the timber that's `from` steps along it.
+pub fn cross(tab: BrowserTab, dig: Dig, from: Int = 0) {
+  var here = from
+  timbers = dig.bog().road.timbers
+  while here < timbers.size - 1 {
+    ahead = timbers[here + 1..].first_items(4)
+    steps = (ahead.find_where(timber => timber.grain.is_bend()) else (ahead.size - 1)) + 1
+    (start, end) = (timbers[here].cell, timbers[here + steps].cell)
+    press_at(tab, end.nw - start.nw, end.ne - start.ne, "m")
+    tab.press("w")
+    wait(400ms * steps)
+    here += steps
+  }
+}
+
+// An expedition's bog as it's logged after these moves, and then a walk along the whole road.
+pub fn crossed_leg(dig: Dig, first: List<Move> = []) -> Entry {
+  moves = first + dig.bog().road.timbers[1..].map(timber => Move.step(timber.grain.into))
+  Entry { dig, moves, score: score.of(logbook.replay(dig, moves), surveyor.par(dig)), is_leg: true }
+}
+
+pub fn store(tab: BrowserTab, entries: List<Entry>, is_heard: Bool = true) {
+  tab.store(:local, "logbook", json.encode(Logbook { entries }), is_heard: is_heard)
 }

@@ -5,8 +5,13 @@ import ./rules/road
 import ./rules/wood
 import ./session
 
+const few_probes = 3
+
 pub view Tally() {
   <dl class="tally">
+    if session.play.in_hand() is some(count) {
+      <div class="in-hand"><dt>"In hand"</dt><dd class.over={count <= few_probes}>"{count}"</dd></div>
+    }
     <div>
       <dt>"Probes"</dt>
       <dd class.over={session.play.probes_used() > session.par}>"{session.play.probes_used()}"</dd>

@@ -1,30 +1,42 @@
-// The logbook as the browser keeps it, and the address by which each bog is reached.
+// The logbook as the browser keeps it, and the address by which each bog and expedition is reached.
 import router
 import storage
+import ./rules/links { Link, Request }
 import ./rules/logbook { Entry, Logbook }
 import ./rules/sites { BogNumber, Dig, Site }
 
 live slot = storage.slot("logbook", Logbook {}, from_text: logbook.from_text)
 
 pub live book = @slot.value
-pub live linked_dig = read_address(router.query("site"), router.query("bog"))
-pub live latest_dig = @book.entries.first()?.dig else Dig { site: :moor, number: 1 }
 
-pub fn write(entry: Entry) -> ignorable Bool { @slot.change(it => it.write(entry)) }
+pub live request =
+  read_address(router.query("expedition"), router.query("site"), router.query("bog"))
 
-pub fn address(dig: Dig) -> Href { "?site={dig.site.name}&bog={dig.number}" }
+pub fn write(entry: Entry) -> Bool { @slot.change(it => it.write(entry)) }
 
-fn read_address(site: Text?, number: Text?) -> Dig? {
-  Dig { site: try Site.from_name(try site), number: try BogNumber.of(try (try number).to_int()) }
+pub fn address(link: Link) -> Href {
+  match link {
+    :bog(dig) => "?site={dig.site.name}&bog={dig.number}"
+    :expedition(number) => "?expedition={number}"
+  }
 }
+
+fn read_address(expedition: Text?, site: Text?, bog: Text?) -> Request {
+  if expedition is none { return :link(:bog(read_dig(site, bog) else return :nothing)) }
+  :link(:expedition(read_number(expedition) else return :unknown_expedition))
+}
+
+fn read_dig(site: Text?, number: Text?) -> Dig? {
+  Dig { site: try Site.from_name(try site), number: try read_number(number) }
+}
+
+fn read_number(text: Text?) -> BogNumber? { BogNumber.of(try (try text).to_int()) }
 
 pub fn go_to_new_bog(site: Site) {
-  router.push(address(@book.untouched(site, Random.below(sites.last_number))))
+  router.push(address(:bog(@book.untouched(site, Random.below(sites.last_number)))))
 }
 
-// An address that names no bog is given one, so that it can always be shared.
-task name_a_bog {
-  run while @linked_dig is none
-
-  router.replace(address(@latest_dig))
+// The address is made to name what's showing, so that it can always be shared.
+pub fn set_address(link: Link) {
+  if @request != :link(link) { router.replace(address(link)) }
 }

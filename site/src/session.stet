@@ -1,8 +1,10 @@
 // The dig that's in progress, and all that the player can do to it.
 import ./picture/stage { Stage }
 import ./rules/attempt { Attempt }
+import ./rules/expedition { Arrival, Expedition }
 import ./rules/hex { Cell }
 import ./rules/lines
+import ./rules/links
 import ./rules/route { Route }
 import ./rules/score
 import ./rules/surveyor
@@ -10,50 +12,79 @@ import ./saved
 import ./sound
 import ./words
 
-pub live dig = saved.linked_dig else saved.latest_dig
+// This isn't live, since an expedition's address leads on as soon as a bog is crossed, and the
+// finale has to stay.
+var landing = links.follow(saved.request, saved.book)
+
+pub live dig = @landing.dig
+pub live par = surveyor.par(@dig)
+pub live journey: Expedition? = if @landing.is_leg { saved.book.expedition(@dig.number) } else { none }
+live arrival: Arrival? = @journey?.arrival_at(@dig.site, @par)
 live saved_moves = saved.book.moves_in(@dig)
+live is_admitted = saved.book.admits(@dig, @landing.is_leg)
 
 var current = resumed()
 pub var plan = Route {}
 pub var is_walking = false
-pub var message: Text = words.welcome
+pub var message: Text = words.welcome(@arrival)
 pub var scene = Stage {}
 
 pub live play = @current.game
-pub live par = surveyor.par(@dig)
 pub live verdicts = lines.verdicts(@play.notes)
 pub live stakes = @plan.stakes(@play.notes.here())
 pub live result = score.of(@play, @par)
 pub live can_act = @play.outcome() == :under_way and not @is_walking
 
-task follow_address {
-  restart on @dig
+task begin { load() }
 
-  load()
+task follow_address {
+  restart on saved.request
+
+  if saved.request != :link(@landing.link) { open_address() }
+}
+
+pub fn open_address() {
+  @landing = links.follow(saved.request, saved.book)
+  is_showing = @current.dig == @dig and @current.is_leg() == @landing.is_leg
+  if not is_showing or @landing.snag is not none { load() }
+  saved.set_address(@landing.link)
 }
 
 task follow_other_tabs {
-  restart on @saved_moves
+  restart on @saved_moves, @is_admitted, @arrival
 
+  if not @is_admitted or @current.game.notes.stock != @arrival?.stock() { return give_way() }
   if @saved_moves == @current.moves { return }
 
   // A browser has no lock, so another tab can save over moves that it never saw.
-  is_behind = @current.dig == @dig and @current.moves.starts_with(@saved_moves)
-  if is_behind { save() } else { load() }
+  if @current.moves.starts_with(@saved_moves) { _ = save() } else { load() }
 }
 
-fn resumed() -> Attempt { Attempt.resume(saved.book, @dig) }
+// Drops this tab's dig for what the logbook has.
+fn give_way() {
+  if @is_admitted { load() } else { open_address() }
+}
+
+fn resumed() -> Attempt { Attempt.resume(saved.book, @dig, @arrival?.stock()) }
 
 fn load() {
   @current = resumed()
   @plan = Route {}
   @is_walking = false
   @scene = stage.opening(@play.notes.here(), @scene.camera)
-  @message = if @current.moves.is_empty() { words.welcome } else { words.welcome_back }
+  @message = if @current.moves.is_empty() { words.welcome(@arrival) } else { words.welcome_back }
   finish_if_over()
+  if @landing.snag is some(snag) { @message = "{words.snag(snag)} {@message}" }
 }
 
-fn save() { saved.write(@current.entry(@par)) }
+// Returns false if another tab got there first. Nothing of the move may then be shown or sounded,
+// since it hasn't been paid for.
+fn save() -> Bool {
+  @landing.snag = none
+  is_written = saved.write(@current.entry(@par))
+  if not is_written { give_way() }
+  is_written
+}
 
 pub fn advance(seconds: F64, width: F64, height: F64) {
   @scene.is_still = Window.matches_media("(prefers-reduced-motion: reduce)")
@@ -63,18 +94,18 @@ pub fn advance(seconds: F64, width: F64, height: F64) {
 pub fn probe(cell: Cell) {
   if not @can_act { return }
   before = @play.notes
-  found = @current.probe(cell) catch _ {
-    @message = if before.terms.is_bog(cell) { words.out_of_reach } else { words.ashore }
+  found = @current.probe(cell) catch refusal {
+    @message = if refusal == :no_probes { words.no_probes } else if before.terms.is_bog(cell) { words.out_of_reach } else { words.ashore }
     return
   }
 
   if before.reading_at(cell) is none {
+    if not save() { return }
     @message = words.reading(found, @play.notes) + words.settled(before, @play.notes)
     pulled = @plan.pull_up_false_stakes(@play.notes)
     if pulled > 0 { @message += words.pulled_up(pulled) }
     @scene.push_rod(cell)
     if found is none { sound.squelch() } else { sound.knock() }
-    save()
   } else {
     @message = "Same as before. {words.reading(found, @play.notes)}"
   }
@@ -147,7 +178,7 @@ fn take_step() {
   cell = @stakes[0]
   heading = @plan.steps.remove(0)
   footing = @current.step(heading) catch _ { panic("the route is cleared when the game ends") }
-  save()
+  if not save() { return }
   if footing == :firm {
     @scene.tread(cell)
     if @play.outcome() == :crossed { sound.fanfare() } else { sound.footfall() }

@@ -1,6 +1,8 @@
 import test_tabs { wait }
 import ./driver { click, message, open_sample }
 import ./rules/helpers { at }
+import ./rules/logbook { Entry }
+import ./rules/sites { Dig }
 
 type Silence {}
 
@@ -52,4 +54,22 @@ test "however the page is muted, it's silent from then until it's unmuted" {
     expect Speaker.play.calls.size == heard
     tab.click("Unmute")
   }
+}
+
+test "a move that comes too late to be saved makes no sound, which would be a free reading" {
+  set_time_limit(120s)
+  tab = driver.open_bog("/?expedition=1")
+  other = Entry {
+    dig: Dig { site: :moor, number: 1 },
+    moves: [:probe(1, 0)],
+    score: none,
+    is_leg: true,
+  }
+
+  driver.store(tab, [other], is_heard: false)
+  driver.press_at(tab, 1, 1, each("p", "m"))
+  tab.press("w")
+  wait(1s)
+  expect Speaker.play.calls.is_empty() and driver.tally(tab) == "11 1 8 2"
+  expect message(tab) == "You're back where you left off."
 }

@@ -1,16 +1,34 @@
 // What the page says about each thing that happens.
+import ./rules/expedition { Arrival }
 import ./rules/game { Game }
 import ./rules/lines
+import ./rules/links { Snag }
 import ./rules/notes { Notes }
 import ./rules/route { Misfit }
 import ./rules/wood { Grain, Wood }
 
-pub const welcome =
-  "The first timber shows at your feet, and runs north. Pick a cell ahead to probe."
+pub fn welcome(arrival: Arrival?) -> Text {
+  opening = if arrival is some(sums) {
+    paid = if sums.paid == 0 { "nothing paid" } else { "{sums.paid} paid for a boot" }
+    "You arrive with {sums.stock().with_noun("probe", "probes")}: {sums.carried} carried, {sums.added} added and {paid}."
+  } else {
+    "The first timber shows at your feet, and runs north."
+  }
+
+  "{opening} Pick a cell ahead to probe."
+}
+
+pub fn snag(reason: Snag) -> Text {
+  match reason {
+    :unknown_expedition => "There's no such expedition."
+    :already_dug(dig) => "That expedition can't begin: {dig.site.title} {dig.number} has been dug."
+  }
+}
 
 pub const welcome_back = "You're back where you left off."
 pub const out_of_reach = "That's beyond your rod. Mark a route and walk closer."
 pub const ashore = "That's dry land."
+pub const no_probes = "You have no probes in hand. Mark your best guess, and walk it."
 
 pub const stopped = "You stop, and the moss settles."
 

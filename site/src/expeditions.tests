@@ -1,0 +1,156 @@
+// Expeditions, as they're played on the page.
+import json
+import test_tabs { BrowserTab, css, wait }
+import ./driver { click, cross, crossed_leg, drag, message, open_bog, place, store, tally, walk }
+import ./rules/helpers { at }
+import ./rules/hex
+import ./rules/logbook { Entry, Move }
+import ./rules/sites { Dig }
+
+with test_tabs
+
+const moor = Dig { site: :moor, number: 1 }
+const fen = Dig { site: :fen, number: 1 }
+
+fn open_first() -> BrowserTab { open_bog("/?expedition=1") }
+
+fn visit(tab: BrowserTab, address: Str) {
+  tab.visit(address)
+  wait(1s)
+}
+
+// A single dig with 30 probes and two steps north, which leaves (4, 4) unprobed.
+fn much_probed(dig: Dig) -> Entry {
+  cells = at(2, 2).within(4).filter(cell => cell.row() > 0 and cell != at(4, 4))
+  probes = cells[..30].map(cell => Move.probe(cell.nw, cell.ne))
+  Entry { dig, moves: List.filled(2, Move.step(:north)) + probes, score: none }
+}
+
+test "a new probe takes one from the stock, and no reload or link gives it back" {
+  set_time_limit(240s)
+  tab = open_first()
+  expect place(tab) == "Sedge Moor, bog 1" and tally(tab) == "12 0 8 2"
+  expect message(tab).starts_with("You arrive with 12 probes: 4 carried, 8 added and nothing paid.")
+  expect tab.stored(:local, "logbook") is none
+  for _ in 0..2 { click(tab, at(2, 2)) }
+  expect tally(tab) == "11 1 8 2"
+  tab.reload()
+  expect tally(tab) == "11 1 8 2"
+  for address in ["/?site=moor&bog=1", "/?site=moss&bog=1", "/"] {
+    tab.visit(address)
+    expect tab.address() == "/?expedition=1"
+    expect place(tab) == "Sedge Moor, bog 1" and tally(tab) == "11 1 8 2"
+  }
+
+  tab.visit("/?expedition=2")
+  expect tally(tab) == "14 0 10 2"
+}
+
+test "with none in hand, a new probe is refused, and all else goes on" {
+  set_time_limit(240s)
+  tab = open_first()
+  edges = [1, 2, 3, 4].flat_map(far => [at(far, 0), at(0, far)])
+  for used, cell in edges + [at(2, 1), at(3, 1), at(1, 2), at(1, 3)] {
+    expect tab.is_visible(css(".in-hand .over")) == (12 - used <= 3)
+    click(tab, cell)
+    expect message(tab) == "Soft peat all the way down."
+  }
+
+  expect tally(tab) == "0 12 8 2"
+  tab.reload()
+  wait(1s)
+  drag(tab, [at(0, 0), at(4, 4)])
+  expect message(tab).starts_with("4 stakes set.")
+  saved = tab.stored(:local, "logbook")
+  click(tab, at(4, 4))
+  expect message(tab) == "You have no probes in hand. Mark your best guess, and walk it."
+  click(tab, at(5, 5))
+  expect message(tab).starts_with("That's beyond your rod.")
+  click(tab, at(-1, -1))
+  expect message(tab) == "That's dry land."
+  click(tab, at(1, 0))
+  expect message(tab) == "Same as before. Soft peat all the way down."
+  expect tally(tab) == "0 12 8 2" and tab.stored(:local, "logbook") == saved
+
+  walk(tab)
+  expect tally(tab) == "0 12 8 1"
+  drag(tab, [at(3, 3), at(4, 3)], from: at(3, 3))
+  walk(tab)
+  expect message(tab).ends_with("That's 4 steps along the road.")
+
+  store(tab, [much_probed(Dig { site: :moor, number: 3 })])
+  tab.visit("/?site=moor&bog=3")
+  expect tally(tab).starts_with("30 ") and not tab.is_visible("In hand")
+}
+
+test "an expedition that can't begin or doesn't exist says so, and opens the latest dig" {
+  set_time_limit(240s)
+  (first, second) = (open_first(), open_bog("/?site=fen&bog=1"))
+  expect tally(second) == "0 15 2"
+  click(second, at(1, 1))
+  second.visit("/?expedition=1")
+  for tab in [first, second] {
+    expect message(tab).starts_with("That expedition can't begin: Alder Fen 1 has been dug.")
+    expect tab.address() == "/?site=fen&bog=1" and tally(tab) == "1 15 2"
+  }
+
+  for number in ["0", "10000", "x", ""] {
+    first.visit("/?expedition={number}")
+    expect message(first).starts_with("There's no such expedition.")
+    expect first.address() == "/?site=fen&bog=1" and tally(first) == "1 15 2"
+  }
+}
+
+test "a save from before expeditions opens as single digs" {
+  set_time_limit(240s)
+  steps = `{"step":"north"},`.repeat(3)
+    + `{"step":"north_west"},`.repeat(8)
+    + `{"step":"north"},`.repeat(7)
+    + `{"step":"north_east"},{"step":"north_east"}`
+  crossed = `{"dig":{"site":"moor","number":1},"moves":[`
+    + steps
+    + `],"score":{"probes":0,"par":8,"boots_left":2}}`
+  under_way =
+    `{"dig":{"site":"fen","number":1},"moves":` + json.encode(much_probed(fen).moves) + "}"
+  tab = open_bog("/?site=fen&bog=1")
+  tab.store(:local, "logbook", `{"entries":[` + "{under_way},{crossed}]}")
+  expect tally(tab) == "30 15 2"
+  click(tab, at(4, 4), from: at(2, 2))
+  expect tally(tab) == "31 15 2"
+  tab.visit("/?site=moor&bog=1")
+  expect tally(tab) == "0 8 2" and tab.is_visible("3 of 3 stars")
+  tab.visit("/?expedition=1")
+  expect message(tab).starts_with("That expedition can't begin: Sedge Moor 1 has been dug.")
+}
+
+test "a tab that's waiting at a bog can't scout it once an expedition has begun" {
+  set_time_limit(240s)
+  is_heard = each(true, false)
+  tab = open_bog("/?site={each("moor", "moss")}&bog=1")
+  store(tab, [Entry { dig: moor, moves: [:probe(1, 0)], score: none, is_leg: true }], is_heard)
+  saved = tab.stored(:local, "logbook")
+  if not is_heard { click(tab, at(2, 2)) }
+  expect tab.address() == "/?expedition=1" and tally(tab) == "11 1 8 2"
+  expect message(tab) == "You're back where you left off."
+  expect tab.stored(:local, "logbook") == saved
+}
+
+test "an expedition doesn't begin in a tab that missed the digging of one of its bogs" {
+  set_time_limit(120s)
+  tab = open_first()
+  store(tab, [Entry { dig: fen, moves: [:probe(1, 1)], score: none }], is_heard: false)
+  click(tab, at(2, 2))
+  expect message(tab).starts_with("That expedition can't begin: Alder Fen 1 has been dug.")
+  expect tally(tab) == "1 15 2"
+}
+
+test "a leg that's saved over is put back as a leg" {
+  set_time_limit(120s)
+  tab = open_first()
+  store(tab, [crossed_leg(moor)])
+  visit(tab, "/")
+  click(tab, at(1, 1))
+  store(tab, [crossed_leg(moor)])
+  tab.reload()
+  expect place(tab) == "Alder Fen, bog 1" and tally(tab) == "26 1 15 2"
+}
