@@ -83,6 +83,24 @@ aside h2 {
 .tally dt { font-size: 0.8rem; color: var(--faded); }
 .tally dd { font: 500 2rem/1.1 var(--font-heading); font-variant-numeric: lining-nums; }
 .tally .over { color: var(--alarm); }
+.tally .in-hand { border-right: 1px solid var(--rule); white-space: nowrap; }
+
+.strip { display: grid; gap: 0.3rem 0.5rem; margin-top: 0.6rem; font-size: 0.75rem; color: var(--faded); }
+.strip p { margin: 0; white-space: nowrap; }
+.strip ol { display: flex; gap: 0.25rem; margin: 0; padding: 0; list-style: none; }
+.strip li {
+  display: flex;
+  flex: auto;
+  align-items: center;
+  justify-content: center;
+  gap: 0.1rem;
+  margin: 0;
+  border: 1px solid var(--rule);
+  border-radius: 1rem;
+  text-transform: capitalize;
+}
+.strip .crossed { background: var(--rule); color: var(--cream); }
+.strip [aria-current] { border-color: var(--timber); color: var(--timber); }
 
 .lore ul {
   display: grid;
@@ -176,10 +194,12 @@ dialog h2 { font: 500 1.5rem var(--font-heading); }
 /* On a phone, the bog and its buttons fill the first screen, and the notebook is below them. */
 @media (max-width: 56rem) {
   .dig {
-    grid-template: "header" 3.75rem "field" max(16rem, min(100svh - 11.75rem, 125vw)) "bar" 8rem "aside" 1fr / minmax(0, 1fr);
+    --header: 3.75rem;
+    grid-template: "header" var(--header) "field" max(16rem, min(100svh - var(--header) - 8rem, 125vw)) "bar" 8rem "aside" 1fr / minmax(0, 1fr);
     height: auto;
     min-height: 100svh;
   }
+  .dig.expedition { --header: 5.5rem; }
 
   .dig > header {
     display: grid;
@@ -194,6 +214,11 @@ dialog h2 { font: 500 1.5rem var(--font-heading); }
   .tally { grid-area: 1 / 2 / 3; gap: 0.4rem; margin: 0; padding: 0; border: 0; }
   .tally dd { font-size: 1.4rem; }
   .tally dt { font-size: 0.7rem; }
+  .expedition h1 { font-size: min(1.15rem, 4.2vw); }
+  .expedition .place { font-size: min(0.9rem, 3.8vw); }
+  .expedition .tally { grid-auto-columns: auto; }
+  .tally .in-hand { padding-right: 0.4rem; }
+  .strip { grid-column: 1 / -1; grid-template-columns: auto 1fr; align-items: center; margin-top: 0.4rem; font-size: 0.7rem; }
   .bar {
     flex-direction: column;
     align-items: stretch;
@@ -210,8 +235,11 @@ dialog h2 { font: 500 1.5rem var(--font-heading); }
 /* A phone on its side has no height to spare, so the bar goes beside the bog. */
 @media (max-width: 56rem) and (max-height: 30rem) and (orientation: landscape) {
   .dig {
-    grid-template: "field header" 7rem "field bar" calc(100svh - 7rem) "aside aside" auto / minmax(0, 1fr) 15rem;
+    --header: 7rem;
+    grid-template: "field header" var(--header) "field bar" calc(100svh - var(--header)) "aside aside" auto / minmax(0, 1fr) 15rem;
   }
+  .dig.expedition { --header: 8.75rem; }
+  .strip { grid-template-columns: 1fr; gap: 0; }
   .dig > header { grid-template-columns: 1fr; }
   .tally { grid-area: auto; margin-top: 0.5rem; }
   .tools { flex-wrap: wrap; }

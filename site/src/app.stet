@@ -28,11 +28,18 @@ var shows_atlas = false
 var shows_help = false
 
 view Page() {
-  <main class="dig dark" on.keydown={keys.press(event, controls.cursor())}>
+  <main
+    class="dig dark"
+    class.expedition={session.journey is not none}
+    on.keydown={keys.press(event, controls.cursor())}
+  >
     <header>
       <h1>"The Road Under the Bog"</h1>
       <p class="place">"{session.dig.site.title}, bog {session.dig.number}"</p>
       <panel.Tally/>
+      if session.journey is some(journey) {
+        <panel.Strip journey={journey} showing={session.dig.site}/>
+      }
     </header>
     <div class="field">
       <Board/>
@@ -51,9 +58,9 @@ view Page() {
       </div>
     </div>
     <div class="bar">
-      <p role="status" class="message">{session.message}</p>
+      <p role="status" class="message"><span>{session.message}</span></p>
       if session.result is some(result) {
-        <report.Onward dig={session.dig} result={result}/>
+        <report.Onward dig={session.dig} result={result} journey={session.journey}/>
       } else {
         <controls.Toolbar/>
       }

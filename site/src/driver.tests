@@ -103,6 +103,8 @@ pub fn place(tab: BrowserTab) -> Text { tab.texts(css(".place")).join("") }
 
 // Aims by the arrow keys at a cell so far from the walker, and then presses a key.
 pub fn press_at(tab: BrowserTab, nw: Int, ne: Int, key: Str) {
+  // Pointing at the sky drops the last aim.
+  tab.point_at(css("#bog"), 250.0, 2.0)
   north = min(nw, ne)
   arrows = "up ".repeat(north) + "left ".repeat(nw - north) + "right ".repeat(ne - north)
   for name in (arrows + key).words() { tab.press(name) }

@@ -1,11 +1,13 @@
 // Expeditions, as they're played on the page.
 import json
 import test_tabs { BrowserTab, css, wait }
-import ./driver { click, cross, crossed_leg, drag, message, open_bog, place, store, tally, walk }
+import ./driver {
+  click, cross, crossed_leg, drag, message, open_bog, place, press_at, store, tally, walk,
+}
 import ./rules/helpers { at }
 import ./rules/hex
 import ./rules/logbook { Entry, Move }
-import ./rules/sites { Dig }
+import ./rules/sites { Dig, Site }
 
 with test_tabs
 
@@ -153,4 +155,66 @@ test "a leg that's saved over is put back as a leg" {
   store(tab, [crossed_leg(moor)])
   tab.reload()
   expect place(tab) == "Alder Fen, bog 1" and tally(tab) == "26 1 15 2"
+}
+
+// The strip of four bogs, with the one that's showing in brackets.
+fn strip(tab: BrowserTab) -> Text {
+  showing = tab.texts(css(".strip [aria-current]"))
+  names = tab.texts(css(".strip li")).map(name => if showing.has(name) { "[{name}]" } else { name })
+  names.join(" ").lower_ascii()
+}
+
+test "a crossing shows its finale, and going on adds the next par just once" {
+  set_time_limit(240s)
+  tab = open_first()
+  expect tab.is_visible("Expedition 1") and strip(tab) == "[moor] fen moss forest"
+  for (nw, ne) in [(2, 2), (3, 3), (4, 3)] { press_at(tab, nw, ne, "p") }
+  cross(tab, moor)
+  expect tab.is_visible("3 of 3 stars") and tally(tab) == "9 3 8 2"
+  tab.click("Copy a challenge")
+  expect (tab.copied() else "").ends_with("/?site=moor&bog=1")
+  for goes_back in [true, false] {
+    tab.click("On to Alder Fen")
+    expect place(tab) == "Alder Fen, bog 1" and tally(tab) == "24 0 15 2"
+    expect tab.address() == "/?expedition=1" and strip(tab) == "moor (crossed) [fen] moss forest"
+    if goes_back { tab.back() } else { tab.visit("/?site=moor&bog=1") }
+    expect tab.is_visible("3 of 3 stars") and tally(tab) == "9 3 8 2"
+  }
+
+  tab.click("On to Alder Fen")
+  second = open_first()
+  expect tally(tab) == "24 0 15 2" and tally(second) == "24 0 15 2"
+  click(second, at(1, 1))
+  expect tally(tab) == "23 1 15 2" and tally(second) == "23 1 15 2"
+}
+
+test "the stock, the strip and the arrival all show on a phone without scrolling" {
+  set_time_limit(240s)
+  tab = open_first()
+  stumble = [Move.step(:north_west)]
+  store(tab, [Site.moor, :fen, :moss].map(site => crossed_leg(Dig { site, number: 9999 }, stumble)))
+  tab.visit("/?expedition=9999")
+  expect place(tab) == "Drowned Forest, bog 9999" and message(tab).contains("2 paid for a boot")
+  for (width, height) in [(568, 320), (320, 568), (360, 740)] {
+    tab.resize(width, height)
+    expect not tab.overflows_horizontally(css("html, .strip li"))
+    boxes =
+      tab.bounding_boxes(css("h1, .place, .tally div, .strip p, .strip li, #bog, .message, .tools"))
+    expect boxes.size == 14
+    for index, box in boxes {
+      expect box.y >= 0.0 and box.y + box.height <= F64(height)
+      expect not boxes[..index].any(other => other.overlaps(box))
+    }
+  }
+
+  expect tab.bounding_box(css(".message span")).height <= tab.bounding_box(css(".message")).height
+}
+
+test "the help explains an expedition, and promises endless probes only in a single dig" {
+  set_time_limit(120s)
+  tab = open_first()
+  tab.click("Help")
+  expect tab.has_text(css(".help"), "In a single dig, probes never run out.")
+  expect tab.has_text(css(".help"), "You set out with 4, each bog adds its par")
+  expect tab.has_text(css(".help"), "replaced at the next bog for 2 probes")
 }

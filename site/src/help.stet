@@ -1,6 +1,7 @@
 import widgets/shortcuts
 import ./keys
 import ./modal { Modal }
+import ./rules/expedition
 import ./saved
 import ./session
 
@@ -28,7 +29,14 @@ pub view Help(on.close) {
       </li>
     </ol>
     <p>
-      "Probes never run out. Par is one more than a good surveyor needed here, without ever risking a boot."
+      "In a single dig, probes never run out. Par is one more than a good surveyor needed here, without ever risking a boot."
+    </p>
+    <p>
+      <b>"An expedition "</b>
+      "crosses four bogs on one stock of probes. You set out with {expedition.first_stock}, each bog adds its par, "
+      "and what's left is carried on. A new probe takes one, and a repeat is free. With none in hand, you must guess. "
+      "A lost boot is replaced at the next bog for {expedition.boot_price} probes, but losing both in one bog loses "
+      "the expedition. Cross all four, and you score your probes to spare."
     </p>
     <details>
       <summary>"Keys"</summary>

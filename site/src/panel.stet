@@ -1,7 +1,10 @@
 // The figures and rules that are shown beside the bog.
+import icons { Icon }
 import ./preferences
+import ./rules/expedition { Expedition }
 import ./rules/game
 import ./rules/road
+import ./rules/sites { Site }
 import ./rules/wood
 import ./session
 
@@ -22,6 +25,22 @@ pub view Tally() {
       <dd class.over={session.play.boots_left() < game.boots}>"{session.play.boots_left()}"</dd>
     </div>
   </dl>
+}
+
+pub view Strip(journey: Expedition, showing: Site) {
+  <div class="strip">
+    <p>"Expedition {journey.number}"</p>
+    <ol>
+      for site in Site.all {
+        is_crossed = journey.legs.get(Int(site))?.score.earns(:crossed)
+        <li class.crossed={is_crossed == true} aria-current={if site == showing { "step" }}>
+          if is_crossed is some(made_it) { <Icon name={if made_it { icons.check } else { icons.x }}/> }
+          {site.name}
+          if is_crossed is some(made_it) { <span class="sr-only">if made_it { " (crossed)" } else { " (lost)" }</span> }
+        </li>
+      }
+    </ol>
+  </div>
 }
 
 pub view Lore() {

@@ -1,7 +1,7 @@
 // What's shown when a dig is over: its stars, and what came up with the timbers.
-import browser
 import icons { Icon }
 import widgets/toasts
+import ./rules/expedition { Expedition }
 import ./rules/score { Score, Star }
 import ./rules/sites { Dig, Site }
 import ./saved
@@ -38,7 +38,7 @@ pub view Report(site: Site, result: Score) {
 }
 
 // After a crossing, the next site is offered first.
-pub view Onward(dig: Dig, result: Score) {
+pub view Onward(dig: Dig, result: Score, journey: Expedition?) {
   live next_site = if result.earns(:crossed) { Site.all.get(Int(dig.site) + 1) } else { none }
 
   <div class="tools">
@@ -54,7 +54,7 @@ pub view Onward(dig: Dig, result: Score) {
       "Another bog"
     </button>
     if @next_site is some(site) {
-      <button class="primary" on.click={saved.go_to_new_bog(site)}>"On to {site.title}"</button>
+      <button class="primary" on.click={if journey is none { saved.go_to_new_bog(site) } else { saved.go_on(dig, site) }}>"On to {site.title}"</button>
     }
   </div>
 }
@@ -66,7 +66,7 @@ fn share(dig: Dig, result: Score) {
     "{dig.site.title} took both my boots."
   }
 
-  if await Clipboard.write("{boast} Try the same bog: {window.location.href}") {
+  if await Clipboard.write("{boast} Try the same bog: {saved.whole_address(:bog(dig))}") {
     toasts.show("Copied, with a link to this bog.", kind: :success)
   } else {
     toasts.show("That couldn't be copied. You can share this page's address instead.", kind: :error)

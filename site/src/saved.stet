@@ -1,4 +1,5 @@
 // The logbook as the browser keeps it, and the address by which each bog and expedition is reached.
+import browser
 import router
 import storage
 import ./rules/links { Link, Request }
@@ -21,6 +22,8 @@ pub fn address(link: Link) -> Href {
   }
 }
 
+pub fn whole_address(link: Link) -> Text { "{window.location.href.cut('?').0}{address(link)}" }
+
 fn read_address(expedition: Text?, site: Text?, bog: Text?) -> Request {
   if expedition is none { return :link(:bog(read_dig(site, bog) else return :nothing)) }
   :link(:expedition(read_number(expedition) else return :unknown_expedition))
@@ -34,6 +37,12 @@ fn read_number(text: Text?) -> BogNumber? { BogNumber.of(try (try text).to_int()
 
 pub fn go_to_new_bog(site: Site) {
   router.push(address(:bog(@book.untouched(site, Random.below(sites.last_number)))))
+}
+
+// The finale that's left gets its own address, so that Back returns to it.
+pub fn go_on(from: Dig, site: Site) {
+  set_address(:bog(from))
+  router.push(address(:bog(Dig { ..from, site })))
 }
 
 // The address is made to name what's showing, so that it can always be shared.

@@ -53,16 +53,12 @@ pub fn open_address() {
 task follow_other_tabs {
   restart on @saved_moves, @is_admitted, @arrival
 
-  if not @is_admitted or @current.game.notes.stock != @arrival?.stock() { return give_way() }
+  if not @is_admitted { return open_address() }
+  if @current.game.notes.stock != @arrival?.stock() { return load() }
   if @saved_moves == @current.moves { return }
 
   // A browser has no lock, so another tab can save over moves that it never saw.
   if @current.moves.starts_with(@saved_moves) { _ = save() } else { load() }
-}
-
-// Drops this tab's dig for what the logbook has.
-fn give_way() {
-  if @is_admitted { load() } else { open_address() }
 }
 
 fn resumed() -> Attempt { Attempt.resume(saved.book, @dig, @arrival?.stock()) }
@@ -78,12 +74,10 @@ fn load() {
 }
 
 // Returns false if another tab got there first. Nothing of the move may then be shown or sounded,
-// since it hasn't been paid for.
+// since it hasn't been paid for, and `follow_other_tabs` takes it back.
 fn save() -> Bool {
   @landing.snag = none
-  is_written = saved.write(@current.entry(@par))
-  if not is_written { give_way() }
-  is_written
+  saved.write(@current.entry(@par))
 }
 
 pub fn advance(seconds: F64, width: F64, height: F64) {

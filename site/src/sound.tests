@@ -1,4 +1,4 @@
-import test_tabs { wait }
+import test_tabs { css, wait }
 import ./driver { click, message, open_sample }
 import ./rules/helpers { at }
 import ./rules/logbook { Entry }
@@ -56,7 +56,7 @@ test "however the page is muted, it's silent from then until it's unmuted" {
   }
 }
 
-test "a move that comes too late to be saved makes no sound, which would be a free reading" {
+test "a move that comes too late to be saved gives no free reading, even by its sound" {
   set_time_limit(120s)
   tab = driver.open_bog("/?expedition=1")
   other = Entry {
@@ -67,9 +67,16 @@ test "a move that comes too late to be saved makes no sound, which would be a fr
   }
 
   driver.store(tab, [other], is_heard: false)
-  driver.press_at(tab, 1, 1, each("p", "m"))
-  tab.press("w")
-  wait(1s)
+  key = each("p", "m")
+  always(
+    () => tab.count(css(".profile circle")) == 1,
+    () => {
+      driver.press_at(tab, 1, 1, key)
+      tab.press("w")
+      wait(1s)
+    },
+  )
+
   expect Speaker.play.calls.is_empty() and driver.tally(tab) == "11 1 8 2"
   expect message(tab) == "You're back where you left off."
 }
