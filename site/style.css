@@ -130,6 +130,12 @@ aside h2 {
 .find p { font-size: 0.86rem; line-height: 1.4; color: var(--faded); }
 .find b { display: block; font: 1.15rem/1.4 var(--font-heading); color: var(--cream); }
 
+.legs :is(th, td) { padding: 0.3rem 0.25rem; }
+.legs :is(thead, tr, th, td) { background: var(--peat); }
+.legs small { display: block; color: var(--faded); }
+.legs p { margin-top: 0.6rem; font-size: 0.86rem; }
+.legs b { display: block; font: 1.15rem/1.4 var(--font-heading); color: var(--timber); }
+
 .profile svg { display: block; width: 100%; max-width: 26rem; }
 .profile text { font-size: 10px; fill: var(--faded); }
 .profile line { stroke: #4a3a2b; stroke-dasharray: 2 4; }

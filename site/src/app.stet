@@ -60,13 +60,19 @@ view Page() {
     <div class="bar">
       <p role="status" class="message"><span>{session.message}</span></p>
       if session.result is some(result) {
-        <report.Onward dig={session.dig} result={result} journey={session.journey}/>
+        <report.Onward
+          dig={session.dig}
+          result={result}
+          is_leg={session.journey is not none}
+          ended={session.ended}
+        />
       } else {
         <controls.Toolbar/>
       }
     </div>
     <aside>
       if session.result is some(result) {
+        if session.ended is some(ended) { <report.End ended={ended}/> }
         <report.Report site={session.dig.site} result={result}/>
       } else {
         <panel.Lore/>

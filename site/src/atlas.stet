@@ -1,12 +1,11 @@
 // The dialog for choosing a site, or going back to an earlier dig.
 import fields
-import icons { Icon }
 import extra/data_table
 import ./modal { Modal }
 import ./rules/logbook { Entry }
-import ./rules/score { Star }
 import ./rules/sites { BogNumber, Dig, Site }
 import ./saved
+import ./stars { Stars }
 
 table blurb(site: Site) -> Str {
   :moor   => "A short road with long straights, and few stumps."
@@ -74,10 +73,4 @@ view PastDigs(on.open) {
     }
   </data_table.Table>
   if @digs.page_count > 1 { <data_table.Footer table={@digs}/> }
-}
-
-view Stars(count: Int) {
-  <span class="rating" role="img" aria-label={count.with_noun("star", "stars")}>
-    for index in 0..Star.all.size { <Icon name={icons.star} class.earned={index < count}/> }
-  </span>
 }

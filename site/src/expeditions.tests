@@ -13,6 +13,8 @@ with test_tabs
 
 const moor = Dig { site: :moor, number: 1 }
 const fen = Dig { site: :fen, number: 1 }
+const moss = Dig { site: :moss, number: 1 }
+const forest = Dig { site: :forest, number: 1 }
 
 fn open_first() -> BrowserTab { open_bog("/?expedition=1") }
 
@@ -217,4 +219,91 @@ test "the help explains an expedition, and promises endless probes only in a sin
   expect tab.has_text(css(".help"), "In a single dig, probes never run out.")
   expect tab.has_text(css(".help"), "You set out with 4, each bog adds its par")
   expect tab.has_text(css(".help"), "replaced at the next bog for 2 probes")
+}
+
+// Walks to a cell so far from the walker, or until the moss gives way.
+fn walk_to(tab: BrowserTab, nw: Int, ne: Int) {
+  press_at(tab, nw, ne, "m")
+  tab.press("w")
+  wait(2s)
+}
+
+// A line for each bog that the end lists, and then its two of totals.
+fn the_end(tab: BrowserTab) -> List<Text> {
+  cells = tab.texts(css(".legs td"))
+  rows = List.filled_by(cells.size / 4, row => {
+    stars = tab.name_of(css(".legs tbody tr:nth-child({row + 1}) .rating"))
+    "{cells[row * 4..row * 4 + 3].join(", ")}, {stars}"
+  })
+
+  rows + tab.texts(css(".legs p > *"))
+}
+
+test "boots are paid for along the way, and the end lists every bog and scores what's left" {
+  set_time_limit(480s)
+  tab = open_first()
+  walk_to(tab, 4, 4)
+  cross(tab, moor, from: 3)
+  tab.click("On to Alder Fen")
+  expect tally(tab) == "25 0 15 2"
+  expect message(tab)
+    .starts_with("You arrive with 25 probes: 12 carried, 15 added and 2 paid for a boot.")
+  for far in [1, 2] { press_at(tab, far, far, "p") }
+  cross(tab, fen)
+  tab.click("On to Curlew Moss")
+  expect tally(tab) == "44 0 21 2"
+  cross(tab, moss)
+  expect the_end(tab).is_empty()
+  tab.click("On to Drowned Forest")
+  expect tally(tab) == "65 0 21 2"
+  press_at(tab, 1, 1, "p")
+  walk_to(tab, 4, 4)
+  cross(tab, forest, from: 3)
+
+  for next in ["/?expedition=1", "/?site=forest&bog=1", "/?site=fen&bog=1"] {
+    expect message(tab).ends_with("with 64 probes to spare.")
+    expect the_end(tab) == [
+      "Sedge Moor A jade axe head, 0, 8, 2 stars",
+      "Alder Fen A solid oak wheel, 2, 15, 3 stars",
+      "Curlew Moss A keg of bog butter, 0, 21, 3 stars",
+      "Drowned Forest A guardian of the road, 1, 21, 2 stars",
+      "10 of 12 stars",
+      "The expedition is completed, with 64 probes to spare.",
+    ]
+
+    tab.click("Copy a challenge")
+    copied = tab.copied() else ""
+    expect copied.starts_with(
+      "I completed expedition 1 with 64 probes to spare and 10 of 12 stars. Try the same expedition: http"
+    )
+    expect copied.ends_with("/?expedition=1")
+    tab.visit(next)
+  }
+
+  expect the_end(tab).is_empty() and tally(tab) == "23 2 15 2"
+}
+
+test "a lost expedition has no score, and digging the bogs that it frees changes nothing" {
+  set_time_limit(240s)
+  tab = open_first()
+  cross(tab, moor)
+  tab.click("On to Alder Fen")
+  for (nw, ne) in [(1, 1), (1, 0), (0, 1)] { walk_to(tab, nw, ne) }
+  ending = the_end(tab)
+  expect ending == [
+    "Sedge Moor A jade axe head, 0, 8, 3 stars",
+    "Alder Fen, 0, 15, 0 stars",
+    "3 of 12 stars",
+    "The expedition is lost at Alder Fen.",
+  ]
+
+  expect strip(tab) == "moor (crossed) [fen (lost)] moss forest"
+  tab.click("Copy a challenge")
+  expect (tab.copied() else "").starts_with("I lost expedition 1 at Alder Fen, with 3 of 12 stars.")
+
+  visit(tab, "/?site=moss&bog=1")
+  cross(tab, moss)
+  expect tally(tab) == "0 21 2" and tab.is_visible("3 of 3 stars") and strip(tab) == ""
+  tab.visit("/?expedition=1")
+  expect the_end(tab) == ending and place(tab) == "Alder Fen, bog 1"
 }

@@ -13,7 +13,9 @@ const few_probes = 3
 pub view Tally() {
   <dl class="tally">
     if session.play.in_hand() is some(count) {
-      <div class="in-hand"><dt>"In hand"</dt><dd class.over={count <= few_probes}>"{count}"</dd></div>
+      <div class="in-hand">
+        <dt>"In hand"</dt><dd class.over={count <= few_probes}>"{count}"</dd>
+      </div>
     }
     <div>
       <dt>"Probes"</dt>
@@ -34,9 +36,15 @@ pub view Strip(journey: Expedition, showing: Site) {
       for site in Site.all {
         is_crossed = journey.legs.get(Int(site))?.score.earns(:crossed)
         <li class.crossed={is_crossed == true} aria-current={if site == showing { "step" }}>
-          if is_crossed is some(made_it) { <Icon name={if made_it { icons.check } else { icons.x }}/> }
+          if is_crossed is some(made_it) {
+            <Icon name={if made_it { icons.check } else { icons.x }}/>
+          }
           {site.name}
-          if is_crossed is some(made_it) { <span class="sr-only">if made_it { " (crossed)" } else { " (lost)" }</span> }
+          if is_crossed is some(made_it) {
+            <span class="sr-only">
+              if made_it { " (crossed)" } else { " (lost)" }
+            </span>
+          }
         </li>
       }
     </ol>

@@ -1,10 +1,15 @@
-// What's shown when a dig is over: its stars, and what came up with the timbers.
+// What's shown when a dig or an expedition is over: its stars, and what came up with the timbers.
+import fields
 import icons { Icon }
+import extra/data_table
 import widgets/toasts
-import ./rules/expedition { Expedition }
+import ./rules/expedition { Expedition, Leg }
+import ./rules/links { Link }
 import ./rules/score { Score, Star }
 import ./rules/sites { Dig, Site }
 import ./saved
+import ./stars { Stars }
+import ./words
 
 // The sites are made up, but each find is like a real one.
 table find(site: Site) -> (Str, Str) {
@@ -37,8 +42,48 @@ pub view Report(site: Site, result: Score) {
   }
 }
 
+data Row { site: Site, probes: Int, par: Int, stars: Int, has_find: Bool }
+Row is fields.Fields
+
+fn row_for(leg: Leg) -> Row {
+  Row {
+    site: leg.site,
+    probes: leg.score.probes,
+    par: leg.score.par,
+    stars: leg.score.stars(),
+    has_find: leg.score.earns(:crossed),
+  }
+}
+
+pub view End(ended: Expedition) {
+  live columns = [
+    data_table.column("site", "Bog", sortable: false),
+    data_table.column("probes", "Probes", sortable: false, numeric: true),
+    data_table.column("par", "Par", sortable: false, numeric: true),
+    data_table.column("stars", "Stars", sortable: false),
+  ]
+  live legs = data_table.table(ended.legs.map(row_for), row => "{row.site.name}", @columns)
+
+  <section class="legs">
+    <h2>"The end of expedition {ended.number}"</h2>
+    <data_table.Table table={@legs} label="The expedition's bogs" cards={false}>
+      view cell(row, field) {
+        match field {
+          "site" => {
+            {row.site.title}
+            if row.has_find { <small>{find(row.site).0}</small> }
+          }
+          "stars" => <Stars count={row.stars}/>
+          else => "{@legs.cell_text(row, field)}"
+        }
+      }
+    </data_table.Table>
+    <p><b>{words.stars_of(ended)}</b><span>{words.outcome(ended)}</span></p>
+  </section>
+}
+
 // After a crossing, the next site is offered first.
-pub view Onward(dig: Dig, result: Score, journey: Expedition?) {
+pub view Onward(dig: Dig, result: Score, is_leg: Bool, ended: Expedition?) {
   live next_site = if result.earns(:crossed) { Site.all.get(Int(dig.site) + 1) } else { none }
 
   <div class="tools">
@@ -46,7 +91,13 @@ pub view Onward(dig: Dig, result: Score, journey: Expedition?) {
       class="icon"
       aria-label="Copy a challenge"
       data-tip="Copy a challenge"
-      on.click={await share(dig, result)}
+      on.click={
+        if ended is some(journey) {
+          await share_expedition(journey)
+        } else {
+          await share_dig(dig, result)
+        }
+      }
     >
       <Icon name={icons.share_2}/>
     </button>
@@ -54,20 +105,39 @@ pub view Onward(dig: Dig, result: Score, journey: Expedition?) {
       "Another bog"
     </button>
     if @next_site is some(site) {
-      <button class="primary" on.click={if journey is none { saved.go_to_new_bog(site) } else { saved.go_on(dig, site) }}>"On to {site.title}"</button>
+      <button
+        class="primary"
+        on.click={if is_leg { saved.go_on(dig, site) } else { saved.go_to_new_bog(site) }}
+      >
+        "On to {site.title}"
+      </button>
     }
   </div>
 }
 
-fn share(dig: Dig, result: Score) {
+fn share_dig(dig: Dig, result: Score) {
   boast = if result.earns(:crossed) {
     "I crossed {dig.site.title} in {result.probes.with_noun("probe", "probes")} (par {result.par})."
   } else {
     "{dig.site.title} took both my boots."
   }
 
-  if await Clipboard.write("{boast} Try the same bog: {saved.whole_address(:bog(dig))}") {
-    toasts.show("Copied, with a link to this bog.", kind: :success)
+  await share(boast, "bog", :bog(dig))
+}
+
+fn share_expedition(ended: Expedition) {
+  boast = if ended.to_spare() is some(spare) {
+    "I completed expedition {ended.number} with {spare.with_noun("probe", "probes")} to spare and {words.stars_of(ended)}."
+  } else {
+    "I lost expedition {ended.number} at {ended.stands_at().site.title}, with {words.stars_of(ended)}."
+  }
+
+  await share(boast, "expedition", :expedition(ended.number))
+}
+
+fn share(boast: Str, noun: Str, link: Link) {
+  if await Clipboard.write("{boast} Try the same {noun}: {saved.whole_address(link)}") {
+    toasts.show("Copied, with a link to this {noun}.", kind: :success)
   } else {
     toasts.show("That couldn't be copied. You can share this page's address instead.", kind: :error)
   }

@@ -18,7 +18,22 @@ var landing = links.follow(saved.request, saved.book)
 
 pub live dig = @landing.dig
 pub live par = surveyor.par(@dig)
-pub live journey: Expedition? = if @landing.is_leg { saved.book.expedition(@dig.number) } else { none }
+
+pub live journey: Expedition? = if @landing.is_leg {
+  saved.book.expedition(@dig.number)
+} else {
+  none
+}
+
+// The expedition, if this is the bog where it ended.
+pub live ended: Expedition? = if @journey is some(trip)
+    and trip.is_over()
+    and trip.stands_at() == @dig {
+  trip
+} else {
+  none
+}
+
 live arrival: Arrival? = @journey?.arrival_at(@dig.site, @par)
 live saved_moves = saved.book.moves_in(@dig)
 live is_admitted = saved.book.admits(@dig, @landing.is_leg)
@@ -89,7 +104,14 @@ pub fn probe(cell: Cell) {
   if not @can_act { return }
   before = @play.notes
   found = @current.probe(cell) catch refusal {
-    @message = if refusal == :no_probes { words.no_probes } else if before.terms.is_bog(cell) { words.out_of_reach } else { words.ashore }
+    @message = if refusal == :no_probes {
+      words.no_probes
+    } else if before.terms.is_bog(cell) {
+      words.out_of_reach
+    } else {
+      words.ashore
+    }
+
     return
   }
 
@@ -191,4 +213,5 @@ fn finish_if_over() {
   if @play.outcome() == :under_way { return }
   @scene.raise(@play)
   @message = words.ending(@play, @par)
+  if @ended is some(trip) { @message += " {words.outcome(trip)}" }
 }

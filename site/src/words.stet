@@ -1,5 +1,5 @@
 // What the page says about each thing that happens.
-import ./rules/expedition { Arrival }
+import ./rules/expedition { Arrival, Expedition }
 import ./rules/game { Game }
 import ./rules/lines
 import ./rules/links { Snag }
@@ -113,4 +113,14 @@ pub fn ending(finished: Game, par: Int) -> Text {
   }
 
   "Across in {probes.with_noun("probe", "probes")}, {standing} par. Up come the timbers!"
+}
+
+// How an expedition that's over came out.
+pub fn outcome(ended: Expedition) -> Text {
+  spare = ended.to_spare() else return "The expedition is lost at {ended.stands_at().site.title}."
+  "The expedition is completed, with {spare.with_noun("probe", "probes")} to spare."
+}
+
+pub fn stars_of(journey: Expedition) -> Text {
+  "{journey.stars()} of {expedition.most_stars} stars"
 }

@@ -45,6 +45,8 @@ pub fn Expedition.progress(self) -> Progress {
   :under_way(Site.all.get(@legs.size) else return :completed)
 }
 
+pub fn Expedition.is_over(self) -> Bool { @progress() is not :under_way(_) }
+
 // Its first unfinished bog, or the one where it ended.
 pub fn Expedition.stands_at(self) -> Dig {
   site = match @progress() {
