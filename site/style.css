@@ -161,7 +161,7 @@ dialog > header { display: flex; align-items: center; justify-content: space-bet
 dialog h2 { font: 500 1.5rem var(--font-heading); }
 
 .sites { display: grid; grid-template-columns: repeat(auto-fit, minmax(14rem, 1fr)); gap: 0.6rem; }
-.sites button {
+.sites button, .expeditions > button {
   display: grid;
   grid-template-columns: 1fr auto;
   align-content: start;
@@ -174,9 +174,12 @@ dialog h2 { font: 500 1.5rem var(--font-heading); }
   text-align: start;
   white-space: normal;
 }
-.sites button:hover { border-color: var(--timber); }
-.sites b { font: 1.2rem var(--font-heading); }
-.sites small { grid-column: 1 / -1; color: var(--faded); }
+.sites button:hover, .expeditions > button:hover { border-color: var(--timber); }
+.sites b, .expeditions b { font: 1.2rem var(--font-heading); }
+.sites small, .expeditions small { grid-column: 1 / -1; color: var(--faded); }
+
+.expeditions { display: grid; grid-template-columns: minmax(0, 1fr); gap: 0.6rem; }
+.best { margin: 0; color: var(--timber); }
 
 .rating { display: inline-flex; gap: 2px; color: #75664f; }
 .rating .earned { color: var(--timber); fill: currentColor; }

@@ -1,11 +1,15 @@
-// The dialog for choosing a site, or going back to an earlier dig.
+// The dialog for choosing a site or an expedition, or going back to an earlier one.
 import fields
 import extra/data_table
+import widgets/toasts
 import ./modal { Modal }
+import ./rules/expedition { Expedition }
 import ./rules/logbook { Entry }
 import ./rules/sites { BogNumber, Dig, Site }
 import ./saved
+import ./session
 import ./stars { Stars }
+import ./words
 
 table blurb(site: Site) -> Str {
   :moor   => "A short road with long straights, and few stumps."
@@ -44,8 +48,79 @@ pub view Atlas(on.close) {
         </button>
       }
     </div>
+    <Expeditions on.open={on.close()}/>
     <PastDigs on.open={on.close()}/>
   </Modal>
+}
+
+data ExpeditionRow { number: BogNumber, name: Text, state: Text, stars: Int, to_spare: Int? }
+ExpeditionRow is fields.Fields
+
+fn expedition_row(journey: Expedition) -> ExpeditionRow {
+  state = match journey.progress() {
+    :under_way(_) => "Under way"
+    :lost(_) => "Lost"
+    :completed => "Completed"
+  }
+
+  ExpeditionRow {
+    number: journey.number,
+    name: "Expedition {journey.number}",
+    state,
+    stars: journey.stars(),
+    to_spare: journey.to_spare(),
+  }
+}
+
+view Expeditions(on.open) {
+  live all = saved.book.expeditions()
+  live columns = [
+    data_table.column("name", "Expeditions"),
+    data_table.column("state", "State"),
+    data_table.column("stars", "Stars", numeric: true),
+    data_table.column("to_spare", "Spare", numeric: true),
+  ]
+  live rows = data_table.table(@all.map(expedition_row), row => "{row.number}", @columns)
+
+  fn set_out() {
+    if saved.go_to_new_expedition() { return on.open() }
+    toasts.show("No expedition can begin, since each has a bog that's been dug.")
+  }
+
+  // At a finale the address may be this very link, which the browser then doesn't follow.
+  fn resume(number: BogNumber) {
+    if saved.request == :link(:expedition(number)) { session.open_address() }
+    on.open()
+  }
+
+  <section class="expeditions">
+    <button class="plain" aria-label="New expedition" on.click={set_out()}>
+      <b>"New expedition"</b>
+      <small>"All four sites in turn, on one stock of probes."</small>
+    </button>
+    if expedition.best(@all) is some(best) {
+      <p class="best">
+        "Your best is expedition {best.number}, with {best.left.with_noun("probe", "probes")} to spare and {words.stars_of(best)}."
+      </p>
+    }
+    if not @all.is_empty() {
+      <data_table.Table table={@rows} label="Your expeditions" cards={false}>
+        view cell(row, field) {
+          match field {
+            "name" => <a
+              href={saved.address(:expedition(row.number))}
+              on.click={resume(row.number)}
+            >
+              {row.name}
+            </a>
+            "stars" => "{row.stars} of {expedition.most_stars}"
+            else => "{@rows.cell_text(row, field)}"
+          }
+        }
+      </data_table.Table>
+      if @rows.page_count > 1 { <data_table.Footer table={@rows}/> }
+    }
+  </section>
 }
 
 view PastDigs(on.open) {

@@ -23,6 +23,11 @@ fn visit(tab: BrowserTab, address: Str) {
   wait(1s)
 }
 
+// The expeditions in Bogs.
+fn listed(tab: BrowserTab) -> List<Text> {
+  tab.texts(css(".expeditions td")).chunks(4).map(row => row.join(", "))
+}
+
 // A single dig with 30 probes and two steps north, which leaves (4, 4) unprobed.
 fn much_probed(dig: Dig) -> Entry {
   cells = at(2, 2).within(4).filter(cell => cell.row() > 0 and cell != at(4, 4))
@@ -125,6 +130,8 @@ test "a save from before expeditions opens as single digs" {
   expect tally(tab) == "0 8 2" and tab.is_visible("3 of 3 stars")
   tab.visit("/?expedition=1")
   expect message(tab).starts_with("That expedition can't begin: Sedge Moor 1 has been dug.")
+  tab.click("Bogs")
+  expect listed(tab).is_empty() and tab.is_visible("Alder Fen 1")
 }
 
 test "a tab that's waiting at a bog can't scout it once an expedition has begun" {
@@ -306,4 +313,69 @@ test "a lost expedition has no score, and digging the bogs that it frees changes
   expect tally(tab) == "0 21 2" and tab.is_visible("3 of 3 stars") and strip(tab) == ""
   tab.visit("/?expedition=1")
   expect the_end(tab) == ending and place(tab) == "Alder Fen, bog 1"
+  tab.click("Bogs")
+  expect listed(tab) == ["Expedition 1, Lost, 3 of 12, "] and not tab.is_visible(css(".best"))
+}
+
+fn probes(count: Int) -> List<Move> {
+  [at(1, 1), at(2, 2), at(3, 3), at(4, 4), at(1, 0)][..count].map(
+    cell => Move.probe(cell.nw, cell.ne)
+  )
+}
+
+test "Bogs lists each expedition, and stars settle a tie for the best" {
+  set_time_limit(120s)
+  tab = open_first()
+  stumble: List<Move> = [:step(:north_west)]
+  first: List<Entry> = [
+    crossed_leg(moor, stumble),
+    crossed_leg(fen, probes(2)),
+    crossed_leg(moss),
+    crossed_leg(forest, probes(1) + stumble),
+  ]
+
+  second = Site.all.map(
+    site => crossed_leg(Dig { site, number: 2 }, probes(if site == :forest { 4 } else { 5 }))
+  )
+  store(tab, first + second + [crossed_leg(Dig { site: :moor, number: 3 }, stumble)])
+  tab.click("Bogs")
+  expect tab.texts(css(".best"))
+    == ["Your best is expedition 2, with 64 probes to spare and 12 of 12 stars."]
+  expect listed(tab) == [
+    "Expedition 1, Completed, 10 of 12, 64",
+    "Expedition 2, Completed, 12 of 12, 64",
+    "Expedition 3, Under way, 2 of 12, ",
+  ]
+
+  tab.click("Expedition 3")
+  expect place(tab) == "Alder Fen, bog 3" and tab.address() == "/?expedition=3"
+}
+
+test "an expedition's link in Bogs leads on from a finale that has the same address" {
+  set_time_limit(120s)
+  tab = open_first()
+  store(tab, [crossed_leg(moor)])
+  expect tab.is_visible("3 of 3 stars") and tab.address() == "/?expedition=1"
+  tab.click("Bogs")
+  tab.click("Expedition 1")
+  expect tally(tab) == "27 0 15 2"
+}
+
+test "New expedition finds the only one that can begin, and then says that none can" {
+  set_time_limit(240s)
+  tab = open_first()
+  dug = List.filled_by(9999, index => Entry {
+    dig: Dig { ..moss, number: index + 1 },
+    moves: probes(1),
+    score: none,
+  })
+
+  store(tab, dug.filter(entry => entry.dig.number != 77))
+  tab.click("Bogs")
+  tab.click("New expedition")
+  expect tab.address() == "/?expedition=77" and place(tab) == "Sedge Moor, bog 77"
+  walk_to(tab, 1, 1)
+  tab.click("Bogs")
+  tab.click("New expedition")
+  expect tab.has_text(css(".toast"), "No expedition can begin")
 }

@@ -39,6 +39,14 @@ pub fn go_to_new_bog(site: Site) {
   router.push(address(:bog(@book.untouched(site, Random.below(sites.last_number)))))
 }
 
+// Returns false if there's none that can begin.
+pub fn go_to_new_expedition() -> Bool {
+  numbers = @book.untouched_numbers()
+  if numbers.is_empty() { return false }
+  router.push(address(:expedition(numbers[Random.below(numbers.size)])))
+  true
+}
+
 // The finale that's left gets its own address, so that Back returns to it.
 pub fn go_on(from: Dig, site: Site) {
   set_address(:bog(from))

@@ -144,7 +144,10 @@ fn check_against_model(deeds: Deeds) -> World {
   var tabs = List.filled(2, world.open(:expedition(1)))
   for (index, deed) in deeds {
     world.act(edit tabs[index], deed)
+    listed = world.book.expeditions()
+    expect listed.size == world.model.trips.size
     for number, trip in world.model.trips {
+      expect listed.has(world.book.expedition(number))
       is_over = world.model.digs.get(Dig { site: trip.site, number })?.is_over == true
       score = if is_over and not trip.is_lost { some(trip.in_hand) } else { none }
       expect trip.in_hand >= 0 and world.book.expedition(number).to_spare() == score

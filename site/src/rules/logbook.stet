@@ -99,6 +99,26 @@ pub fn Logbook.expedition(self, number: BogNumber) -> Expedition {
   journey
 }
 
+// All that have begun. Grouping the entries saves searching a long logbook for each one.
+pub fn Logbook.expeditions(self) -> List<Expedition> {
+  var begun = List<Expedition>()
+  for number, entries in @entries.group_by(entry => entry.dig.number) {
+    page = Logbook { entries }
+    if page.has_begun(number) { begun.push(page.expedition(number)) }
+  }
+
+  begun
+}
+
+// The numbers of the expeditions that can begin.
+pub fn Logbook.untouched_numbers(self) -> List<BogNumber> {
+  claim every number in result { @first_dug(number) is none }
+
+  dug = Set.of(@entries.filter(entry => not entry.moves.is_empty()).map(entry => entry.dig.number))
+  all: List<BogNumber> = List.filled_by(sites.last_number, index => index + 1)
+  all.filter(number => not dug.has(number))
+}
+
 // Whether an expedition has taken this bog, or may yet reach it.
 pub fn Logbook.holds(self, dig: Dig) -> Bool {
   if not @has_begun(dig.number) { return false }

@@ -46,6 +46,12 @@ test "an expedition holds its bogs until it's lost, and then frees those that it
   expect book.expedition(1) == ended and ended.progress() == :lost(:fen)
 }
 
+test "a new expedition can be any that has no bog dug" {
+  book = Logbook { entries: [leg(:moor, 2, 0), entry(:forest, 4, 2), entry(:fen, 9998, 2)] }
+  numbers = book.untouched_numbers()
+  expect numbers.size == 9996 and numbers[..3] == [1, 3, 5] and numbers[9994..] == [9997, 9999]
+}
+
 test "any saved moves can be replayed" (dig: Dig, moves: List<Move>) {
   expect replay(dig, moves).probes_used() <= moves.count(move => move is :probe(_, _))
 }
