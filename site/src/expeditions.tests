@@ -7,6 +7,7 @@ import ./driver {
 import ./rules/helpers { at }
 import ./rules/hex
 import ./rules/logbook { Entry, Move }
+import ./rules/score { Score }
 import ./rules/sites { Dig, Site }
 
 with test_tabs
@@ -378,4 +379,39 @@ test "New expedition finds the only one that can begin, and then says that none 
   tab.click("Bogs")
   tab.click("New expedition")
   expect tab.has_text(css(".toast"), "No expedition can begin")
+}
+
+test "an expedition goes on to its next bog even if nothing more can be saved" {
+  set_time_limit(240s)
+  tab = open_first()
+  tab.set_storage_full(true)
+  cross(tab, moor)
+  tab.click("On to Alder Fen")
+  for far in [1, 2] { press_at(tab, far, far, "p") }
+  expect tally(tab) == "25 2 15 2"
+}
+
+test "an expedition outlasts a save that can't be read, and its next move puts it all back" {
+  set_time_limit(120s)
+  tab = open_first()
+  store(tab, [crossed_leg(moor, probes(3))])
+  visit(tab, "/")
+  press_at(tab, 1, 1, "p")
+  tab.store(:local, "logbook", "[peat")
+  press_at(tab, 2, 2, "p")
+  tab.reload()
+  expect tally(tab) == "22 2 15 2"
+}
+
+test "a leg whose saved score is damaged is scored again from its moves" {
+  set_time_limit(240s)
+  damaged = each(
+    none,
+    some(Score { probes: 13, par: 8, boots_left: 2 }),
+    some(Score { probes: 3, par: -1, boots_left: 2 }),
+  )
+  tab = open_bog("/")
+  store(tab, [Entry { ..crossed_leg(moor, probes(3)), score: damaged }])
+  tab.click("On to Alder Fen")
+  expect tally(tab) == "24 0 15 2"
 }

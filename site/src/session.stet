@@ -36,6 +36,7 @@ pub live ended: Expedition? = if @journey is some(trip)
 
 live arrival: Arrival? = @journey?.arrival_at(@dig.site, @par)
 live saved_moves = saved.book.moves_in(@dig)
+live saved_score = saved.book.entry_for(@dig)?.score
 live is_admitted = saved.book.admits(@dig, @landing.is_leg)
 
 var current = resumed()
@@ -66,11 +67,14 @@ pub fn open_address() {
 }
 
 task follow_other_tabs {
-  restart on @saved_moves, @is_admitted, @arrival
+  restart on @saved_moves, @saved_score, @is_admitted, @arrival
 
   if not @is_admitted { return open_address() }
   if @current.game.notes.stock != @arrival?.stock() { return load() }
-  if @saved_moves == @current.moves { return }
+
+  // An expedition goes on only from a sound score, so a damaged one is written again.
+  is_scored = not @landing.is_leg or @saved_score == @result
+  if @saved_moves == @current.moves and is_scored { return }
 
   // A browser has no lock, so another tab can save over moves that it never saw.
   if @current.moves.starts_with(@saved_moves) { _ = save() } else { load() }
