@@ -77,14 +77,24 @@ pub fn Expedition.arrival_at(self, site: Site, par: Size) -> Arrival? {
   if @progress() == :under_way(site) { @next_arrival(par) } else { @legs.get(Int(site))?.arrival }
 }
 
+pub spec fn Expedition.can_afford(self, score: Score) -> Bool {
+  Size.of(score.par) is some(par) and 0 <= score.probes <= @next_arrival(par).stock()
+}
+
+// Whether this is `before` with one more leg.
+pub spec fn Expedition.follows(self, before: Expedition, site: Site, score: Score) -> Bool {
+  arrival = before.next_arrival(score.par)
+  @legs == before.legs + [Leg { site, arrival, score }] and @left == arrival.stock() - score.probes
+}
+
 // Ends the bog that's under way. It refuses a score that the stock couldn't have paid for, which
 // only a damaged save can hold.
 pub fn Expedition.finish_leg(edit self, score: Score) -> Bool {
   claim @number == old @number
-  claim if result {
-    @legs.map(leg => leg.score) == (old @legs).map(leg => leg.score) + [score]
+  claim if (old self).progress() is :under_way(next) and (old self).can_afford(score) {
+    result and @follows(old self, next, score)
   } else {
-    identical(self, old self)
+    not result and identical(self, old self)
   }
 
   :under_way(site) = @progress() else return false

@@ -26,7 +26,8 @@ pub type Game { bog: Bog, pub readonly notes: Notes }
   claim every later in 0..@notes.readings.size {
     every earlier in 0..later { @notes.readings[earlier].cell != @notes.readings[later].cell }
   }
-  // No more probes have been used than were in hand.
+  // The first reading is free, and no more probes have been used than were in hand.
+  claim @notes.readings.size >= 1
   claim if @notes.stock is some(stock) { @notes.readings.size - 1 <= stock }
   // Nobody has sunk where there's road, or where it runs out onto the far shore.
   claim every hole in @notes.holes { not @bog.road.has(hole) }

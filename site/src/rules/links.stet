@@ -17,6 +17,19 @@ pub data Landing { dig: Dig, is_leg: Bool, link: Link, snag: Snag? = none }
 pub fn follow(request: Request, book: Logbook) -> Landing {
   // No address opens a held bog with endless probes, or a leg that hasn't been reached.
   claim book.admits(result.dig, result.is_leg)
+  claim if request is :link(:bog(dig)) and not book.holds(dig) {
+    result.dig == dig and not result.is_leg
+  }
+
+  claim if request is :link(:expedition(number))
+      and (book.has_begun(number) or book.first_dug(number) is none) {
+    result.is_leg and result.dig == book.expedition(number).stands_at()
+  }
+
+  // A save from before expeditions has no legs, so each of its bogs opens as a single dig.
+  claim if request is :link(:bog(dig)) and book.entries.all(entry => not entry.is_leg) {
+    result.dig == dig and not result.is_leg
+  }
 
   match request {
     :link(:bog(dig)) => at_bog(dig, book)

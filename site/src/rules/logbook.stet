@@ -50,6 +50,18 @@ pub fn Logbook.write(edit self, take entry: Entry) -> ignorable Bool {
 
   // Every other dig keeps its whole entry, and so its stars.
   claim every other in old @entries { other.dig == written.dig or @entries.has(other) }
+  claim every dig: Dig {
+    dig == written.dig or @entry_for(dig) == (old self).entry_for(dig)
+  }
+
+  // An expedition begins only if none of its bogs has been dug, and then stays begun.
+  claim every number: BogNumber {
+    if (old self).has_begun(number) {
+      @has_begun(number)
+    } else if @has_begun(number) {
+      every site: Site { (old self).moves_in(Dig { site, number }).is_empty() }
+    }
+  }
 
   // No probe or step is ever taken back.
   claim every dig: Dig { (old self).moves_in(dig).is_prefix_of(@moves_in(dig)) }
@@ -89,14 +101,43 @@ pub fn Logbook.first_dug(self, number: BogNumber) -> Dig? {
 
 // One that hasn't begun stands at the near shore of the moor.
 pub fn Logbook.expedition(self, number: BogNumber) -> Expedition {
-  var journey = Expedition(number)
-  if not @has_begun(number) { return journey }
-  for site in Site.all {
-    finished = @entry_for(Dig { site, number })?.score else break
-    if not journey.finish_leg(finished) { break }
+  if not @has_begun(number) { return Expedition(number) }
+  past_moor = @with_leg(Expedition(number), :moor)
+  past_fen = @with_leg(past_moor, :fen)
+  past_moss = @with_leg(past_fen, :moss)
+  @with_leg(past_moss, :forest)
+}
+
+// Adds this site's bog, if the expedition has reached it and it's finished.
+fn Logbook.with_leg(self, take journey: Expedition, site: Site) -> Expedition {
+  spec before = old journey
+  claim result.number == before.number
+  claim if before.progress() == :under_way(site)
+      and @entry_for(Dig { site, number: before.number })?.score is some(finished)
+      and before.can_afford(finished) {
+    result.follows(before, site, finished)
+  } else {
+    identical(result, before)
   }
 
+  finished = @entry_for(Dig { site, number: journey.number })?.score else return journey
+  if journey.progress() == :under_way(site) { _ = journey.finish_leg(finished) }
   journey
+}
+
+pub proof fn counts_a_new_leg(before: Logbook, later: Logbook, dig: Dig, finished: Score) {
+  require before.expedition(dig.number).progress() == :under_way(dig.site)
+  require before.expedition(dig.number).can_afford(finished)
+  require later.has_begun(dig.number) and later.entry_for(dig)?.score == finished
+  require every other: Dig {
+    other == dig or later.entry_for(other) == before.entry_for(other)
+  }
+
+  require every site: Site {
+    Int(site) <= Int(dig.site) or before.entry_for(Dig { ..dig, site }) is none
+  }
+
+  claim later.expedition(dig.number).follows(before.expedition(dig.number), dig.site, finished)
 }
 
 // All that have begun. Grouping the entries saves searching a long logbook for each one.
@@ -139,7 +180,18 @@ pub fn Logbook.most_stars(self, site: Site) -> Int {
 
 // The first bog of a site that's neither dug nor held, going round from the one after `number`.
 pub fn Logbook.untouched(self, site: Site, number: Size) -> Dig {
+  claim result.site == site
+  claim (@moves_in(result).is_empty() and not @holds(result)) or every other: BogNumber {
+    @is_dug(Dig { site, number: other }) or @holds(Dig { site, number: other })
+  }
+
   for offset in 0..sites.last_number {
+    invariant every other: BogNumber {
+      (other - 1 - number).floor_mod(sites.last_number) >= offset
+        or @is_dug(Dig { site, number: other })
+        or @holds(Dig { site, number: other })
+    }
+
     dig = Dig { site, number: (number + offset) % sites.last_number + 1 }
     if not @is_dug(dig) and not @holds(dig) { return dig }
   }
