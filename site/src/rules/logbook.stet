@@ -120,8 +120,9 @@ fn Logbook.with_leg(self, take journey: Expedition, site: Site) -> Expedition {
     identical(result, before)
   }
 
+  if journey.progress() != :under_way(site) { return journey }
   finished = @entry_for(Dig { site, number: journey.number })?.score else return journey
-  if journey.progress() == :under_way(site) { _ = journey.finish_leg(finished) }
+  _ = journey.finish_leg(finished)
   journey
 }
 
