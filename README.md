@@ -54,6 +54,7 @@ The ticket left these open, and they were decided so:
 - An earlier bog's finale shows the probes that were in hand as it ended. Its main button leads to the next bog, even if that's finished too, and its challenge is for that bog alone.
 - A tab that has made no move gives way as soon as another tab takes its bog, for an expedition or for a single dig.
 - An address that names both an expedition and a bog opens the expedition.
+- If no expedition can begin, "New expedition" says so. If a site has no new bog left, its button follows the link to bog 1, as it always has.
 
 ### Limits
 
@@ -61,6 +62,7 @@ The ticket left these open, and they were decided so:
 - Stakes that haven't been walked aren't saved. A reload, another bog or another tab's move clears them.
 - A browser that's killed may lose its last moves.
 - Where two tabs disagree, the saved dig wins. One of two saves made within milliseconds may be lost.
+- A tab that still runs the page from before expeditions turns them all into single digs when it saves.
 
 ## The rules that it keeps
 
@@ -69,22 +71,31 @@ The ticket left these open, and they were decided so:
 - **The road is one unbroken chain of cells from shore to shore.** Its depth changes by at most 2 cm a cell.
 - **It never turns more sharply than the site's limit:** 60° in a cell, with one, two or three straight cells between bends.
 - **Every stump can be exposed.** From any timber where you can reach a stump, you can also reach a cell at one end of its grain, and a probe there finds nothing that leads back to it. That test never condemns a real timber.
-- **Probing a cell twice gives the same answer,** and adds no second reading. While a dig is under way, a probe is accepted exactly when its cell is in the bog and within reach.
+- **Probing a cell twice gives the same answer,** and adds no second reading. While a dig is under way, a probe is accepted exactly when its cell is in the bog and within reach, unless it's a new one and none is in hand. A refused probe changes nothing.
 - **A step is firm exactly when it lands on the road.** Otherwise it adds a hole in the cell that was stepped on, and leaves the walker and the older holes where they were. The notes say that the walker is across exactly when the game does.
 - **The real road is always among the sketched lines, and a gold line is road.**
 - **Wood that's judged to be road is road, and wood that's judged a stump is one,** whether by its ends, by a step, or by bend and depth. A reading never says "It's the road." of a stump, or "It's a stump." of the road. No find stays in doubt once an end of its grain has been probed.
 - **A mark never adds a stake that's known to be false,** and a refused one leaves the stakes as they were. Pulling up false stakes keeps the longest start of the route that has none, and counts the rest. Both are given only the notes.
 - **The real road can always be staked,** a timber at a time, and no stake is ever pulled up as false from a route that follows it.
 - **Par can be made.** The surveyor who sets it sees only the notes, and gets across that very bog with both boots and a probe to spare.
+- **The probes in hand are those granted, less those spent and paid, and never below zero.** A new probe takes one, and a repeat takes none. Arriving adds par, and takes 2 for a lost boot, or all there is. In a save that isn't damaged, a finished bog carries on just what was in hand. That the page gives each dig that stock is only tested.
+- **An expedition begins only if none of its bogs has been dug, and then stays begun.** No single dig changes any expedition, even in a bog that a lost one has freed.
+- **No address leads to a single dig of a held bog, or to a leg that hasn't been reached,** and the logbook refuses the moves of either. The link of an expedition that has begun, or can, leads to where it stands. In a save from before expeditions, each bog's link leads to its single dig. That the held bogs are the right ones is only tested.
+- **A new bog is neither dug nor held,** if its site has such a bog, and a new expedition is picked from those that can begin.
+- **An expedition has a score exactly when all four bogs are crossed,** and no completed one beats the best.
 - **Each star is earned exactly when its label says,** and there's no score until the dig is over. A dig's entry in the logbook has that score, and writing it keeps every other dig's entry.
 - **A game doesn't give up its road or its stumps until the dig is over.** The compiler refuses page code that makes the bog again, replays it or plays on a copy. It lets off par, and the three functions in session.stet that resume, probe and step, so those are only tested. Two games with the same notes still have the same notes after any probe or step that both answer alike. Par does tell something of the hidden road.
-- **A resumed dig is the dig that was left,** unless another tab had already taken it some other way. Then the saved dig stands, since writing in the logbook never takes back a move.
+- **A resumed dig is the dig that was left,** unless another tab had already taken it some other way, or taken one of its number's bogs for the other kind of dig. Then the saved dig stands, since writing in the logbook never takes back a move.
 
 The proofs are about calls that return. They don't rule out a panic, such as an overflow, or a hang. They stop at the rules: none says what a view or the canvas draws, or that the browser kept a save.
 
 ### Only tested
 
 - No timber, stump or par has changed in any of the 39,996 bogs, and the surveyor finishes in each. Those tests run as native code, and a page test checks one road and its par at each site in the browser.
+- Every expedition can be completed without a guess. The surveyor completes a sample on their stock, each with 8 to spare, and did so for all 9,999 in one sweep.
+- Which bogs are held, where each link leads, and the stock along the way. A model checks those with two tabs that never hear of each other's moves.
+- A move that the logbook refuses gives no reading, by the message, the depth chart or a sound.
+- The strip, the arrival, the end and the list in Bogs show what was worked out, and the first two fit a phone.
 - Bogs have at least half the stumps that their site asks for, and a site and a number always make the same bog.
 - The grid's angles, which the claims share with the code. One test measures whole roads again by trigonometry. Its distances are proved.
 - A stake is refused only if it's ashore, out of line, too sharp a turn or known to be false, and the reason is the first that it meets. A model checks that over whole digs.
@@ -105,11 +116,12 @@ Nothing tests how the sounds sound.
 ### Checked as it runs
 
 - A saved logbook is checked as it's read, and a dig that can't be read is left out. If the text isn't a logbook at all, it counts as empty. Either way, the next save puts the old text aside. A dig's moves are played again under the rules, which leave out any that they refuse.
+- The stock isn't saved, but worked out from the scores of an expedition's finished bogs. One that's missing, or that the stock couldn't have paid for, holds the expedition at that bog, where it's scored again from the moves. If the moor's entry can't be read, the other three become single digs.
 - Each save is checked against the newest logbook. A tab that missed another's moves loses its own latest one, and takes up the saved dig. A browser has no lock on its storage, so if two tabs save within a few milliseconds, a move can still be lost: when they made different moves in one bog, or when the tab that was saved over has already left its bog.
 
 ## The code
 
-- site/src/rules has the game and its claims, with no vars or views. Start at road.stet, bog.stet and game.stet. The hints are proved in lines.stet, resuming in attempt.stet, and what stays hidden in secrecy.stet.
+- site/src/rules has the game and its claims, with no vars or views. Start at road.stet, bog.stet and game.stet. The hints are proved in lines.stet, resuming in attempt.stet, and what stays hidden in secrecy.stet. An expedition's stock is in expedition.stet, what it holds in logbook.stet, and where addresses lead in links.stet.
 - site/src/picture paints the canvas. It isn't given the road or the stumps until the dig is over.
 - site/src has the state, in session.stet and saved.stet, and the views.
 
