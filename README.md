@@ -46,7 +46,7 @@ No bog is dug twice:
 
 - An expedition begins with its first probe or step, and only if none of its bogs has been dug. From then on it holds all four, and if it's lost, it frees those that it never reached.
 - A held bog isn't offered as a new one. Its link shows its finale if it's finished, and otherwise opens the expedition where it stands.
-- An expedition's link opens its first unfinished bog, or its end. So does an address that names nothing, if it was played last.
+- An expedition's link opens its first unfinished bog, or its end. So does an address that names nothing, if the last played of the listed digs is one of its bogs.
 - Where an expedition doesn't exist or can't begin, the page says why, and opens what it would with no link.
 
 The ticket left these open, and they were decided so:
@@ -55,6 +55,23 @@ The ticket left these open, and they were decided so:
 - A tab that has made no move gives way as soon as another tab takes its bog, for an expedition or for a single dig.
 - An address that names both an expedition and a bog opens the expedition.
 - If no expedition can begin, "New expedition" says so. If a site has no new bog left, its button follows the link to bog 1, as it always has.
+
+### Removing rows from Bogs
+
+Each row of both lists has a Remove button, which asks first. The dig that's showing has none, and nor do the rows of the expedition that's showing.
+
+- What's removed stays off the lists, in every tab, and counts toward neither a site's stars nor the best expedition.
+- An expedition takes the rows of its own bogs with it. Every other row stays as it was, in the same order.
+- A later probe or step in a bog lists it again, with its expedition if it has one.
+- An address that names nothing goes by the last played of the digs that are listed. With none, it follows the link to Sedge Moor 1.
+- If a page of a list is emptied, the page before it shows.
+
+The ticket left these open, and they were decided so:
+
+- **Removing a dig doesn't start it over.** Its moves are kept, so its link resumes it or shows its finale, and it's never offered as new. A removed expedition still holds its bogs. So a finished dig's row can't come back, and removing frees no storage.
+- Opening a removed dig doesn't list it again, and nor does a repeated or refused probe.
+- When a move brings an expedition back, the rows of its earlier bogs stay off the list.
+- Removing one of an expedition's bogs leaves the expedition's row, stars and score as they were.
 
 ### Limits
 
