@@ -1,0 +1,74 @@
+// Which digs and expeditions Bogs lists. A removed row is only hidden, since a bog that the logbook
+// forgot could be dug again by someone who has seen its road.
+import json { Json }
+import ./expedition { Expedition }
+import ./links { Link }
+import ./logbook { Entry, Logbook }
+import ./sites { BogNumber, Dig, Site }
+
+// The rows that have been removed, and not played since.
+pub data Removed { digs: Set<Dig> = Set(), expeditions: Set<BogNumber> = Set() }
+pub Removed is Json
+
+// A row is known by its link.
+pub fn Removed.has(self, row: Link) -> Bool {
+  match row {
+    :bog(dig) => @digs.has(dig)
+    :expedition(number) => @expeditions.has(number)
+  }
+}
+
+pub fn Removed.add(edit self, row: Link, book: Logbook) {
+  // An expedition's own bogs go with it, but not those that it freed, and no other row changes.
+  claim every dig: Dig {
+    @has(:bog(dig))
+      == ((old self).has(:bog(dig))
+        or row == :bog(dig)
+        or (row == :expedition(dig.number) and book.entry_for(dig)?.is_leg == true))
+  }
+
+  claim every number: BogNumber {
+    @has(:expedition(number)) == ((old self).has(:expedition(number)) or row == :expedition(number))
+  }
+
+  match row {
+    :bog(dig) => @digs.add(dig)
+    :expedition(number) => {
+      @expeditions.add(number)
+      bogs = Site.all.map(site => Dig { site, number })
+      @digs.extend(bogs.filter(dig => book.entry_for(dig)?.is_leg == true))
+    }
+  }
+}
+
+// This is for a bog where a move has just been made.
+pub fn Removed.list_again(edit self, dig: Dig, is_leg: Bool) {
+  claim every row: Link {
+    if row == :bog(dig) or (is_leg and row == :expedition(dig.number)) {
+      not @has(row)
+    } else {
+      @has(row) == (old self).has(row)
+    }
+  }
+
+  @digs.swap_remove(dig)
+  if is_leg { @expeditions.swap_remove(dig.number) }
+}
+
+// The one that was played last comes first.
+pub fn digs(book: Logbook, removed: Removed) -> List<Entry> {
+  claim result == book.entries.filter(entry => not removed.has(:bog(entry.dig)))
+
+  // A save from before rows could be removed has them all.
+  claim if removed == Removed {} { result == book.entries }
+
+  book.entries.filter(entry => not removed.digs.has(entry.dig))
+}
+
+// Each is worked out from the whole logbook, so that removing one of its bogs doesn't change it.
+pub fn expeditions(book: Logbook, removed: Removed) -> List<Expedition> {
+  claim result == book.expeditions().filter(one => not removed.has(:expedition(one.number)))
+  claim if removed == Removed {} { result == book.expeditions() }
+
+  book.expeditions().filter(one => not removed.expeditions.has(one.number))
+}
