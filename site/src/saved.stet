@@ -3,12 +3,17 @@ import browser
 import router
 import storage
 import ./rules/links { Link, Request }
+import ./rules/listing { Removed }
 import ./rules/logbook { Entry, Logbook }
 import ./rules/sites { BogNumber, Dig, Site }
 
 live slot = storage.slot("logbook", Logbook {}, from_text: logbook.from_text)
 
+// This is kept apart from the logbook, so that removing a row can never save over a move.
+live removed_slot = storage.slot("removed", Removed {})
+
 pub live book = @slot.value
+pub live removed = @removed_slot.value
 
 pub live request =
   read_address(router.query("expedition"), router.query("site"), router.query("bog"))

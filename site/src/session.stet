@@ -14,7 +14,7 @@ import ./words
 
 // This isn't live, since an expedition's address leads on as soon as a bog is crossed, and the
 // finale has to stay.
-var landing = links.follow(saved.request, saved.book)
+var landing = links.follow(saved.request, saved.book, saved.removed)
 
 pub live dig = @landing.dig
 pub live par = surveyor.par(@dig)
@@ -60,7 +60,7 @@ task follow_address {
 }
 
 pub fn open_address() {
-  @landing = links.follow(saved.request, saved.book)
+  @landing = links.follow(saved.request, saved.book, saved.removed)
   is_showing = @current.dig == @dig and @current.is_leg() == @landing.is_leg
   if not is_showing or @landing.snag is not none { load() }
   saved.set_address(@landing.link)

@@ -1,6 +1,9 @@
 // Where an address leads, given what's been dug.
+import ./listing { Removed }
 import ./logbook { Logbook }
 import ./sites { BogNumber, Dig }
+
+const first_bog = Dig { site: :moor, number: 1 }
 
 // Each of these has an address of its own.
 pub type Link = bog(Dig) | expedition(BogNumber)
@@ -14,7 +17,7 @@ pub type Snag = unknown_expedition | already_dug(Dig)
 // The dig to show, and the link for the address to have meanwhile.
 pub data Landing { dig: Dig, is_leg: Bool, link: Link, snag: Snag? = none }
 
-pub fn follow(request: Request, book: Logbook) -> Landing {
+pub fn follow(request: Request, book: Logbook, removed: Removed) -> Landing {
   // No address opens a held bog with endless probes, or a leg that hasn't been reached.
   claim book.admits(result.dig, result.is_leg)
   claim if request is :link(:bog(dig)) and not book.holds(dig) {
@@ -31,17 +34,27 @@ pub fn follow(request: Request, book: Logbook) -> Landing {
     result.dig == dig and not result.is_leg
   }
 
+  // An address that names nothing goes by the last played of the digs that are listed.
+  spec last_listed = book.entries.first_where(entry => not removed.has(:bog(entry.dig)))?.dig
+  claim if request is :nothing {
+    match last_listed {
+      some(dig) if book.holds(dig) => result.dig == book.expedition(dig.number).stands_at()
+      some(dig) => result.dig == dig
+      none => result.dig == Dig { site: :moor, number: 1 }
+    }
+  }
+
   match request {
     :link(:bog(dig)) => at_bog(dig, book)
     :link(:expedition(number)) => {
       if not book.has_begun(number) and book.first_dug(number) is some(dug) {
-        return Landing { ..latest(book), snag: :already_dug(dug) }
+        return Landing { ..latest(book, removed), snag: :already_dug(dug) }
       }
 
       at_expedition(number, book)
     }
-    :unknown_expedition => Landing { ..latest(book), snag: :unknown_expedition }
-    :nothing => latest(book)
+    :unknown_expedition => Landing { ..latest(book, removed), snag: :unknown_expedition }
+    :nothing => latest(book, removed)
   }
 }
 
@@ -58,7 +71,7 @@ fn at_expedition(number: BogNumber, book: Logbook) -> Landing {
   Landing { dig: book.expedition(number).stands_at(), is_leg: true, link: :expedition(number) }
 }
 
-fn latest(book: Logbook) -> Landing {
-  dig = book.entries.first()?.dig else Dig { site: :moor, number: 1 }
+fn latest(book: Logbook, removed: Removed) -> Landing {
+  dig = listing.digs(book, removed).first()?.dig else return at_bog(first_bog, book)
   if book.holds(dig) { at_expedition(dig.number, book) } else { at_bog(dig, book) }
 }

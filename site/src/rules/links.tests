@@ -11,6 +11,8 @@ type Deed =
   | open_bog(Site, Number)
   | open_expedition(Number)
   | open_latest
+  | remove_dig(Site, Number)
+  | remove_expedition(Number)
   | probe(u8)
   | sink
   | cross
@@ -23,7 +25,24 @@ data PlainTrip { site: Site = :moor, in_hand: Int, is_lost: Bool = false }
 data PlainBook {
   digs: Map<Dig, PlainDig> = Map(),
   trips: Map<Int, PlainTrip> = Map(),
-  played_last: Link = :bog(Dig { site: :moor, number: 1 }),
+  // The rows of Bogs, with the dig that was played last at the front.
+  listed_digs: List<Dig> = [],
+  listed_trips: Set<Int> = Set(),
+}
+
+fn PlainBook.played_last(self) -> Link {
+  dig = @listed_digs.first() else return :bog(Dig { site: :moor, number: 1 })
+  if @holds(dig) { :expedition(dig.number) } else { :bog(dig) }
+}
+
+fn PlainBook.remove(edit self, row: Link) {
+  match row {
+    :bog(dig) => @listed_digs.retain(other => other != dig)
+    :expedition(number) => {
+      @listed_trips.swap_remove(number)
+      @listed_digs = @listed_digs.filter(dig => dig.number != number or not @holds(dig))
+    }
+  }
 }
 
 fn PlainBook.holds(self, dig: Dig) -> Bool {
@@ -41,7 +60,7 @@ fn PlainBook.opens(self, link: Link) -> (Dig, Bool) {
     :bog(dig) if not @holds(dig) => (dig, false)
     :bog(dig) if @digs.get(dig)?.is_over == true => (dig, true)
     :bog(dig) => @opens(:expedition(dig.number))
-    :expedition(number) if @in_the_way(number) is not none => @opens(@played_last)
+    :expedition(number) if @in_the_way(number) is not none => @opens(@played_last())
     :expedition(number) => (Dig { site: @trips.get(number)?.site else :moor, number }, true)
   }
 }
@@ -53,9 +72,10 @@ fn PlainBook.hear(edit self, tab: Attempt) -> Bool {
   if (if tab.is_leg() { @in_the_way(dig.number) is not none } else { @holds(dig) }) { return false }
   (holes, is_across) = (tab.game.notes.holes.size, tab.game.notes.is_across)
   @digs[dig] = PlainDig { moves: tab.moves.size, is_over: is_across or holes == 2 }
-  @played_last = if tab.is_leg() { :expedition(dig.number) } else { :bog(dig) }
+  @listed_digs = [dig] + @listed_digs.filter(other => other != dig)
   if not tab.is_leg() { return true }
 
+  @listed_trips.add(dig.number)
   if not @trips.has(dig.number) {
     @trips[dig.number] = PlainTrip { in_hand: 4 + surveyor.par(dig) }
   }
@@ -72,14 +92,18 @@ fn PlainBook.hear(edit self, tab: Attempt) -> Bool {
   true
 }
 
-data World { book: Logbook = Logbook {}, model: PlainBook = PlainBook {} }
+data World {
+  book: Logbook = Logbook {},
+  removed: Removed = Removed {},
+  model: PlainBook = PlainBook {},
+}
 
 fn World.open(self, link: Link?) -> Attempt {
-  landing = follow(if link is some(named) { :link(named) } else { :nothing }, @book)
-  expect (landing.dig, landing.is_leg) == @model.opens(link else @model.played_last)
+  landing = follow(if link is some(named) { :link(named) } else { :nothing }, @book, @removed)
+  expect (landing.dig, landing.is_leg) == @model.opens(link else @model.played_last())
   in_the_way = if link is some(:expedition(number)) { @model.in_the_way(number) } else { none }
   expect landing.snag == in_the_way.map(dig => Snag.already_dug(dig))
-  expect follow(:link(landing.link), @book) == Landing { ..landing, snag: none }
+  expect follow(:link(landing.link), @book, @removed) == Landing { ..landing, snag: none }
 
   dig = landing.dig
   arrival = @book.expedition(dig.number).arrival_at(dig.site, surveyor.par(dig))
@@ -100,8 +124,14 @@ fn World.save(edit self, edit tab: Attempt) {
   if not is_written {
     tab = @open(:bog(tab.dig))
   } else {
+    @removed.list_again(tab.dig, tab.is_leg())
     expect tab.game.in_hand() == @model.digs[tab.dig].in_hand
   }
+}
+
+fn World.remove(edit self, row: Link) {
+  @removed.add(row, @book)
+  @model.remove(row)
 }
 
 fn true_heading(tab: Attempt) -> Heading {
@@ -113,6 +143,8 @@ fn World.act(edit self, edit tab: Attempt, deed: Deed) {
     :open_bog(site, number) => tab = @open(:bog(Dig { site, number }))
     :open_expedition(number) => tab = @open(:expedition(number))
     :open_latest => tab = @open(none)
+    :remove_dig(site, number) => @remove(:bog(Dig { site, number }))
+    :remove_expedition(number) => @remove(:expedition(number))
     :probe(count) => for _ in 0..count % 32 {
       notes = tab.game.notes
       cell = notes.cells_in_reach().first_where(near => notes.reading_at(near) is none) else break
@@ -144,10 +176,12 @@ fn check_against_model(deeds: Deeds) -> World {
   var tabs = List.filled(2, world.open(:expedition(1)))
   for (index, deed) in deeds {
     world.act(edit tabs[index], deed)
-    listed = world.book.expeditions()
-    expect listed.size == world.model.trips.size
+    digs = listing.digs(world.book, world.removed).map(entry => entry.dig)
+    expect digs == world.model.listed_digs
+    listed = listing.expeditions(world.book, world.removed)
+    expect listed.size == world.model.listed_trips.size
     for number, trip in world.model.trips {
-      expect listed.has(world.book.expedition(number))
+      expect listed.has(world.book.expedition(number)) == world.model.listed_trips.has(number)
       is_over = world.model.digs.get(Dig { site: trip.site, number })?.is_over == true
       score = if is_over and not trip.is_lost { some(trip.in_hand) } else { none }
       expect trip.in_hand >= 0 and world.book.expedition(number).to_spare() == score
@@ -166,4 +200,11 @@ test "a tab that's left behind on the moor gains nothing for an expedition that 
   onward: Deeds = List.filled(3, (0, Deed.cross_and_go_on))
   start: Deeds = [(0, :probe(20)), (0, :sink), (0, :cross_and_go_on), (1, :cross)]
   expect check_against_model(start + onward).book.expedition(1).to_spare() == 15 - 2 + 21 + 21
+}
+
+test "with no dig listed, an address that names nothing shows the first bog, even if it's held" {
+  completed: Deeds = List.filled(4, (0, Deed.cross_and_go_on))
+  world = check_against_model(completed + [(0, :remove_expedition(1))])
+  landing = follow(:nothing, world.book, world.removed)
+  expect landing.dig == Dig { site: :moor, number: 1 } and landing.is_leg
 }
