@@ -1,9 +1,13 @@
-// The dialog for choosing a site or an expedition, or going back to an earlier one.
+// The dialog for choosing a site or an expedition, or going back to or removing an earlier one.
 import fields
+import icons { Icon }
 import extra/data_table
+import widgets/dialog
 import widgets/toasts
 import ./modal { Modal }
 import ./rules/expedition { Expedition }
+import ./rules/links { Link }
+import ./rules/listing
 import ./rules/logbook { Entry }
 import ./rules/sites { BogNumber, Dig, Site }
 import ./saved
@@ -18,13 +22,14 @@ table blurb(site: Site) -> Str {
   :forest => "A whole pinewood sank here. Trust nothing."
 }
 
-data Row { site: Site, bog: BogNumber, probes: Int, par: Int?, stars: Int? }
+data Row { site: Site, bog: BogNumber, is_leg: Bool, probes: Int, par: Int?, stars: Int? }
 Row is fields.Fields
 
 fn row_for(entry: Entry) -> Row {
   Row {
     site: entry.dig.site,
     bog: entry.dig.number,
+    is_leg: entry.is_leg,
     probes: entry.moves.count(move => move is :probe(_, _)),
     par: entry.score?.par,
     stars: entry.score?.stars(),
@@ -43,7 +48,7 @@ pub view Atlas(on.close) {
           }
         >
           <b>{site.title}</b>
-          <Stars count={saved.book.most_stars(site)}/>
+          <Stars count={listing.most_stars(saved.book, saved.removed, site)}/>
           <small>{blurb(site)}</small>
         </button>
       }
@@ -51,6 +56,25 @@ pub view Atlas(on.close) {
     <Expeditions on.open={on.close()}/>
     <PastDigs on.open={on.close()}/>
   </Modal>
+}
+
+view RemoveButton(row: Link, name: Str) {
+  action ask() {
+    skip if running
+
+    if await dialog.confirm(
+      "Remove {name}?",
+      accept: "Remove",
+      decline: "Keep",
+      is_destructive: true,
+    ) {
+      saved.remove(row)
+    }
+  }
+
+  <button class="ghost icon remove" aria-label="Remove {name}" data-tip="Remove" on.click={ask()}>
+    <Icon name={icons.trash_2}/>
+  </button>
 }
 
 data ExpeditionRow { number: BogNumber, name: Text, state: Text, stars: Int, to_spare: Int? }
@@ -73,12 +97,13 @@ fn expedition_row(journey: Expedition) -> ExpeditionRow {
 }
 
 view Expeditions(on.open) {
-  live all = saved.book.expeditions()
+  live all = listing.expeditions(saved.book, saved.removed)
   live columns = [
     data_table.column("name", "Expeditions"),
     data_table.column("state", "State"),
     data_table.column("stars", "Stars", numeric: true),
     data_table.column("to_spare", "Spare", numeric: true),
+    data_table.actions_column("Actions"),
   ]
   live rows = data_table.table(@all.map(expedition_row), row => "{row.number}", @columns)
 
@@ -93,7 +118,7 @@ view Expeditions(on.open) {
     on.open()
   }
 
-  <section class="expeditions">
+  <section class="expeditions" tabindex="-1">
     <button class="plain" aria-label="New expedition" on.click={set_out()}>
       <b>"New expedition"</b>
       <small>"All four sites in turn, on one stock of probes."</small>
@@ -114,6 +139,9 @@ view Expeditions(on.open) {
               {row.name}
             </a>
             "stars" => "{row.stars} of {expedition.most_stars}"
+            "actions" => if session.journey?.number != row.number {
+              <RemoveButton row={:expedition(row.number)} name={row.name}/>
+            }
             else => "{@rows.cell_text(row, field)}"
           }
         }
@@ -129,23 +157,27 @@ view PastDigs(on.open) {
     data_table.column("probes", "Probes", numeric: true),
     data_table.column("par", "Par", numeric: true),
     data_table.column("stars", "Stars"),
+    data_table.actions_column("Actions"),
   ]
-  live digs =
-    data_table.table(saved.book.entries.map(row_for), row => "{row.site.name} {row.bog}", @columns)
+  live listed = listing.digs(saved.book, saved.removed)
+  live digs = data_table.table(@listed.map(row_for), row => "{row.site.name} {row.bog}", @columns)
 
-  <data_table.Table table={@digs} label="Your digs" empty="No digs yet." cards={false}>
-    view cell(row, field) {
-      match field {
-        "site" => <a
-          href={saved.address(:bog(Dig { site: row.site, number: row.bog }))}
-          on.click={on.open()}
-        >
-          "{row.site.title} {row.bog}"
-        </a>
-        "stars" => if row.stars is some(count) { <Stars count={count}/> } else { "Under way" }
-        else => "{@digs.cell_text(row, field)}"
+  <section class="digs" tabindex="-1">
+    <data_table.Table table={@digs} label="Your digs" empty="No digs yet." cards={false}>
+      view cell(row, field) {
+        dig = Dig { site: row.site, number: row.bog }
+        name = "{row.site.title} {row.bog}"
+        match field {
+          "site" => <a href={saved.address(:bog(dig))} on.click={on.open()}>{name}</a>
+          "stars" => if row.stars is some(count) { <Stars count={count}/> } else { "Under way" }
+          "actions" => {
+            is_showing = dig == session.dig or (row.is_leg and session.journey?.number == row.bog)
+            if not is_showing { <RemoveButton row={:bog(dig)} name={name}/> }
+          }
+          else => "{@digs.cell_text(row, field)}"
+        }
       }
-    }
-  </data_table.Table>
-  if @digs.page_count > 1 { <data_table.Footer table={@digs}/> }
+    </data_table.Table>
+    if @digs.page_count > 1 { <data_table.Footer table={@digs}/> }
+  </section>
 }

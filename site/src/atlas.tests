@@ -18,7 +18,7 @@ test "leaving in the middle of a walk starts afresh, and the old dig can be take
   expect tally(tab).starts_with("0 ") and message(tab).starts_with("The first timber")
 
   tab.click("Bogs")
-  expect tab.texts(css("tbody td")) == ["Sedge Moor 542", "1", "", "Under way"]
+  expect tab.texts(css("tbody td")) == ["Sedge Moor 542", "1", "", "Under way", ""]
   tab.click("Sedge Moor 542")
   expect tally(tab) == "1 8 2" and not tab.is_visible(css(".atlas"))
 }
@@ -40,6 +40,6 @@ test "a finished dig is logged and can be shared, and Back shows it still finish
   tab.back()
   expect tally(tab) == "0 8 0" and not tab.is_visible("Walk")
   tab.click("Bogs")
-  expect tab.texts(css("tbody td")) == ["Sedge Moor 542", "0", "8", ""]
+  expect tab.texts(css("tbody td")) == ["Sedge Moor 542", "0", "8", "", ""]
   expect tab.name_of(css("tbody .rating")) == "0 stars"
 }

@@ -21,6 +21,11 @@ pub fn open_bog(address: Str, browser: Str = "tab") -> BrowserTab {
 // The bog that rules/helpers.tests describes.
 pub fn open_sample() -> BrowserTab { open_bog("/?site=moor&bog=542") }
 
+pub fn visit(tab: BrowserTab, address: Str) {
+  tab.visit(address)
+  wait(1s)
+}
+
 // Goes to a bog that the logbook says was crossed without a probe.
 pub fn visit_crossed(tab: BrowserTab, dig: Dig) {
   moves = dig.bog().road.timbers[1..].map(timber => Move.step(timber.grain.into))
@@ -108,6 +113,13 @@ pub fn press_at(tab: BrowserTab, nw: Int, ne: Int, key: Str) {
   north = min(nw, ne)
   arrows = "up ".repeat(north) + "left ".repeat(nw - north) + "right ".repeat(ne - north)
   for name in (arrows + key).words() { tab.press(name) }
+}
+
+// Walks to a cell so far from the walker, or until the moss gives way.
+pub fn walk_to(tab: BrowserTab, nw: Int, ne: Int) {
+  press_at(tab, nw, ne, "m")
+  tab.press("w")
+  wait(2s)
 }
 
 // Walks the real road to the far shore, from the timber that's `from` steps along it.

@@ -2,7 +2,7 @@
 import json
 import test_tabs { BrowserTab, css, wait }
 import ./driver {
-  click, cross, crossed_leg, drag, message, open_bog, place, press_at, store, tally, walk,
+  click, cross, crossed_leg, drag, message, open_bog, place, press_at, store, tally, visit, walk, walk_to,
 }
 import ./rules/helpers { at }
 import ./rules/hex
@@ -19,14 +19,9 @@ const forest = Dig { site: :forest, number: 1 }
 
 fn open_first() -> BrowserTab { open_bog("/?expedition=1") }
 
-fn visit(tab: BrowserTab, address: Str) {
-  tab.visit(address)
-  wait(1s)
-}
-
 // The expeditions in Bogs.
 fn listed(tab: BrowserTab) -> List<Text> {
-  tab.texts(css(".expeditions td")).chunks(4).map(row => row.join(", "))
+  tab.texts(css(".expeditions td:not(:last-child)")).chunks(4).map(row => row.join(", "))
 }
 
 // A single dig with 30 probes and two steps north, which leaves (4, 4) unprobed.
@@ -227,13 +222,6 @@ test "the help explains an expedition, and promises endless probes only in a sin
   expect tab.has_text(css(".help"), "In a single dig, probes never run out.")
   expect tab.has_text(css(".help"), "You set out with 4, each bog adds its par")
   expect tab.has_text(css(".help"), "replaced at the next bog for 2 probes")
-}
-
-// Walks to a cell so far from the walker, or until the moss gives way.
-fn walk_to(tab: BrowserTab, nw: Int, ne: Int) {
-  press_at(tab, nw, ne, "m")
-  tab.press("w")
-  wait(2s)
 }
 
 // A line for each bog that the end lists, and then its two of totals.

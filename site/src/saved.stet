@@ -20,6 +20,21 @@ pub live request =
 
 pub fn write(entry: Entry) -> Bool { @slot.change(it => it.write(entry)) }
 
+pub fn remove(row: Link) {
+  // An expedition takes even a bog that this tab hasn't yet heard of.
+  @slot.read_again()
+  newest = @book
+  @removed_slot.change(it => it.add(row, newest))
+}
+
+// Most moves have nothing to list again, and then don't risk saving over another tab's removal.
+pub fn list_again(dig: Dig, is_leg: Bool) {
+  @removed_slot.read_again()
+  if @removed.has(:bog(dig)) or (is_leg and @removed.has(:expedition(dig.number))) {
+    @removed_slot.change(it => it.list_again(dig, is_leg))
+  }
+}
+
 pub fn address(link: Link) -> Href {
   match link {
     :bog(dig) => "?site={dig.site.name}&bog={dig.number}"

@@ -99,6 +99,13 @@ fn save() -> Bool {
   saved.write(@current.entry(@par))
 }
 
+// Only a move lists a removed dig again. Putting back a save or mending a score doesn't.
+fn save_move() -> Bool {
+  if not save() { return false }
+  saved.list_again(@current.dig, @current.is_leg())
+  true
+}
+
 pub fn advance(seconds: F64, width: F64, height: F64) {
   @scene.is_still = Window.matches_media("(prefers-reduced-motion: reduce)")
   @scene.advance(seconds, @play.notes.here(), width, height)
@@ -120,7 +127,7 @@ pub fn probe(cell: Cell) {
   }
 
   if before.reading_at(cell) is none {
-    if not save() { return }
+    if not save_move() { return }
     @message = words.reading(found, @play.notes) + words.settled(before, @play.notes)
     pulled = @plan.pull_up_false_stakes(@play.notes)
     if pulled > 0 { @message += words.pulled_up(pulled) }
@@ -198,7 +205,7 @@ fn take_step() {
   cell = @stakes[0]
   heading = @plan.steps.remove(0)
   footing = @current.step(heading) catch _ { panic("the route is cleared when the game ends") }
-  if not save() { return }
+  if not save_move() { return }
   if footing == :firm {
     @scene.tread(cell)
     if @play.outcome() == :crossed { sound.fanfare() } else { sound.footfall() }

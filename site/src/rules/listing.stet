@@ -72,3 +72,13 @@ pub fn expeditions(book: Logbook, removed: Removed) -> List<Expedition> {
 
   book.expeditions().filter(one => not removed.expeditions.has(one.number))
 }
+
+// The stars on a site's card are those of its best dig that's listed.
+pub fn most_stars(book: Logbook, removed: Removed, site: Site) -> Int {
+  spec counted = book.entries.filter(one => one.dig.site == site and not removed.has(:bog(one.dig)))
+  claim every entry in counted { (entry.score?.stars() else 0) <= result }
+  claim result == 0 or any entry in counted { entry.score?.stars() == result }
+
+  here = book.entries.filter(entry => entry.dig.site == site and not removed.digs.has(entry.dig))
+  here.filter_map(entry => entry.score?.stars()).max() else 0
+}

@@ -174,11 +174,6 @@ pub fn Logbook.admits(self, dig: Dig, is_leg: Bool) -> Bool {
   Int(dig.site) <= Int(@expedition(dig.number).stands_at().site)
 }
 
-pub fn Logbook.most_stars(self, site: Site) -> Int {
-  @entries.filter(entry => entry.dig.site == site).filter_map(entry => entry.score?.stars()).max()
-    else 0
-}
-
 // The first bog of a site that's neither dug nor held, going round from the one after `number`.
 pub fn Logbook.untouched(self, site: Site, number: Size) -> Dig {
   claim result.site == site

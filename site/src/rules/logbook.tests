@@ -1,3 +1,5 @@
+import ./listing { Removed }
+
 fn entry(site: Site, number: sites.BogNumber, boots_left: Int) -> Entry {
   Entry {
     dig: Dig { site, number },
@@ -13,7 +15,7 @@ test "a dig has one entry, and a site keeps its best stars" {
   }
 
   expect book.entries == [entry(:fen, 1, 1), entry(:moss, 1, 1), entry(:fen, 2, 2)]
-  expect Site.all.map(site => book.most_stars(site)) == [0, 2, 1, 0]
+  expect Site.all.map(site => listing.most_stars(book, Removed {}, site)) == [0, 2, 1, 0]
 }
 
 test "a new bog is never one that's been dug" {
