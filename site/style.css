@@ -241,6 +241,14 @@ dialog h2 { font: 500 1.5rem var(--font-heading); }
   .tools .primary { flex: 1 1 auto; padding-block: 0; line-height: 1.1; white-space: normal; }
 }
 
+/* Five columns fit an upright phone if names wrap, and only the sorted column has its arrow. */
+@media (max-width: 30rem) {
+  .atlas :is(th, td) { padding-inline: 0.2rem; font-size: 0.8rem; }
+  .atlas td:first-child { white-space: normal; }
+  .atlas :is(th, td):last-child { width: 2rem; padding-inline: 0; }
+  .atlas th:not([aria-sort$="ending"]) svg { display: none; }
+}
+
 /* A phone on its side has no height to spare, so the bar goes beside the bog. */
 @media (max-width: 56rem) and (max-height: 30rem) and (orientation: landscape) {
   .dig {
