@@ -1,5 +1,5 @@
 // Removing rows from Bogs, as it's done on the page.
-import test_tabs { BrowserTab, css, open_blank_tab }
+import test_tabs { BrowserTab, css, open_blank_tab, wait }
 import ./driver { cross, crossed_leg, open_bog, place, press_at, store, tally, visit, walk_to }
 import ./rules/logbook { Entry }
 import ./rules/sites { BogNumber, Dig, Site }
@@ -298,4 +298,34 @@ test "an old save has all of its rows, and they fit a phone however they're sort
   store(tab, old_save + begun)
   expect tab.count(css("[aria-label='Next page']")) == 2
   expect_whole(tab)
+}
+
+test "a double click neither answers the question that it asks, nor reaches Bogs behind it" {
+  set_time_limit(240s)
+  tab = open_bog("/?site=moor&bog=99")
+  tab.resize(360, 740)
+  store(tab, List.filled_by(25, index => probed(:fen, index + 1)))
+  tab.click("Bogs")
+
+  // The row's button is scrolled to where the question's will be.
+  tab.click("Remove Alder Fen 2")
+  answer = tab.bounding_box("Remove")
+  tab.click("Keep")
+  tab.scroll_by(css(".atlas"), 0.0, tab.bounding_box("Remove Alder Fen 2").y - answer.y)
+  wait(1s)
+  expect tab.bounding_box("Remove Alder Fen 2").overlaps(answer)
+  tab.double_click("Remove Alder Fen 2")
+  expect tab.is_visible("Remove Alder Fen 2?") and rows(tab).size == 25
+  wait(1s)
+  tab.double_click("Remove")
+  expect rows(tab).size == 24 and tab.count(css("dialog")) == 1
+
+  // This time a site's card is behind the question.
+  tab.click("Remove Alder Fen 1")
+  tab.click("Keep")
+  tab.scroll_by(css(".atlas"), 0.0, -2000.0)
+  wait(1s)
+  tab.click("Remove Alder Fen 1")
+  tab.double_click("Keep")
+  expect rows(tab).size == 24 and place(tab) == "Sedge Moor, bog 99"
 }
