@@ -14,6 +14,7 @@ import ./report
 import ./rules/game { Game }
 import ./rules/sites { Dig }
 import ./rules/surveyor
+import ./saved
 import ./session
 import ./sound { Speaker }
 
@@ -24,6 +25,10 @@ with Speaker = sound.WebAudio {}
 claim never uses Dig.bog except [session.resumed, surveyor.par]
 claim never uses Game.probe except [session.resumed, surveyor.par, session.probe]
 claim never uses Game.step except [session.resumed, surveyor.par, session.take_step]
+
+// A row goes only after a yes, and comes back only by a probe or a step.
+claim before saved.remove(_) { dialog.confirm returned true }
+claim never uses saved.list_again except [session.probe, session.take_step]
 
 var shows_atlas = false
 var shows_help = false

@@ -2,7 +2,8 @@
 import json
 import test_tabs { BrowserTab, css, wait }
 import ./driver {
-  click, cross, crossed_leg, drag, message, open_bog, place, press_at, store, tally, visit, walk, walk_to,
+  click, cross, crossed_leg, drag, message, open_bog, place, press_at, store, tally, visit, walk,
+  walk_to,
 }
 import ./rules/helpers { at }
 import ./rules/hex

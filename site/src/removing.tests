@@ -329,3 +329,25 @@ test "a double click neither answers the question that it asks, nor reaches Bogs
   tab.double_click("Keep")
   expect rows(tab).size == 24 and place(tab) == "Sedge Moor, bog 99"
 }
+
+test "a move that the logbook refuses doesn't list its dig again" {
+  set_time_limit(120s)
+  tab = open_bog("/?site=fen&bog=2")
+  tab.store(:local, "removed", `{"digs":[{"site":"fen","number":2}],"expeditions":[]}`)
+  store(tab, [probed(:moss, 2), probed(:fen, 2)], is_heard: false)
+  press_at(tab, 2, 2, "p")
+  tab.click("Bogs")
+  expect tally(tab).starts_with("1 ") and rows(tab) == ["Curlew Moss 2"]
+}
+
+test "every row is listed if what says which were removed can't be read" {
+  set_time_limit(120s)
+  tab = open_bog("/?site=moor&bog=3")
+  store(tab, [probed(:moss, 2), probed(:fen, 2)])
+  tab.store(:local, "removed", "[peat")
+  tab.reload()
+  tab.click("Bogs")
+  expect rows(tab) == ["Curlew Moss 2", "Alder Fen 2"]
+  remove(tab, "Curlew Moss 2")
+  expect rows(tab) == ["Alder Fen 2"]
+}
