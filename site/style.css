@@ -242,7 +242,7 @@ dialog h2 { font: 500 1.5rem var(--font-heading); }
 }
 
 /* Five columns fit an upright phone if names wrap, and only the sorted column has its arrow. */
-@media (max-width: 30rem) {
+@media (max-width: 34rem) {
   .atlas :is(th, td) { padding-inline: 0.2rem; font-size: 0.8rem; }
   .atlas td:first-child { white-space: normal; }
   .atlas :is(th, td):last-child { width: 2rem; padding-inline: 0; }

@@ -118,6 +118,7 @@ view Expeditions(on.open) {
     on.open()
   }
 
+  // This takes the focus when the last row goes, and its table with it.
   <section class="expeditions" tabindex="-1">
     <button class="plain" aria-label="New expedition" on.click={set_out()}>
       <b>"New expedition"</b>
@@ -162,7 +163,7 @@ view PastDigs(on.open) {
   live listed = listing.digs(saved.book, saved.removed)
   live digs = data_table.table(@listed.map(row_for), row => "{row.site.name} {row.bog}", @columns)
 
-  <section class="digs" tabindex="-1">
+  <section class="digs">
     <data_table.Table table={@digs} label="Your digs" empty="No digs yet." cards={false}>
       view cell(row, field) {
         dig = Dig { site: row.site, number: row.bog }

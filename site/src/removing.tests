@@ -171,7 +171,7 @@ test "a removed expedition keeps its stock, and a move in a tab that shows it li
   playing = open_bog("/?site=moss&bog=1")
   tab.click("Bogs")
   remove(tab, "Expedition 1")
-  expect rows(tab).is_empty()
+  expect rows(tab).is_empty() and tab.is_focused(css(".expeditions"))
   expect place(playing) == "Alder Fen, bog 1" and tally(playing) == "26 1 15 2"
   press_at(playing, 2, 2, "p")
   expect cells(tab) == ["Expedition 1, Under way, 3 of 12, ", "Alder Fen 1, 2, , Under way"]
@@ -258,10 +258,10 @@ test "the keys start on Keep, and stay with the list once a row has gone" {
   expect not tab.is_visible(css(".atlas")) and tally(tab).starts_with("0 ")
 }
 
-fn expect_whole(tab: BrowserTab) {
+fn expect_whole(tab: BrowserTab, width: Int = 360) {
   expect not tab.overflows_horizontally(css("html, .atlas, .atlas div:has(> table), .atlas td"))
   frame = tab.bounding_box(css(".atlas"))
-  expect frame.x >= 0.0 and frame.x + frame.width <= 360.0
+  expect frame.x >= 0.0 and frame.x + frame.width <= F64(width)
   for box in tab.bounding_boxes(css(".atlas :is(td, a, .rating svg, button)")) {
     expect box.x >= frame.x and box.x + box.width <= frame.x + frame.width
   }
@@ -297,7 +297,10 @@ test "an old save has all of its rows, and they fit a phone however they're sort
   begun = List.filled_by(300, index => Entry { ..probed(:moor, 9000 + index), is_leg: true })
   store(tab, old_save + begun)
   expect tab.count(css("[aria-label='Next page']")) == 2
-  expect_whole(tab)
+  for width in [360, 481, 545] {
+    tab.resize(width, 740)
+    expect_whole(tab, width: width)
+  }
 }
 
 test "a double click neither answers the question that it asks, nor reaches Bogs behind it" {
