@@ -40,7 +40,7 @@ Expedition N, from 1 to 9,999, crosses bog N of each site in order, on one stock
 - You set out with 4 probes. Arriving at each bog adds its par, and what's left is carried on.
 - A new probe takes one, and a repeat is free. With none in hand, a new probe is refused and reveals nothing, though being ashore or out of reach is said first.
 - A lost boot is replaced at the next bog for 2 probes, taken after par is added and never below zero.
-- A completed expedition scores its probes to spare. The best has the most, then the most stars, then the lowest number.
+- A completed expedition scores its probes to spare. Of those that are listed in Bogs, the best has the most, then the most stars, then the lowest number.
 
 No bog is dug twice:
 
@@ -80,6 +80,7 @@ The ticket left these open, and they were decided so:
 - A browser that's killed may lose its last moves.
 - Where two tabs disagree, the saved dig wins. One of two saves made within milliseconds may be lost.
 - A tab that still runs the page from before expeditions turns them all into single digs when it saves.
+- A tab that still runs the page from before Remove lists every row. It undoes no removal, even by a move.
 
 ## The rules that it keeps
 
@@ -99,7 +100,10 @@ The ticket left these open, and they were decided so:
 - **An expedition begins only if none of its bogs has been dug, and then stays begun.** No single dig changes any expedition, even in a bog that a lost one has freed.
 - **No address leads to a single dig of a held bog, or to a leg that hasn't been reached,** and the logbook refuses the moves of either. The link of an expedition that has begun, or can, leads to where it stands. In a save from before expeditions, each bog's link leads to its single dig. That the held bogs are the right ones is only tested.
 - **A new bog is neither dug nor held,** if its site has such a bog, and a new expedition is picked from those that can begin.
-- **An expedition has a score exactly when all four bogs are crossed,** and no completed one beats the best.
+- **An expedition has a score exactly when all four bogs are crossed,** and no completed one that's listed beats the best.
+- **Removing a row takes off just that row, and an expedition's own bogs.** The lists are the logbook's other rows, unchanged and in order, and with nothing removed they have them all. A site's stars are those of its best listed dig. That the page draws those lists, and picks the best from them, is only tested.
+- **The page removes a row only after a yes, and lists one again only as it handles a probe or a step.** That brings back the bog, with its expedition if it's a leg, and no other row. That the question names the right row, and that just the moves that are saved count, is only tested.
+- **An address that names nothing goes by the last played of the listed digs,** or with none, shows Sedge Moor 1. What's proved of links above holds whatever has been removed.
 - **Each star is earned exactly when its label says,** and there's no score until the dig is over. A dig's entry in the logbook has that score, and writing it keeps every other dig's entry.
 - **A game doesn't give up its road or its stumps until the dig is over.** The compiler refuses page code that makes the bog again, replays it or plays on a copy. It lets off par, and the three functions in session.stet that resume, probe and step, so those are only tested. Two games with the same notes still have the same notes after any probe or step that both answer alike. Par does tell something of the hidden road.
 - **A resumed dig is the dig that was left,** unless another tab had already taken it some other way, or taken one of its number's bogs for the other kind of dig. Then the saved dig stands, since writing in the logbook never takes back a move.
@@ -110,7 +114,9 @@ The proofs are about calls that return. They don't rule out a panic, such as an 
 
 - No timber, stump or par has changed in any of the 39,996 bogs, and the surveyor finishes in each. Those tests run as native code, and a page test checks one road and its par at each site in the browser.
 - Every expedition can be completed without a guess. The surveyor completes a sample on their stock, each with 8 to spare, and did so for all 9,999 in one sweep.
-- Which bogs are held, where each link leads, and the stock along the way. A model checks those with two tabs that never hear of each other's moves.
+- Which bogs are held, where each link leads, the stock along the way, and which rows are listed. A model checks those with two tabs that never hear of each other's moves.
+- What's removed stays off the lists after a reload and in another tab, even one that puts back its dig or mends its score. Removing leaves the saved logbook as it was.
+- Which rows have a Remove button, the page before an emptied one, and that both lists fit a phone that's 360 wide.
 - A move that the logbook refuses gives no reading, by the message, the depth chart or a sound.
 - The strip, the arrival, the end and the list in Bogs show what was worked out, and the first two fit a phone.
 - Bogs have at least half the stumps that their site asks for, and a site and a number always make the same bog.
@@ -133,12 +139,13 @@ Nothing tests how the sounds sound.
 ### Checked as it runs
 
 - A saved logbook is checked as it's read, and a dig that can't be read is left out. If the text isn't a logbook at all, it counts as empty. Either way, the next save puts the old text aside. A dig's moves are played again under the rules, which leave out any that they refuse.
+- What's been removed is saved apart from the logbook. If it can't be read, every row is listed. Of two changes to it within a few milliseconds, one may be lost.
 - The stock isn't saved, but worked out from the scores of an expedition's finished bogs. One that's missing, or that the stock couldn't have paid for, holds the expedition at that bog, where it's scored again from the moves. If the moor's entry can't be read, the other three become single digs.
 - Each save is checked against the newest logbook. A tab that missed another's moves loses its own latest one, and takes up the saved dig. A browser has no lock on its storage, so if two tabs save within a few milliseconds, a move can still be lost: when they made different moves in one bog, or when the tab that was saved over has already left its bog.
 
 ## The code
 
-- site/src/rules has the game and its claims, with no vars or views. Start at road.stet, bog.stet and game.stet. The hints are proved in lines.stet, resuming in attempt.stet, and what stays hidden in secrecy.stet. An expedition's stock is in expedition.stet, what it holds in logbook.stet, and where addresses lead in links.stet.
+- site/src/rules has the game and its claims, with no vars or views. Start at road.stet, bog.stet and game.stet. The hints are proved in lines.stet, resuming in attempt.stet, and what stays hidden in secrecy.stet. An expedition's stock is in expedition.stet, what it holds in logbook.stet, where addresses lead in links.stet, and what Bogs lists in listing.stet.
 - site/src/picture paints the canvas. It isn't given the road or the stumps until the dig is over.
 - site/src has the state, in session.stet and saved.stet, and the views.
 
