@@ -86,29 +86,49 @@ The ticket left these open, and they were decided so:
 
 ### Proved
 
-- **The road is one unbroken chain of cells from shore to shore.** Its depth changes by at most 2 cm a cell.
-- **It never turns more sharply than the site's limit:** 60° in a cell, with one, two or three straight cells between bends.
-- **Every stump can be exposed.** From any timber where you can reach a stump, you can also reach a cell at one end of its grain, and a probe there finds nothing that leads back to it. That test never condemns a real timber.
-- **Probing a cell twice gives the same answer,** and adds no second reading. While a dig is under way, a probe is accepted exactly when its cell is in the bog and within reach, unless it's a new one and none is in hand. A refused probe changes nothing.
-- **A step is firm exactly when it lands on the road.** Otherwise it adds a hole in the cell that was stepped on, and leaves the walker and the older holes where they were. The notes say that the walker is across exactly when the game does.
-- **The real road is always among the sketched lines, and a gold line is road.**
-- **Wood that's judged to be road is road, and wood that's judged a stump is one,** whether by its ends, by a step, or by bend and depth. A reading never says "It's the road." of a stump, or "It's a stump." of the road. No find stays in doubt once an end of its grain has been probed.
-- **A mark never adds a stake that's known to be false,** and a refused one leaves the stakes as they were. Pulling up false stakes keeps the longest start of the route that has none, and counts the rest. Both are given only the notes.
-- **The real road can always be staked,** a timber at a time, and no stake is ever pulled up as false from a route that follows it.
-- **Par can be made.** The surveyor who sets it sees only the notes, and gets across that very bog with both boots and a probe to spare.
-- **The probes in hand are those granted, less those spent and paid, and never below zero.** A new probe takes one, and a repeat takes none. Arriving adds par, and takes 2 for a lost boot, or all there is. In a save that isn't damaged, a finished bog carries on just what was in hand. That the page gives each dig that stock is only tested.
-- **An expedition begins only if none of its bogs has been dug, and then stays begun.** No single dig changes any expedition, even in a bog that a lost one has freed.
-- **No address leads to a single dig of a held bog, or to a leg that hasn't been reached,** and the logbook refuses the moves of either. The link of an expedition that has begun, or can, leads to where it stands. In a save from before expeditions, each bog's link leads to its single dig. That the held bogs are the right ones is only tested.
-- **A new bog is neither dug nor held,** if its site has such a bog, and a new expedition is picked from those that can begin.
-- **An expedition has a score exactly when all four bogs are crossed,** and no completed one that's listed beats the best.
-- **Removing a row takes off just that row, and an expedition's own bogs.** The lists are the logbook's other rows, unchanged and in order, and with nothing removed they have them all. A site's stars are those of its best listed dig. That the page draws those lists, and picks the best from them, is only tested.
-- **The page removes a row only after a yes, and lists one again only as it handles a probe or a step.** That brings back the bog, with its expedition if it's a leg, and no other row. That the question names the right row, and that just the moves that are saved count, is only tested.
-- **An address that names nothing goes by the last played of the listed digs,** or with none, shows Sedge Moor 1. What's proved of links above holds whatever has been removed.
-- **Each star is earned exactly when its label says,** and there's no score until the dig is over. A dig's entry in the logbook has that score, and writing it keeps every other dig's entry.
-- **A game doesn't give up its road or its stumps until the dig is over.** The compiler refuses page code that makes the bog again, replays it or plays on a copy. It lets off par, and the three functions in session.stet that resume, probe and step, so those are only tested. Two games with the same notes still have the same notes after any probe or step that both answer alike. Par does tell something of the hidden road.
-- **A resumed dig is the dig that was left,** unless another tab had already taken it some other way, or taken one of its number's bogs for the other kind of dig. Then the saved dig stands, since writing in the logbook never takes back a move.
+The proofs cover the game's rules. How the page uses those rules is only tested: reading a click, a drag or an address, passing on the stock and par, drawing the answers, and saving them in the browser. Nor does any proof rule out a crash or a hang.
 
-The proofs are about calls that return. They don't rule out a panic, such as an overflow, or a hang. They stop at the rules: none says what a view or the canvas draws, or that the browser kept a save.
+**The bog**
+
+- **The road is one unbroken chain of cells from shore to shore.** Its depth changes by at most 2 cm a cell.
+- **It never turns more sharply than the site's limit:** 60° in a cell, and then at least one, two or three straight cells.
+- **Every stump can be exposed.** Wherever on the road you can reach a stump, you can also reach one end of its grain, and a probe there finds nothing that leads back. A real timber never fails that test.
+
+**A dig**
+
+- **Probing a cell twice gives the same answer,** and the repeat is free.
+- **You can probe just the cells of the bog that are within reach,** though in an expedition a new cell takes a probe in hand. A refused probe changes nothing.
+- **A step is firm exactly when it lands on the road.** Otherwise it leaves a hole in that cell, and you stay where you were.
+- **Each star is earned exactly when its label says,** and there's no score until the dig is over.
+- **Par can be made without a guess.** What's proved is that the surveyor steps only where her readings make the road certain. That par is one more than the probes she needs is only tested.
+- **A dig hides its road and stumps until it's over,** and a probe or step gives away nothing but its own answer. The compiler refuses the obvious ways for the page to peek, such as playing on a copy of the game, but not every way. Par does hint at the road.
+- **A resumed dig has the probes and steps that it was left with.** Saving never takes back a move, or changes another dig. So if another tab has played that bog differently, or taken it for the other kind of dig, what it saved stands.
+
+**Hints and stakes**
+
+- **The real road is always among the sketched lines, and a gold line is road.**
+- **Wood that's called road is road, and wood that's called a stump is one.** No find stays in doubt once an end of its grain has been probed.
+- **A mark never adds a stake that's known to be false,** and a refused mark changes nothing. When false stakes come up, all those before the first false one stay.
+- **The real road can always be staked,** a timber at a time, and no stake comes up as false from a route that follows it.
+
+**Expeditions**
+
+Which bogs an expedition holds, and finding the expeditions in a save, are only tested. The rules below and the list of expeditions rest on those.
+
+- **The probes in hand add up, and are never below zero.** A new probe takes one. Arriving at a bog adds its par, and takes 2 for a lost boot, or all there is. What's left is carried on, unless the save is damaged.
+- **An expedition begins only if none of its bogs has been dug, and then stays begun.** No single dig changes it, even in a bog that it has freed.
+- **A held bog can't be opened or saved as a single dig,** and an expedition can't skip a bog.
+- **An expedition's link opens it where it stands,** if it has begun or can. The link of a bog that isn't held opens that bog, as does every bog's link in a save from before expeditions.
+- **A new bog is neither dug nor held,** if its site has one left. Only an expedition that can begin is offered as new.
+- **An expedition has a score exactly when all four bogs are crossed,** and none that's listed beats the best. Adding up its stars, which settle a tie, is only tested.
+
+**Removing rows**
+
+- **The page removes a row only after a yes.** That the question names the right row is only tested.
+- **Removing a row takes off just that row, and an expedition's own bogs.** The other rows stay as they were, in order. With nothing removed, every dig is listed.
+- **A probe or step lists its bog again, with its expedition, and no other row.** What's proved is which rows come back. That each move brings them back, and that nothing else does, is only tested.
+- **A site's stars are those of its best listed dig.**
+- **An address that names nothing goes by the last played of the listed digs,** or with none, shows Sedge Moor 1. That the digs are kept in the order of play is only tested.
 
 ### Only tested
 
