@@ -45,3 +45,37 @@ These eight slips were planted together in a copy, and `stet prove` still passed
 - A move never lists a single dig again.
 - A drag adds a stake that's known to be false.
 - The page lays the road again by `road.lay`, and prints part of it in the middle of a dig.
+
+## 2027-01-08, a second look, at 2e4e29c
+
+One small bug, again in the wording of a reading. Nothing was found that loses a move, a probe or a boot. Cells are named as above.
+
+### What was tried
+
+The built site was driven in Chromium, in places that the review above left out.
+
+- Stakes and hints, in 34 digs played at random (about 2,150 marks and 1,500 probes). Each refusal, and the 69 probes that pulled up stakes, matched a separate model. No gold line or label on the canvas was false, and no settled find went back into doubt.
+- Par in the browser, against native code, in bogs 1 to 600 of each site.
+- Saves made by playing builds of 4d9f437, 5290ae5, 10d7eea and aace373. Each opened with the same rows and figures.
+- Double clicks and taps on Walk, Stop, Bogs, Help and the finale's buttons. A reload, Forward, Bogs and a frozen tab in the middle of a walk.
+- Keys with modifiers or the focus elsewhere, a long press, a scrolled or turned phone, forced colors, and messages at 14 sizes of window.
+- A dig of 310 probes, which is every cell in reach along the road, and a page left open for three minutes. Neither was slow, and the heap stayed under 4 MB.
+
+### Bug: a reading says "road too" of a probe that found a stump or peat
+
+- **Input:** with an empty logbook, open `?site=fen&bog=1`. Probe (2,2), (1,4) and then (2,1).
+- **Right answer:** words that call (2,1) a stump and only (2,2) road, as in "It's a stump. So the wood at 127 cm is road."
+- **What it did:** it said "Wood at 129 cm. The grain runs north-west. It's a stump. So the wood at 127 cm is road too." That "too" calls the stump road. Probing (2,2), (2,1) and (1,2) gives "Soft peat all the way down. So the wood at 127 cm is road too." The verdicts themselves are right. Unlike the bug above, it doesn't need two finds at one depth.
+
+The bug above is still there, and can be starker. In `?site=fen&bog=15`, probing (2,2), (4,4) and (3,3) ends with "So the wood at 156 cm is road too. So the wood at 156 cm is a stump."
+
+### For the owner to decide
+
+Each of these was seen, and breaks no rule in SPEC.md or README.md.
+
+1. **The same answer twice running gives a screen reader nothing to say.** In Sedge Moor 542, probe (2,0) and then (0,2). Both are peat, so the second spends a probe and changes no live region. That was read from the page, and not tried with a screen reader.
+2. **On a phone, the end of a long reading is out of sight, and that's where it says that stakes came up.** In Alder Fen 15, probe (2,2) and (4,4), mark (4,4), and probe (3,3). At 360 by 740 the last line has to be scrolled to, and at 915 by 412 over two of six lines do.
+3. **A slow second press on Walk skips the finale.** With one stake to go, press Walk twice, 0.6 seconds apart. "On to Alder Fen" has taken its place, and opens a new bog before the timbers rise. A quicker double click is ignored.
+4. **Mark stays chosen in the next bog, which says "Pick a cell ahead to probe."** Finish a bog with the Mark tool, go on, and tap a cell ahead. It sets stakes.
+5. **The arrow keys can't scroll the results.** At 1280 by 600, half of the column beside an expedition's last finale is out of sight. After a click in it, Down doesn't scroll it, though Page Down does.
+6. **Sorting "Your digs" by name sorts only by site.** Sedge Moor 2, 10, 100 and 9 stay in the order of play, while the expeditions above them sort by number.
