@@ -51,7 +51,7 @@ test "wood is drawn along its grain, and turns gold once it's known to be road" 
   expect color(tab, at(3, 3), -0.33, 0.19) == "#261c15"
 
   click(tab, at(3, 4))
-  expect message(tab).ends_with("It's the road. So the wood at 124 cm is road too.")
+  expect message(tab).ends_with("It's the road. So the find 3 north of you is road.")
   wait(3s)
   expect color(tab, at(3, 3), 0.0, -0.4) == "#f0b84f"
 }

@@ -21,7 +21,7 @@ test "a marked route is flagged and walked, which brings new ground in reach" {
   click(tab, at(5, 5), from: at(3, 3))
   expect message(tab) == "Wood at 126 cm. The grain runs north. Road, or a stump?"
   click(tab, at(4, 4), from: at(3, 3))
-  expect message(tab) == "Soft peat all the way down. So the wood at 126 cm is a stump."
+  expect message(tab) == "Soft peat all the way down. So the find 2 north of you is a stump."
   expect tally(tab) == "2 8 2"
 }
 

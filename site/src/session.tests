@@ -113,7 +113,7 @@ test "a probe off the route can pull up stakes, by showing a stump or the grain 
   expect message(tab).starts_with("4 stakes set.")
 
   click(tab, at(2, 2), from: here)
-  expect message(tab).ends_with("So the wood at 132 cm is a stump. 1 stake comes up.")
+  expect message(tab).ends_with("So the find 4 north of you is a stump. 1 stake comes up.")
   right_click(tab, at(7, 7), from: here)
   expect message(tab) == "That route runs into a stump."
 
@@ -134,10 +134,40 @@ test "a step that shows a staked stump pulls up its stake, and stops the walk to
   expect message(tab).starts_with("4 stakes set.")
 
   driver.walk(tab)
-  news = "2 steps along the road. So the wood at 140 cm is a stump. 1 stake comes up."
-  expect message(tab).ends_with(news)
+  expect message(tab)
+    == "The moss trembles, but holds. That's 2 steps along the road. So the find 3 north of you is a stump. 1 stake comes up."
   driver.walk(tab)
   expect message(tab).ends_with("4 steps along the road.") and tally(tab).ends_with(" 2")
+}
+
+test "a reading names the finds that it settles by where they lie, or counts three or more" {
+  set_time_limit(240s)
+  (address, probes, words) = each(
+    (
+      "/?site=forest&bog=1",
+      [at(1, 2), at(1, 1)].list(),
+      "Wood at 124 cm. The grain runs north. It's the road. So the find 1 north, 1 north-east of you is a stump.",
+    ),
+    (
+      "/?site=fen&bog=1",
+      [at(2, 2), at(1, 4), at(2, 1)].list(),
+      "Wood at 129 cm. The grain runs north-west. It's a stump. So the find 2 north of you is road.",
+    ),
+    (
+      "/?site=fen&bog=1",
+      [at(2, 2), at(2, 1), at(1, 2)].list(),
+      "Soft peat all the way down. So the find 2 north of you is road.",
+    ),
+    (
+      "/?site=fen&bog=22",
+      [at(4, 4), at(2, 2), at(2, 1), at(3, 3)].list(),
+      "Wood at 113 cm. The grain runs north. It's the road. That settles 3 earlier finds: 2 are road, and 1 is a stump.",
+    ),
+  )
+
+  tab = open_bog(address)
+  for cell in probes { click(tab, cell) }
+  expect message(tab) == words
 }
 
 test "unprobed moss is the player's own guess, even off a gold line, with or without the sketch" {

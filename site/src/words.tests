@@ -19,7 +19,7 @@ test "bare peat at the end of a grain is said to show a stump, and only once" {
   peat = game.probe(at(4, 4))
   exposed = copy game.notes
   expect reading(peat, exposed) == "Soft peat all the way down."
-  expect settled(in_doubt, exposed) == " So the wood at 126 cm is a stump."
+  expect settled(in_doubt, exposed) == " So the find 4 north of you is a stump."
   expect reading(stump, exposed) == "Wood at 126 cm. The grain runs north. It's a stump."
 
   _ = game.probe(at(2, 2))
