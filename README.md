@@ -20,6 +20,13 @@ There are four sites, with 9,999 bogs each. The address names the bog, so a link
 
 Once the finale comes to rest, every timber, stump and hole is whole on the canvas, whether the dig was crossed or lost.
 
+### Finds that a move settles
+
+A reading says which earlier finds it has taken out of doubt, and so does a step that pulls up stakes.
+
+- One or two get a sentence each, in the order that they were found: "So the find 1 north, 1 north-east of you is a stump." The place is given from your feet, as the keys' aim is, but without a part that's 0. The find that you stand on is "the find underfoot".
+- Three or more are counted: "That settles 3 earlier finds: 2 are road, and 1 is a stump.", or "all are road", or "all are stumps".
+
 ### Stakes that are known to be false
 
 A boot is the price of a guess. So however it's marked, no cell of a route may:
@@ -108,6 +115,7 @@ The proofs cover the game's rules. How the page uses those rules is only tested:
 
 - **The real road is always among the sketched lines, and a gold line is road.**
 - **Wood that's called road is road, and wood that's called a stump is one.** No find stays in doubt once an end of its grain has been probed.
+- **A find that's settled as road is road, and one that's settled as a stump is one.** None that a move takes out of doubt is left out, and the steps that are worked out from your feet to a cell lead to that cell. Putting those into words is only tested.
 - **A mark never adds a stake that's known to be false,** and a refused mark changes nothing. When false stakes come up, all those before the first false one stay.
 - **The real road can always be staked,** a timber at a time, and no stake comes up as false from a route that follows it.
 
@@ -145,7 +153,8 @@ Which bogs an expedition holds, and finding the expeditions in a save, are only 
 - Each way of marking keeps to those rules, and the page pulls up false stakes after each probe and step.
 - The finale has room for every timber, stump and hole, in crossed and lost digs on seven shapes of canvas. Page tests read back the stumps of two bogs that have one far to the side.
 - The hints say as much as they should. No line runs through a hole, bare peat or the wrong grain, and there are examples of lines that turn gold, and of doubts that bend and depth settle. The proofs only say that a hint is never wrong.
-- The canvas, the depth chart and the sentence "So the wood at…" show the lines and verdicts that were worked out.
+- The canvas and the depth chart show the lines and verdicts that were worked out.
+- A reading names or counts just the finds that it settles. In digs that are played at random, a test paces out each place that the words give, and looks under the moss there.
 - Two bogs with the same par and the same answers look and read alike, apart from their numbers. One pair is compared at five moments, by the page's text, the depth chart and a pixel in each nearby cell.
 - Over 30 bogs at each site, skipping ahead saves more than one probe in seven.
 - The page saves each move, a logbook reads back from its JSON, an older save still loads, and a tab takes up another's moves, or puts back its own if they've been saved over.

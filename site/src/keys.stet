@@ -3,6 +3,7 @@ import widgets/shortcuts { Command }
 import ./aiming
 import ./rules/hex { Cell, Heading }
 import ./session
+import ./words
 
 pub type Order = aim(Heading) | aim_back | probe | mark | pull_stake | walk | stop
 
@@ -56,11 +57,6 @@ fn aim_at(cell: Cell) {
 // Tells a screen reader where the keys point.
 pub view Bearing() {
   <p class="sr-only bearing" aria-live="polite">
-    if @aim is some(cell) {
-      (nw, ne) = (cell.nw - @here.nw, cell.ne - @here.ne)
-      "{min(nw, ne).abs()} {if min(nw, ne) < 0 { "south" } else { "north" }}"
-      if nw > ne { ", {nw - ne} north-west" }
-      if ne > nw { ", {ne - nw} north-east" }
-    }
+    if @aim is some(cell) { {words.bearing(@here, cell)} }
   </p>
 }

@@ -1,7 +1,8 @@
 // What the page says about each thing that happens.
 import ./rules/expedition { Arrival, Expedition }
 import ./rules/game { Game }
-import ./rules/lines
+import ./rules/hex { Cell }
+import ./rules/lines { Settled }
 import ./rules/links { Snag }
 import ./rules/notes { Notes }
 import ./rules/route { Misfit }
@@ -84,17 +85,41 @@ pub fn reading(struck: Wood?, notes: Notes) -> Text {
   "Wood at {found.depth} cm. The grain {grain(found.grain)}. {verdict}"
 }
 
-// What a new probe has settled about wood that was in doubt, as a sentence to add.
+// Where a cell lies from the walker, as the keys' aim is announced.
+pub fn bearing(here: Cell, cell: Cell) -> Text {
+  way = here.way_to(cell)
+  along = "{way.north.abs()} {if way.north < 0 { "south" } else { "north" }}"
+  if way.north_west > 0 { return "{along}, {way.north_west} north-west" }
+  if way.north_east > 0 { "{along}, {way.north_east} north-east" } else { along }
+}
+
+fn place(here: Cell, cell: Cell) -> Text {
+  if cell == here { return "underfoot" }
+  whole = bearing(here, cell)
+  "{whole.strip_prefix("0 north, ") else whole} of you"
+}
+
+// What a probe or a step has settled about wood that was in doubt, as sentences to add.
 pub fn settled(before: Notes, after: Notes) -> Text {
-  (earlier, later) = (lines.verdicts(before), lines.verdicts(after))
-  doubted = before.finds().filter(found => earlier[found.cell] == :unsure)
-  doubted
-    .map(found => match later[found.cell] {
-      :timber => " So the wood at {found.depth} cm is road too."
-      :stump => " So the wood at {found.depth} cm is a stump."
-      :unsure => ""
+  finds = lines.newly_settled(before, after)
+  if finds.size >= 3 {
+    return " That settles {finds.size} earlier finds: {counted(finds)}."
+  }
+
+  finds
+    .map(find => {
+      kind = if find.is_road { "road" } else { "a stump" }
+      " So the find {place(after.here(), find.cell)} is {kind}."
     })
     .join("")
+}
+
+fn counted(finds: [Settled]) -> Text {
+  timbers = finds.count(find => find.is_road)
+  stumps = finds.size - timbers
+  if stumps == 0 { return "all are road" }
+  if timbers == 0 { return "all are stumps" }
+  "{timbers.with_noun("is road", "are road")}, and {stumps.with_noun("is a stump", "are stumps")}"
 }
 
 pub fn ending(finished: Game, par: Int) -> Text {

@@ -1,7 +1,7 @@
 import random { Rng }
 import ./rules/bog { Bog }
 import ./rules/helpers { at, sample_bog, sample_game }
-import ./rules/hex { Cell, Heading }
+import ./rules/hex { Heading }
 import ./rules/sites { Dig, Site }
 
 test "a crossing is compared with par" {
@@ -28,6 +28,18 @@ test "bare peat at the end of a grain is said to show a stump, and only once" {
 
   _ = game.probe(at(2, 2))
   expect settled(exposed, game.notes) == ""
+}
+
+test "finds that are all of one kind are counted as all" {
+  var game = Game(Dig { site: :forest, number: 5933 }.bog())
+  for cell in [at(4, 4), at(3, 1), at(4, 3), at(2, 3)] { _ = game.probe(cell) }
+  before = copy game.notes
+  _ = game.probe(at(1, 1))
+  expect settled(before, game.notes) == " That settles 3 earlier finds: all are stumps."
+
+  // Timbers that touch settle each other, so a reach of four never has three of them in doubt.
+  expect counted([2, 4, 6].map(far => Settled { cell: at(far, far), is_road: true }))
+    == "all are road"
 }
 
 // The cell that a player comes to by pacing out a place, such as "1 south, 2 north-east of you".
@@ -115,25 +127,23 @@ test "whatever a move settles, the words lead to those finds and say what's ther
   _ = checked_news(dig, edit rng)
 }
 
-test "digs that are played at random meet each way of saying what's settled" {
+test "digs that are played at random meet the common ways of saying what's settled" {
   set_time_limit(120s)
   var rng = random.new(1), all = List<Text>()
   for number in 1..=60 {
     all += checked_news(Dig { site: Site.forest, number }, edit rng)
   }
 
-  for words in [
+  ways: List<Text> = [
     "underfoot is road",
     " south",
     " north of you",
     "find 1 north-west of you",
     " north, 1 north-east of you",
     "road. So the find",
-    "all are road",
-    "all are stumps",
     "1 is road",
     "1 is a stump",
-  ] {
-    expect (words, all.any(news => news.contains(words))) == (words, true)
-  }
+  ]
+
+  expect ways.filter(way => not all.any(news => news.contains(way))) == []
 }

@@ -92,6 +92,19 @@ pub fn Cell.within(self, radius: Int) -> List<Cell> {
   cells
 }
 
+// So many steps north, or south if that's negative, and then so many to one side.
+pub data Way { north: Int, north_west: Int, north_east: Int }
+
+pub fn Cell.way_to(self, other: Cell) -> Way {
+  claim other.nw == @nw + result.north + result.north_west
+  claim other.ne == @ne + result.north + result.north_east
+  claim min(result.north_west, result.north_east) == 0
+
+  (nw, ne) = (other.nw - @nw, other.ne - @ne)
+  north = min(nw, ne)
+  Way { north, north_west: nw - north, north_east: ne - north }
+}
+
 // The heading that leads straight to `other`, if one does.
 pub fn Cell.heading_to(self, other: Cell) -> Heading? {
   (nw, ne) = (other.nw - @nw, other.ne - @ne)

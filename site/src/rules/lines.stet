@@ -232,6 +232,30 @@ pub fn verdicts(notes: Notes) -> Map<Cell, Verdict> {
   Map.of(notes.finds(), found => (found.cell, judge(found, notes, open)))
 }
 
+pub data Settled { cell: Cell, is_road: Bool }
+
+// The finds that were in doubt before a move and aren't after it, in the order that they were found.
+pub fn newly_settled(before: Notes, after: Notes) -> List<Settled> {
+  claim every game: Game {
+    every find in result {
+      if game.notes == after {
+        game.bears_out(if find.is_road { :timber } else { :stump }, find.cell)
+      }
+    }
+  }
+
+  claim every found in before.finds() {
+    result.any(find => find.cell == found.cell)
+      == (verdicts(before)[found.cell] == :unsure and verdicts(after)[found.cell] != :unsure)
+  }
+
+  (earlier, later) = (verdicts(before), verdicts(after))
+  before
+    .finds()
+    .filter(found => earlier[found.cell] == :unsure and later[found.cell] != :unsure)
+    .map(found => Settled { cell: found.cell, is_road: later[found.cell] == :timber })
+}
+
 fn judge(found: Wood, notes: Notes, open: [Line]) -> Verdict {
   claim every game: Game {
     if game.notes == notes
