@@ -59,6 +59,32 @@ test "a row goes only after a yes, and stays gone after a reload and in another 
   expect cells(tab) == left
 }
 
+const dig_warning = "It's finished, so this can't be undone."
+const expedition_warning = "Its bogs' rows go with it. It's finished, so this can't be undone."
+const bogs_warning = "Its bogs' rows go with it, and a finished bog's can't come back."
+
+// All that the question says, or nothing if none is being asked.
+fn question(tab: BrowserTab) -> Text { tab.texts(css("dialog:not(.atlas) :is(h2, p)")).join(" ") }
+
+test "the question says what can't come back, and Keep changes nothing" {
+  set_time_limit(240s)
+  tab = open_bog("/?site=moor&bog=4")
+  store(tab, [probed(:fen, 3), crossed_leg(Dig { site: :moor, number: 2 })] + completed(1))
+  tab.click("Bogs")
+  all = cells(tab)
+  for (name, words) in [
+    ("Expedition 1", "Remove Expedition 1? {expedition_warning}"),
+    ("Expedition 2", "Remove Expedition 2? {bogs_warning}"),
+    ("Sedge Moor 2", "Remove Sedge Moor 2? {dig_warning}"),
+    ("Alder Fen 3", "Remove Alder Fen 3?"),
+  ] {
+    tab.click("Remove {name}")
+    expect question(tab) == words
+    tab.click("Keep")
+    expect cells(tab) == all and tab.stored(:local, "removed") is none
+  }
+}
+
 test "a removed dig's stars leave its site's card" {
   set_time_limit(240s)
   tab = open_bog("/?site=moor&bog=2")
