@@ -1,7 +1,8 @@
 // Removing rows from Bogs, as it's done on the page.
 import test_tabs { BrowserTab, css, open_blank_tab, wait }
 import ./driver { cross, crossed_leg, open_bog, place, press_at, store, tally, visit, walk_to }
-import ./rules/logbook { Entry }
+import ./rules/logbook { Entry, Move }
+import ./rules/score { Score }
 import ./rules/sites { BogNumber, Dig, Site }
 
 with test_tabs
@@ -82,6 +83,61 @@ test "the question says what can't come back, and Keep changes nothing" {
     expect question(tab) == words
     tab.click("Keep")
     expect cells(tab) == all and tab.stored(:local, "removed") is none
+  }
+}
+
+// Each row, with the logbook as it's asked about, and as another tab has it by the time of the yes.
+fn histories() -> List<(Text, List<Entry>, List<Entry>)> {
+  single = probed(:moor, 1)
+  leg = Entry { ..single, is_leg: true }
+  crossed = crossed_leg(single.dig, single.moves)
+  lost = Entry {
+    ..leg,
+    moves: single.moves + [Move.step(:north_west), :step(:north_east)],
+    score: Score { probes: 1, par: 8, boots_left: 0 },
+  }
+
+  onward: List<Entry> = [Entry { ..probed(:fen, 1), is_leg: true }, crossed]
+  [
+    ("Sedge Moor 1", [single], [single]),
+    ("Sedge Moor 1", [single], [Entry { ..crossed, is_leg: false }]),
+    ("Sedge Moor 1", [single], [Entry { ..lost, is_leg: false }]),
+    ("Sedge Moor 1", [leg], onward),
+    ("Alder Fen 1", onward, onward),
+    ("Expedition 1", [leg], onward),
+    ("Expedition 1", [leg], [lost]),
+    ("Expedition 1", onward, completed(1)[..3] + [crossed]),
+  ]
+}
+
+test "a row that no move can bring back goes only after a question that said so" {
+  set_time_limit(480s)
+  (name, asked, answered) = histories()[each(0..histories().size)]
+  tab = open_bog("/?site=moor&bog=3")
+  store(tab, asked)
+  tab.click("Bogs")
+  tab.click("Remove {name}")
+  store(tab, answered, is_heard: each(true, false))
+  var agreed = ""
+  for _ in 0..2 {
+    if question(tab) == "" { break }
+    agreed = question(tab)
+    wait(1s)
+    tab.click("Remove")
+  }
+
+  expect question(tab) == "" and not rows(tab).has(name)
+  for entry in answered {
+    visit(tab, "/?site={entry.dig.site.name}&bog=1")
+    press_at(tab, 2, 2, "p")
+  }
+
+  tab.click("Bogs")
+  expect agreed.contains("this can't be undone") == not rows(tab).has(name)
+  for other in answered.map(entry => "{entry.dig.site.title} 1") {
+    if other != name and not rows(tab).has(other) {
+      expect agreed.ends_with(expedition_warning) or agreed.ends_with(bogs_warning)
+    }
   }
 }
 
