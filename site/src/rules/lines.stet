@@ -234,7 +234,7 @@ pub fn verdicts(notes: Notes) -> Map<Cell, Verdict> {
 
 pub data Settled { cell: Cell, is_road: Bool }
 
-// The finds that were in doubt before a move and aren't after it, in the order that they were found.
+// The finds that a move has taken out of doubt, in the order that they were found.
 pub fn newly_settled(before: Notes, after: Notes) -> List<Settled> {
   claim every game: Game {
     every find in result {
@@ -250,8 +250,7 @@ pub fn newly_settled(before: Notes, after: Notes) -> List<Settled> {
   }
 
   (earlier, later) = (verdicts(before), verdicts(after))
-  before
-    .finds()
+  before.finds()
     .filter(found => earlier[found.cell] == :unsure and later[found.cell] != :unsure)
     .map(found => Settled { cell: found.cell, is_road: later[found.cell] == :timber })
 }
