@@ -67,6 +67,8 @@ The ticket left these open, and they were decided so:
 
 Each row of both lists has a Remove button, which asks first. The dig that's showing has none, and nor do the rows of the expedition that's showing.
 
+- The question says what can't come back: a finished dig, a completed or lost expedition with its bogs, or the finished bogs of an expedition that's under way. A dig that's under way gets no such line.
+- If another tab finishes the dig or the expedition while the question is open, a yes removes nothing, and it's asked again with its new line.
 - What's removed stays off the lists, in every tab, and counts toward neither a site's stars nor the best expedition.
 - An expedition takes the rows of its own bogs with it. Every other row stays as it was, in the same order.
 - A later probe or step in a bog lists it again, with its expedition if it has one.
@@ -132,7 +134,7 @@ Which bogs an expedition holds, and finding the expeditions in a save, are only 
 
 **Removing rows**
 
-- **The page removes a row only after a yes.** That the question names the right row is only tested.
+- **The page removes a row only after a yes,** to a question that had the warning that was worked out for it. That the question names the right row, and that the warning is the right one, are only tested.
 - **Removing a row takes off just that row, and an expedition's own bogs.** The other rows stay as they were, in order. With nothing removed, every dig is listed.
 - **A probe or step lists its bog again, with its expedition, and no other row.** What's proved is which rows come back. That each move brings them back, and that nothing else does, is only tested.
 - **A site's stars are those of its best listed dig.**
@@ -144,6 +146,7 @@ Which bogs an expedition holds, and finding the expeditions in a save, are only 
 - Every expedition can be completed without a guess. The surveyor completes a sample on their stock, each with 8 to spare, and did so for all 9,999 in one sweep.
 - Which bogs are held, where each link leads, the stock along the way, and which rows are listed. A model checks those with two tabs that never hear of each other's moves.
 - What's removed stays off the lists after a reload and in another tab, even one that puts back its dig or mends its score. Removing leaves the saved logbook as it was.
+- A row that no move can bring back goes only after a question that said so, even if another tab finishes it meanwhile. The question goes by the saved score, as the row does, so a save that has lost a dig's score counts it as under way.
 - Which rows have a Remove button, the page before an emptied one, and that both lists fit a phone that's 360 wide.
 - A move that the logbook refuses gives no reading, by the message, the depth chart or a sound.
 - The strip, the arrival, the end and the list in Bogs show what was worked out, and the first two fit a phone.

@@ -17,6 +17,7 @@ import ./rules/surveyor
 import ./saved
 import ./session
 import ./sound { Speaker }
+import ./words
 
 with Speaker = sound.WebAudio {}
 
@@ -26,8 +27,9 @@ claim never uses Dig.bog except [session.resumed, surveyor.par]
 claim never uses Game.probe except [session.resumed, surveyor.par, session.probe]
 claim never uses Game.step except [session.resumed, surveyor.par, session.take_step]
 
-// A row goes only after a yes, and comes back only by a probe or a step.
-claim before saved.remove(_) { dialog.confirm returned true }
+// A row goes only after a yes to a question that had its warning, and comes back only by a probe or
+// a step.
+claim before saved.remove(_, warned) { dialog.confirm(detail: words.warning(warned)) returned true }
 claim never uses saved.list_again except [session.probe, session.take_step]
 
 var shows_atlas = false

@@ -62,13 +62,18 @@ view RemoveButton(row: Link, name: Str) {
   action ask() {
     skip if running
 
-    if await dialog.confirm(
-      "Remove {name}?",
-      accept: "Remove",
-      decline: "Keep",
-      is_destructive: true,
-    ) {
-      saved.remove(row)
+    // If another tab finishes the row while the question is open, it's asked again.
+    loop {
+      loss = listing.loss(row, saved.book)
+      is_agreed = await dialog.confirm(
+        "Remove {name}?",
+        detail: words.warning(loss),
+        accept: "Remove",
+        decline: "Keep",
+        is_destructive: true,
+      )
+
+      if not is_agreed or saved.remove(row, loss) { return }
     }
   }
 

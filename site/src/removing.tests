@@ -141,6 +141,28 @@ test "a row that no move can bring back goes only after a question that said so"
   }
 }
 
+test "a double press can't answer a question that's asked again, and Keep still keeps the row" {
+  set_time_limit(120s)
+  tab = open_bog("/?site=moor&bog=3")
+  dig = Dig { site: :moor, number: 1 }
+  store(tab, [probed(:moor, 1)])
+  tab.click("Bogs")
+  tab.click("Remove Sedge Moor 1")
+  store(tab, [Entry { ..crossed_leg(dig, [:probe(1, 1)]), is_leg: false }])
+  wait(1s)
+  if each(true, false) {
+    tab.double_click("Remove")
+  } else {
+    tab.press_in("Remove", "enter")
+    expect tab.is_focused("Keep")
+  }
+
+  expect question(tab) == "Remove Sedge Moor 1? {dig_warning}"
+  wait(1s)
+  tab.click("Keep")
+  expect question(tab) == "" and rows(tab) == ["Sedge Moor 1"]
+}
+
 test "a removed dig's stars leave its site's card" {
   set_time_limit(240s)
   tab = open_bog("/?site=moor&bog=2")

@@ -3,7 +3,7 @@ import browser
 import router
 import storage
 import ./rules/links { Link, Request }
-import ./rules/listing { Removed }
+import ./rules/listing { Loss, Removed }
 import ./rules/logbook { Entry, Logbook }
 import ./rules/sites { BogNumber, Dig, Site }
 
@@ -20,11 +20,14 @@ pub live request =
 
 pub fn write(entry: Entry) -> Bool { @slot.change(it => it.write(entry)) }
 
-pub fn remove(row: Link) {
+// Returns false, and removes nothing, if another tab's moves have made the warning out of date.
+pub fn remove(row: Link, warned: Loss) -> Bool {
   // An expedition takes even a bog that this tab hasn't yet heard of.
   @slot.read_again()
   newest = @book
+  if listing.loss(row, newest) != warned { return false }
   @removed_slot.change(it => it.add(row, newest))
+  true
 }
 
 // Most moves have nothing to list again, and then don't risk saving over another tab's removal.

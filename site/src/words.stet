@@ -4,6 +4,7 @@ import ./rules/game { Game }
 import ./rules/hex { Cell }
 import ./rules/lines { Settled }
 import ./rules/links { Snag }
+import ./rules/listing { Loss }
 import ./rules/notes { Notes }
 import ./rules/route { Misfit }
 import ./rules/wood { Grain, Wood }
@@ -24,6 +25,14 @@ pub fn snag(reason: Snag) -> Text {
     :unknown_expedition => "There's no such expedition."
     :already_dug(dig) => "That expedition can't begin: {dig.site.title} {dig.number} has been dug."
   }
+}
+
+// The line under the question that Remove asks.
+pub table warning(loss: Loss) -> Str {
+  :nothing          => ""
+  :dig              => "It's finished, so this can't be undone."
+  :finished_bogs    => "Its bogs' rows go with it, and a finished bog's can't come back."
+  :whole_expedition => "Its bogs' rows go with it. It's finished, so this can't be undone."
 }
 
 pub const welcome_back = "You're back where you left off."

@@ -55,6 +55,21 @@ pub fn Removed.list_again(edit self, dig: Dig, is_leg: Bool) {
   if is_leg { @expeditions.swap_remove(dig.number) }
 }
 
+// What removing a row takes off the lists for good. Only a move lists a row again, and none can be
+// made in a finished bog.
+pub type Loss = nothing | dig | finished_bogs | whole_expedition
+
+pub fn loss(row: Link, book: Logbook) -> Loss {
+  match row {
+    :bog(dig) => if book.entry_for(dig)?.score is none { :nothing } else { :dig }
+    :expedition(number) => if book.expedition(number).is_over() {
+      :whole_expedition
+    } else {
+      :finished_bogs
+    }
+  }
+}
+
 // The one that was played last comes first.
 pub fn digs(book: Logbook, removed: Removed) -> List<Entry> {
   claim result == book.entries.filter(entry => not removed.has(:bog(entry.dig)))
