@@ -1,6 +1,8 @@
 // Whether the page has room for what it says.
-import test_tabs { BrowserTab, css, wait }
-import ./driver { message, open_bog, press_at }
+import test_tabs { BoundingBox, BrowserTab, css, wait }
+import ./driver { crossed_leg, message, open_bog, press_at, store, visit }
+import ./rules/logbook { Entry }
+import ./rules/sites { Dig, Site }
 
 with test_tabs
 
@@ -24,4 +26,71 @@ test "a long reading shows whole on a phone, either way up, and leaves the bog w
   expect message(tab)
     == "Wood at 158 cm. The grain bends from north to north-west. It's the road. So the find 2 north of you is road. So the find 4 north of you is a stump. 1 stake comes up."
   expect shows_whole(tab, width, height) and tab.bounding_box(css("#bog")) == bog
+}
+
+// The longest message of each kind. The last two have a finale's buttons beside them.
+type Longest = reading | reading_in_a_leg | arrival | expedition_end | crossing
+
+// This was as long as any reading in 20,000 digs that were played at random.
+const longest_reading = "Wood at 125 cm. The grain bends from north to north-west. It's the road. So the find 2 north, 2 north-east of you is a stump. So the find 3 north, 1 north-west of you is road. 1 stake comes up."
+
+fn bring_about(tab: BrowserTab, longest: Longest) {
+  legs = Site.all.reversed().map(site => crossed_leg(Dig { site, number: 6326 }))
+  played: List<Entry> = match longest {
+    :reading => []
+    :reading_in_a_leg | :arrival => legs[1..]
+    :expedition_end => legs
+    :crossing => [Entry { ..legs[1], is_leg: false }]
+  }
+
+  dug = Entry { dig: Dig { site: :forest, number: 9999 }, moves: [:probe(1, 1)], score: none }
+  store(tab, played + [dug])
+  if longest is :reading | :reading_in_a_leg {
+    visit(tab, "/?site=forest&bog=6326")
+    for (nw, ne, key) in [(2, 4, "p"), (4, 3, "p"), (2, 2, "m"), (2, 4, "m"), (3, 3, "p")] {
+      press_at(tab, nw, ne, key)
+    }
+
+    expect message(tab) == longest_reading
+  } else {
+    visit(tab, "/?expedition=9999")
+    expect message(tab)
+      .starts_with("That expedition can't begin: Drowned Forest 9999 has been dug.")
+  }
+}
+
+const phones = [(360, 740), (915, 412)]
+
+// The least that README.md allows, and then the tightest corners of each layout.
+const other_windows = [
+  (320, 568), (740, 360), (545, 568), (660, 481), (897, 481), (1024, 768), (1279, 480), (1280, 481),
+]
+
+test "the longest messages show whole in every layout, and move neither the bog nor a button" {
+  set_time_limit(240s)
+  tab = open_bog("/")
+  bring_about(tab, each(Longest.all))
+  windows = phones.list() + other_windows.list()
+  var places = List<List<BoundingBox>>()
+  for (width, height) in windows {
+    tab.resize(width, height)
+    expect shows_whole(tab, width, height)
+    boxes = tab.bounding_boxes(css("#bog, .tools"))
+    expect boxes.all(box => box.y + box.height <= F64(height))
+    places.push(boxes)
+
+    // These have a line to spare, for a wider font or a slightly longer message.
+    if phones.has((width, height)) {
+      words = tab.bounding_box(css(".message span"))
+      expect words.height + 21.0 <= tab.bounding_box(css(".message")).height
+    }
+  }
+
+  long = message(tab)
+  tab.reload()
+  expect message(tab).size < long.size
+  for index, (width, height) in windows {
+    tab.resize(width, height)
+    expect tab.bounding_boxes(css("#bog, .tools")) == places[index]
+  }
 }
