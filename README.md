@@ -84,6 +84,7 @@ The ticket left these open, and they were decided so:
 
 ### Limits
 
+- Every message shows whole in a window that's at least 320 by 568, or 740 by 360, and never moves the bog or covers anything. In a smaller one, or with enlarged text, the longest may have to be scrolled. So may they near that limit, if the device's font is a wide one.
 - Par shows from the start, though it hints at the road.
 - Stakes that haven't been walked aren't saved. A reload, another bog or another tab's move clears them.
 - A browser that's killed may lose its last moves.
@@ -148,6 +149,7 @@ Which bogs an expedition holds, and finding the expeditions in a save, are only 
 - What's removed stays off the lists after a reload and in another tab, even one that puts back its dig or mends its score. Removing leaves the saved logbook as it was.
 - A row that no move can bring back goes only after a question that said so, even if another tab finishes it meanwhile. The question goes by the saved score, as the row does, so a save that has lost a dig's score counts it as under way.
 - Which rows have a Remove button, the page before an emptied one, and that both lists fit a phone that's 360 wide.
+- The longest messages of each kind show whole on ten sizes of window, and leave the bog and the buttons where they were. At 360 by 740 and 915 by 412, they have a line to spare.
 - A move that the logbook refuses gives no reading, by the message, the depth chart or a sound.
 - The strip, the arrival, the end and the list in Bogs show what was worked out, and the first two fit a phone.
 - Bogs have at least half the stumps that their site asks for, and a site and a number always make the same bog.

@@ -200,11 +200,20 @@ dialog h2 { font: 500 1.5rem var(--font-heading); }
   pointer-events: none;
 }
 
-/* On a phone, the bog and its buttons fill the first screen, and the notebook is below them. */
-@media (max-width: 56rem) {
+/* In a narrower window, the bar runs under the notebook too, to have room for the longest message. */
+@media (width < 80rem) {
+  .dig { grid-template-areas: "field header" "field aside" "bar bar"; }
+  .dig > aside { border-bottom: 1px solid var(--rule); }
+  .message { font-size: 1rem; }
+}
+
+/* On a phone, the bog and its buttons fill the first screen, and the notebook is below them. The
+   narrower it is, the more lines the bar keeps for a message. */
+@media (max-width: 56rem), (width < 80rem) and (max-height: 30rem) {
   .dig {
     --header: 3.75rem;
-    grid-template: "header" var(--header) "field" max(16rem, min(100svh - var(--header) - 8rem, 125vw)) "bar" 8rem "aside" 1fr / minmax(0, 1fr);
+    --bar: clamp(8rem, min(17rem - 22vw, 100svh - var(--header) - 16rem), 12rem);
+    grid-template: "header" var(--header) "field" max(16rem, min(100svh - var(--header) - var(--bar), 125vw)) "bar" var(--bar) "aside" 1fr / minmax(0, 1fr);
     height: auto;
     min-height: 100svh;
   }
@@ -235,7 +244,6 @@ dialog h2 { font: 500 1.5rem var(--font-heading); }
     height: auto;
     padding: 0.5rem 0.75rem;
   }
-  .message { font-size: 1rem; }
   dialog { padding: 1rem; }
   .atlas :is(th, td) { padding-inline: 0.3rem; }
   .tools .primary { flex: 1 1 auto; padding-block: 0; line-height: 1.1; white-space: normal; }
@@ -250,10 +258,10 @@ dialog h2 { font: 500 1.5rem var(--font-heading); }
 }
 
 /* A phone on its side has no height to spare, so the bar goes beside the bog. */
-@media (max-width: 56rem) and (max-height: 30rem) and (orientation: landscape) {
+@media (width < 80rem) and (max-height: 30rem) and (orientation: landscape) {
   .dig {
     --header: 7rem;
-    grid-template: "field header" var(--header) "field bar" calc(100svh - var(--header)) "aside aside" auto / minmax(0, 1fr) 15rem;
+    grid-template: "field header" var(--header) "field bar" calc(100svh - var(--header)) "aside aside" auto / minmax(0, 1fr) clamp(15rem, 100vw - 26rem, 21rem);
   }
   .dig.expedition { --header: 8.75rem; }
   .strip { grid-template-columns: 1fr; gap: 0; }
