@@ -1,5 +1,5 @@
 import test_tabs { wait }
-import ./driver { click, drag, message, open_sample, tally, visit_crossed, walk }
+import ./driver { click, drag, message, open_bog, open_sample, tally, visit_crossed, walk }
 import ./rules/helpers { at }
 import ./rules/surveyor
 
@@ -29,6 +29,30 @@ test "an address that names no bog leads to the latest, or else the first" {
   click(tab, at(2, 2))
   tab.visit("/")
   expect tab.address() == "/?site=fen&bog=7" and tab.is_visible("Alder Fen, bog 7")
+}
+
+test "a link with a slip in it says so, and opens what a bare address would" {
+  set_time_limit(240s)
+  slips = ["/?site=fen&bog=5.", "/?site=fen&bog=10000", "/?site=fenn&bog=5", "/?site=fen"]
+  tab = open_bog("/?site=moss&bog=7")
+  for slip in slips {
+    tab.visit(slip)
+    expect message(tab)
+      == "There's no such bog. The first timber shows at your feet, and runs north. Pick a cell ahead to probe."
+    expect tab.address() == "/?site=moor&bog=1"
+  }
+
+  tab.visit("/?site=fen&bog=2")
+  wait(2s)
+  click(tab, at(1, 1))
+  for slip in slips {
+    tab.visit(slip)
+    expect message(tab) == "There's no such bog. You're back where you left off."
+    expect tab.address() == "/?site=fen&bog=2"
+  }
+
+  tab.visit("/?from=friend")
+  expect message(tab) == "You're back where you left off." and tab.address() == "/?site=fen&bog=2"
 }
 
 test "two tabs on one bog share one dig, even while one of them is walking" {
