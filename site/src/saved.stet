@@ -48,6 +48,14 @@ pub fn address(link: Link) -> Href {
 pub fn whole_address(link: Link) -> Text { "{window.location.href.cut('?').0}{address(link)}" }
 
 fn read_address(expedition: Text?, site: Text?, bog: Text?) -> Request {
+  // An address that asks for something is never taken for a bare one, or for some other bog.
+  claim (result is :nothing) == (expedition is none and site is none and bog is none)
+  claim if result is :link(:bog(dig)) {
+    expedition is none and site == dig.site.name and bog?.to_int() == dig.number
+  }
+
+  claim if result is :link(:expedition(number)) { expedition?.to_int() == number }
+
   if expedition is none { return :link(:bog(read_dig(site, bog) else return :nothing)) }
   :link(:expedition(read_number(expedition) else return :unknown_expedition))
 }

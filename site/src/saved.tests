@@ -1,5 +1,7 @@
 import test_tabs { wait }
-import ./driver { click, drag, message, open_bog, open_sample, tally, visit_crossed, walk }
+import ./driver {
+  click, crossed_leg, drag, message, open_bog, open_sample, store, tally, visit_crossed, walk,
+}
 import ./rules/helpers { at }
 import ./rules/surveyor
 
@@ -53,6 +55,36 @@ test "a link with a slip in it says so, and opens what a bare address would" {
 
   tab.visit("/?from=friend")
   expect message(tab) == "You're back where you left off." and tab.address() == "/?site=fen&bog=2"
+}
+
+test "whatever is wrong with a link, and whatever opens instead, the page says so first" {
+  set_time_limit(240s)
+  dig = Dig { site: :moor, number: 2 }
+  tab = open_bog("/?site=moss&bog=7")
+
+  // These open a finale, and an expedition's next bog.
+  store(tab, [Entry { ..crossed_leg(dig), is_leg: each(false, true) }])
+  tab.visit("/")
+  (address, words) = (tab.address(), message(tab))
+  for query in [
+    "bog=5",
+    "site",
+    "site=&bog=",
+    "site=Fen&bog=5",
+    "site=fen&bog=0",
+    "site=fen&amp;bog=5",
+    "bog=5%",
+    "site=%ff",
+    "site=fen&bog=99999999999999999999",
+    "expedition=5.&site=fen&bog=5",
+    "expedition=%&site=fenn",
+  ] {
+    tab.visit("/?{query}")
+    wait(1s)
+    noun = if query.starts_with("expedition") { "expedition" } else { "bog" }
+    expect (query, message(tab)) == (query, "There's no such {noun}. {words}")
+    expect tab.address() == address
+  }
 }
 
 test "two tabs on one bog share one dig, even while one of them is walking" {

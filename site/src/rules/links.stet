@@ -34,6 +34,9 @@ pub fn follow(request: Request, book: Logbook, removed: Removed) -> Landing {
     result.dig == dig and not result.is_leg
   }
 
+  // Whoever follows a link that names nothing real is told so.
+  claim request is :link(_) | :nothing or result.snag is not none
+
   // An address that names nothing goes by the last played of the digs that are listed.
   spec last_listed = book.entries.first_where(entry => not removed.has(:bog(entry.dig)))?.dig
   claim if request is :nothing {
