@@ -16,7 +16,7 @@ It's written in Stet, whose pages are experimental, and has only been tried in C
 
 In a single dig, probes never run out, but skipping ahead uses fewer. There's a star for crossing, one for keeping both boots, and one for making par, which is one more probe than a built-in surveyor needs without guessing. Dotted lines sketch where the road could run, and you can turn them off. Help lists the keys. The arrows aim at any cell of the bog that shows, starting from the mouse if that's within reach, and otherwise from your feet.
 
-There are four sites, with 9,999 bogs each. The address names the bog, so a link gives a friend the same one. The browser keeps every probe and step, so a dig can be resumed but not started over.
+There are four sites, with 9,999 bogs each. The address names the bog, so a link gives a friend the same one. If it has a site or a bog but names no real one, the page says "There's no such bog.", and opens what a bare address would. The browser keeps every probe and step, so a dig can be resumed but not started over.
 
 Once the finale comes to rest, every timber, stump and hole is whole on the canvas, whether the dig was crossed or lost.
 
@@ -60,7 +60,7 @@ The ticket left these open, and they were decided so:
 
 - An earlier bog's finale shows the probes that were in hand as it ended. Its main button leads to the next bog, even if that's finished too, and its challenge is for that bog alone.
 - A tab that has made no move gives way as soon as another tab takes its bog, for an expedition or for a single dig.
-- An address that names both an expedition and a bog opens the expedition.
+- An address that has an expedition goes by that alone, whatever site or bog it has too.
 - If no expedition can begin, "New expedition" says so. If a site has no new bog left, its button follows the link to bog 1, as it always has.
 
 ### Removing rows from Bogs
@@ -96,7 +96,7 @@ The ticket left these open, and they were decided so:
 
 ### Proved
 
-The proofs cover the game's rules. How the page uses those rules is only tested: reading a click, a drag or an address, passing on the stock and par, drawing the answers, and saving them in the browser. Nor does any proof rule out a crash or a hang.
+The proofs cover the game's rules. How the page uses those rules is only tested: reading a click or a drag, passing on the stock and par, drawing the answers, and saving them in the browser. Nor does any proof rule out a crash or a hang.
 
 **The bog**
 
@@ -113,6 +113,10 @@ The proofs cover the game's rules. How the page uses those rules is only tested:
 - **Par can be made without a guess.** What's proved is that the surveyor steps only where her readings make the road certain. That par is one more than the probes she needs is only tested.
 - **A dig hides its road and stumps until it's over,** and a probe or step gives away nothing but its own answer. The compiler refuses the obvious ways for the page to peek, such as playing on a copy of the game, but not every way. Par does hint at the road.
 - **A resumed dig has the probes and steps that it was left with.** Saving never takes back a move, or changes another dig. So if another tab has played that bog differently, or taken it for the other kind of dig, what it saved stands.
+
+**Links**
+
+- **A link that names no real bog or expedition is never taken for a bare address, or for another bog.** It comes with a reason to give, and opens the dig that a bare address would. Splitting the address into its parts, and putting that reason into words, are only tested.
 
 **Hints and stakes**
 

@@ -56,8 +56,12 @@ fn read_address(expedition: Text?, site: Text?, bog: Text?) -> Request {
 
   claim if result is :link(:expedition(number)) { expedition?.to_int() == number }
 
-  if expedition is none { return :link(:bog(read_dig(site, bog) else return :nothing)) }
-  :link(:expedition(read_number(expedition) else return :unknown_expedition))
+  if expedition is not none {
+    return :link(:expedition(read_number(expedition) else return :unknown_expedition))
+  }
+
+  if site is none and bog is none { return :nothing }
+  :link(:bog(read_dig(site, bog) else return :unknown_bog))
 }
 
 fn read_dig(site: Text?, number: Text?) -> Dig? {

@@ -22,6 +22,7 @@ pub fn welcome(arrival: Arrival?) -> Text {
 
 pub fn snag(reason: Snag) -> Text {
   match reason {
+    :unknown_bog => "There's no such bog."
     :unknown_expedition => "There's no such expedition."
     :already_dug(dig) => "That expedition can't begin: {dig.site.title} {dig.number} has been dug."
   }

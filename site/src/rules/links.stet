@@ -9,10 +9,10 @@ const first_bog = Dig { site: :moor, number: 1 }
 pub type Link = bog(Dig) | expedition(BogNumber)
 
 // What an address asks for.
-pub type Request = link(Link) | unknown_expedition | nothing
+pub type Request = link(Link) | unknown_bog | unknown_expedition | nothing
 
-// Why an expedition's address opens something else.
-pub type Snag = unknown_expedition | already_dug(Dig)
+// Why an address opens something else.
+pub type Snag = unknown_bog | unknown_expedition | already_dug(Dig)
 
 // The dig to show, and the link for the address to have meanwhile.
 pub data Landing { dig: Dig, is_leg: Bool, link: Link, snag: Snag? = none }
@@ -37,9 +37,9 @@ pub fn follow(request: Request, book: Logbook, removed: Removed) -> Landing {
   // Whoever follows a link that names nothing real is told so.
   claim request is :link(_) | :nothing or result.snag is not none
 
-  // An address that names nothing goes by the last played of the digs that are listed.
+  // An address that names nothing real goes by the last played of the digs that are listed.
   spec last_listed = book.entries.first_where(entry => not removed.has(:bog(entry.dig)))?.dig
-  claim if request is :nothing {
+  claim if request is not :link(_) {
     match last_listed {
       some(dig) if book.holds(dig) => result.dig == book.expedition(dig.number).stands_at()
       some(dig) => result.dig == dig
@@ -56,6 +56,7 @@ pub fn follow(request: Request, book: Logbook, removed: Removed) -> Landing {
 
       at_expedition(number, book)
     }
+    :unknown_bog => Landing { ..latest(book, removed), snag: :unknown_bog }
     :unknown_expedition => Landing { ..latest(book, removed), snag: :unknown_expedition }
     :nothing => latest(book, removed)
   }
