@@ -1,12 +1,14 @@
 import test_tabs { BrowserTab, TestColor, css, wait }
 import ./driver {
-  click, drag, finish_from_first_bend, lose_both_boots, message, open_sample, visit_crossed, walk,
+  click, crossed_leg, drag, finish_from_first_bend, lose_both_boots, message, open_bog, open_sample,
+  place, press_at, store, visit_crossed, walk, walk_to,
 }
 import ./picture/camera { Point, middle }
 import ./picture/outlines
 import ./picture/stage { Stage }
 import ./rules/helpers { at, crossed, sample_dig }
 import ./rules/hex { Cell }
+import ./rules/logbook { Entry }
 import ./rules/wood
 
 with test_tabs
@@ -89,4 +91,40 @@ test "the finale shows the whole road and all four stumps, even one that's far t
   }
 
   expect bog.stumps.count(stump => shows_stump(tab, stump.cell, dig)) == 4
+}
+
+// Presses the middle of Walk, and 0.6 seconds later whatever is there by then.
+fn press_walk_twice(tab: BrowserTab) {
+  tab.hover("Walk")
+  tab.pointer_down()
+  tab.pointer_up()
+  wait(600ms)
+  tab.pointer_down()
+  tab.pointer_up()
+}
+
+test "a second press on Walk doesn't skip the finale of a crossing" {
+  set_time_limit(120s)
+  tab = open_bog("/?site=moor&bog=1")
+  whole = crossed_leg(Dig { site: :moor, number: 1 })
+  store(tab, [Entry { dig: whole.dig, moves: whole.moves[..whole.moves.size - 1], score: none }])
+  press_at(tab, 0, 1, "m")
+  press_walk_twice(tab)
+  expect place(tab) == "Sedge Moor, bog 1" and message(tab).ends_with("Up come the timbers!")
+  wait(2400ms)
+  tab.click("On to Alder Fen")
+  expect place(tab).starts_with("Alder Fen")
+}
+
+test "a second press on Walk doesn't skip a lost dig's finale, which a reload can leave at once" {
+  set_time_limit(120s)
+  tab = open_sample()
+  for (nw, ne) in [(1, 1), (1, 0)] { walk_to(tab, nw, ne) }
+  press_at(tab, 0, 1, "m")
+  press_walk_twice(tab)
+  expect place(tab) == "Sedge Moor, bog 542" and message(tab).starts_with("Both boots gone")
+  tab.reload()
+  expect tab.is_enabled("Another bog")
+  tab.click("Another bog")
+  expect place(tab) != "Sedge Moor, bog 542"
 }
