@@ -8,7 +8,8 @@ import ./picture/outlines
 import ./picture/stage { Stage }
 import ./rules/helpers { at, crossed, sample_dig }
 import ./rules/hex { Cell }
-import ./rules/logbook { Entry }
+import ./rules/logbook { Entry, Move }
+import ./rules/sites { Site }
 import ./rules/wood
 
 with test_tabs
@@ -127,4 +128,61 @@ test "a second press on Walk doesn't skip a lost dig's finale, which a reload ca
   expect tab.is_enabled("Another bog")
   tab.click("Another bog")
   expect place(tab) != "Sedge Moor, bog 542"
+}
+
+// The names of the buttons in the bar that can be pressed.
+fn pressable(tab: BrowserTab) -> List<Text> {
+  all = List.filled_by(tab.count(css(".bar button")), i => css(".bar button:nth-child({i + 1})"))
+  all.filter(button => tab.is_enabled(button)).map(button => tab.name_of(button))
+}
+
+test "however a step ends a dig, nothing in the bar leads on for just two seconds, in just that tab" {
+  set_time_limit(240s)
+  (site, is_leg, is_crossing, next) = each<(Site, Bool, Bool, Text?)>(
+    (:moor, false, true, "On to Alder Fen"),
+    (:moor, true, true, "On to Alder Fen"),
+    (:forest, true, true, none),
+    (:fen, false, false, none),
+    (:fen, true, false, none),
+  )
+
+  legs = Site.all[..Int(site) + 1].map(reached => crossed_leg(Dig { site: reached, number: 1 }))
+  whole = legs[Int(site)]
+  moves = if is_crossing {
+    whole.moves[..whole.moves.size - 1].list()
+  } else {
+    [Move.step(:north), :step(:north_west)]
+  }
+
+  earlier = if is_leg { legs[..Int(site)].list() } else { [] }
+  tab = open_bog("/")
+  store(tab, [Entry { ..whole, moves, score: none, is_leg }] + earlier)
+  driver.visit(tab, "/")
+  watching = open_bog("/")
+
+  timbers = whole.dig.bog().road.timbers
+  last =
+    hex.origin.step(if is_crossing { timbers[timbers.size - 1].grain.into } else { :north_east })
+  press_at(tab, last.nw, last.ne, "m")
+  tab.press("w")
+  var all: List<Text> = ["Copy a challenge", "Another bog"]
+  if next is some(name) { all.push(name) }
+  expect pressable(tab) == ["Copy a challenge"] and pressable(watching) == all
+  wait(1900ms)
+  expect pressable(tab) == ["Copy a challenge"]
+  wait(200ms)
+  expect pressable(tab) == all
+}
+
+test "a finale that's opened by a link has its buttons at once, even just after another has begun" {
+  set_time_limit(120s)
+  tab = open_sample()
+  store(tab, [Entry { ..crossed_leg(Dig { site: :moor, number: 1 }), is_leg: false }])
+  for (nw, ne) in [(1, 1), (1, 0)] { walk_to(tab, nw, ne) }
+  press_at(tab, 0, 1, "m")
+  tab.press("w")
+  expect pressable(tab) == ["Copy a challenge"]
+  tab.click("Bogs")
+  tab.click("Sedge Moor 1")
+  expect pressable(tab) == ["Copy a challenge", "Another bog", "On to Alder Fen"]
 }
