@@ -18,7 +18,7 @@ In a single dig, probes never run out, but skipping ahead uses fewer. There's a 
 
 There are four sites, with 9,999 bogs each. The address names the bog, so a link gives a friend the same one. If it has a site or a bog but names no real one, the page says "There's no such bog.", and opens what a bare address would. The browser keeps every probe and step, so a dig can be resumed but not started over.
 
-Once the finale comes to rest, every timber, stump and hole is whole on the canvas, whether the dig was crossed or lost.
+Once the finale comes to rest, every timber, stump and hole is whole on the canvas, whether the dig was crossed or lost. For 2 seconds after your step ends a dig, "Another bog" and "On to…" are disabled. A finale that's opened by a link, a reload or another tab's step has them at once.
 
 ### Finds that a move settles
 
@@ -168,6 +168,7 @@ Which bogs an expedition holds, and finding the expeditions in a save, are only 
 - Over 30 bogs at each site, skipping ahead saves more than one probe in seven.
 - The page saves each move, a logbook reads back from its JSON, an older save still loads, and a tab takes up another's moves, or puts back its own if they've been saved over.
 - With reduced motion, the picture cuts to each move's outcome and then rests, even in the finale.
+- A second press on Walk can't skip the finale, crossed or lost, in a single dig or an expedition.
 - Neither a touch with several fingers nor a double click in a dialog spends a probe.
 - Mute stops the sounds at once, even those that are still to come. That's tested with a fake speaker.
 - The controls, and the rest of what the page says and draws. Page tests read back the figures, the depth chart and some of the canvas's pixels.

@@ -73,6 +73,7 @@ view Page() {
           result={result}
           is_leg={session.journey is not none}
           ended={session.ended}
+          is_held={session.has_just_ended}
         />
       } else {
         <controls.Toolbar/>

@@ -83,7 +83,7 @@ pub view End(ended: Expedition) {
 }
 
 // After a crossing, the next site is offered first.
-pub view Onward(dig: Dig, result: Score, is_leg: Bool, ended: Expedition?) {
+pub view Onward(dig: Dig, result: Score, is_leg: Bool, ended: Expedition?, is_held: Bool) {
   live next_site = if result.earns(:crossed) { Site.all.get(Int(dig.site) + 1) } else { none }
 
   <div class="tools">
@@ -101,12 +101,17 @@ pub view Onward(dig: Dig, result: Score, is_leg: Bool, ended: Expedition?) {
     >
       <Icon name={icons.share_2}/>
     </button>
-    <button class.primary={@next_site is none} on.click={saved.go_to_new_bog(dig.site)}>
+    <button
+      class.primary={@next_site is none}
+      disabled={is_held}
+      on.click={saved.go_to_new_bog(dig.site)}
+    >
       "Another bog"
     </button>
     if @next_site is some(site) {
       <button
         class="primary"
+        disabled={is_held}
         on.click={if is_leg { saved.go_on(dig, site) } else { saved.go_to_new_bog(site) }}
       >
         "On to {site.title}"

@@ -42,6 +42,7 @@ live is_admitted = saved.book.admits(@dig, @landing.is_leg)
 var current = resumed()
 pub var plan = Route {}
 pub var is_walking = false
+pub var has_just_ended = false
 pub var message: Text = words.welcome(@arrival)
 pub var scene = Stage {}
 
@@ -86,6 +87,7 @@ fn load() {
   @current = resumed()
   @plan = Route {}
   @is_walking = false
+  @has_just_ended = false
   @scene = stage.opening(@play.notes.here(), @scene.camera)
   @message = if @current.moves.is_empty() { words.welcome(@arrival) } else { words.welcome_back }
   finish_if_over()
@@ -217,7 +219,16 @@ fn take_step() {
   }
 
   if footing == :sank or @play.outcome() != :under_way { @plan = Route {} }
+  @has_just_ended = @play.outcome() != :under_way
   finish_if_over()
+}
+
+// The buttons that lead on take Walk's place, where a second press would skip the finale.
+task hold_finale {
+  run while @has_just_ended
+
+  await sleep(2s)
+  @has_just_ended = false
 }
 
 fn finish_if_over() {
