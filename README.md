@@ -116,7 +116,7 @@ The proofs cover the game's rules. How the page uses those rules is only tested:
 
 **Links**
 
-- **A link that names no real bog or expedition is never taken for a bare address, or for another bog.** It comes with a reason to give, and opens the dig that a bare address would. Splitting the address into its parts, and putting that reason into words, are only tested.
+- **A link is read as just the bog or expedition that it names.** One that names no real one comes with a reason to give, and opens the dig that a bare address would. Splitting the address into its parts, and putting that reason into words, are only tested.
 
 **Hints and stakes**
 

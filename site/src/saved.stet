@@ -48,13 +48,16 @@ pub fn address(link: Link) -> Href {
 pub fn whole_address(link: Link) -> Text { "{window.location.href.cut('?').0}{address(link)}" }
 
 fn read_address(expedition: Text?, site: Text?, bog: Text?) -> Request {
-  // An address that asks for something is never taken for a bare one, or for some other bog.
+  // An address is read as just the bog or expedition that it names, and as bare only if it is.
   claim (result is :nothing) == (expedition is none and site is none and bog is none)
-  claim if result is :link(:bog(dig)) {
-    expedition is none and site == dig.site.name and bog?.to_int() == dig.number
+  claim every dig: Dig {
+    (result == :link(:bog(dig)))
+      == (expedition is none and site == dig.site.name and bog?.to_int() == dig.number)
   }
 
-  claim if result is :link(:expedition(number)) { expedition?.to_int() == number }
+  claim every number: BogNumber {
+    (result == :link(:expedition(number))) == (expedition?.to_int() == number)
+  }
 
   if expedition is not none {
     return :link(:expedition(read_number(expedition) else return :unknown_expedition))
