@@ -1,5 +1,5 @@
 // Whether the page has room for what it says.
-import test_tabs { BoundingBox, BrowserTab, css, wait }
+import test_tabs { BoundingBox, BrowserTab, css, open_blank_tab, wait }
 import ./driver { crossed_leg, message, open_bog, press_at, store, visit }
 import ./rules/logbook { Entry }
 import ./rules/sites { Dig, Site }
@@ -68,7 +68,10 @@ const other_windows = [
 
 test "the longest messages show whole in every layout, and move neither the bog nor a button" {
   set_time_limit(240s)
-  tab = open_bog("/")
+  tab = open_blank_tab()
+  if each(false, true) { tab.add_touch_screen() }
+  tab.set_frame_rate(2)
+  visit(tab, "/")
   bring_about(tab, each(Longest.all))
   windows = phones.list() + other_windows.list()
   var places = List<List<BoundingBox>>()
