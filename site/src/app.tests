@@ -1,5 +1,5 @@
 import test_tabs { css, wait }
-import ./driver { click, color, message, open_sample, tally, visit_crossed }
+import ./driver { click, color, message, open_first_moor, open_sample, tally, visit_crossed }
 import ./rules/helpers { at }
 import ./rules/sites { Site }
 
@@ -39,6 +39,17 @@ test "a probe out of reach or ashore is refused, and isn't counted" {
   click(tab, at(-1, -1))
   expect message(tab) == "That's dry land."
   expect tally(tab) == "0 8 2"
+}
+
+test "the first timber is probed for nothing, and the shore can't be marked" {
+  set_time_limit(120s)
+  tab = open_first_moor()
+  click(tab, at(0, 0))
+  expect message(tab) == "Same as before. Wood at 145 cm. The grain runs north. It's the road."
+  expect tally(tab) == "0 8 2" and tab.stored(:local, "logbook") is none
+  tab.click("Mark")
+  click(tab, at(-1, -1))
+  expect message(tab) == "That's dry land."
 }
 
 test "wood is drawn along its grain, and turns gold once it's known to be road" {

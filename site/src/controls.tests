@@ -1,5 +1,5 @@
 import test_tabs { css, wait }
-import ./driver { click, color, drag, message, open_sample, point_at, tally, walk }
+import ./driver { click, color, drag, message, open_first_moor, open_sample, point_at, tally, walk }
 import ./rules/helpers { at }
 
 with test_tabs
@@ -36,6 +36,36 @@ test "a drag marks without probing, forgives a wobble, and can be taken back" {
   tab.right_click(css("#bog"))
   expect message(tab).starts_with("1 stake ")
   expect tally(tab) == "0 8 2"
+}
+
+test "a click with Shift or Ctrl marks, even while Probe is chosen" {
+  set_time_limit(120s)
+  tab = open_first_moor()
+  for (key, far) in [("shift", 2), ("ctrl", 3)] {
+    tab.key_down(key)
+    click(tab, at(far, far))
+    tab.key_up(key)
+    expect message(tab) == "{far} stakes set. Walk when you trust the route."
+  }
+
+  expect tally(tab) == "0 8 2"
+  click(tab, at(1, 1))
+  expect message(tab) == "Wood at 145 cm. The grain runs north. It's the road."
+}
+
+test "a drag through a bend that two probes have settled is walked dry" {
+  set_time_limit(120s)
+  tab = open_first_moor()
+  click(tab, at(3, 3))
+  expect message(tab)
+    == "Wood at 145 cm. The grain bends from north to north-west. Road, or a stump?"
+  click(tab, at(4, 3))
+  expect message(tab)
+    == "Wood at 147 cm. The grain runs north-west. It's the road. So the find 3 north of you is road."
+  drag(tab, [at(0, 0), at(3, 3), at(4, 3)])
+  walk(tab)
+  expect message(tab) == "The moss trembles, but holds. That's 4 steps along the road."
+  expect tally(tab) == "2 8 2"
 }
 
 test "a stake that no road could reach is refused, with the reason" {

@@ -18,8 +18,9 @@ pub fn open_bog(address: Str, browser: Str = "tab") -> BrowserTab {
   tab
 }
 
-// The bog that rules/helpers.tests describes.
+// The two bogs that rules/helpers.tests describes.
 pub fn open_sample() -> BrowserTab { open_bog("/?site=moor&bog=542") }
+pub fn open_first_moor() -> BrowserTab { open_bog("/?site=moor&bog=1") }
 
 pub fn visit(tab: BrowserTab, address: Str) {
   tab.visit(address)

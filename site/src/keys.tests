@@ -1,5 +1,5 @@
 import test_tabs { BrowserTab, css, wait }
-import ./driver { message, open_sample, point_at, tally }
+import ./driver { message, open_first_moor, open_sample, point_at, press_at, tally }
 import ./picture/camera { Point }
 import ./rules/helpers { at }
 
@@ -30,6 +30,32 @@ test "a bog can be crossed by keyboard alone, and leads on to the next site" {
   expect message(tab) == "Across in 1 probe, 7 under par. Up come the timbers!"
   tab.click("On to Alder Fen")
   expect tab.address().starts_with("/?site=fen&bog=") and not tab.is_visible(css(".nudge"))
+}
+
+test "Backspace pulls up one stake at a time, and then does nothing" {
+  set_time_limit(120s)
+  tab = open_first_moor()
+  press_at(tab, 2, 2, "m")
+  tab.press("backspace")
+  expect message(tab) == "1 stake set. Walk when you trust the route."
+  tab.press("backspace")
+  expect message(tab) == "No stakes are set." and tab.is_disabled("Walk")
+  before = tab.screen()
+  tab.press("backspace")
+  expect tab.screen() == before and tab.is_disabled("Walk")
+}
+
+test "Escape stops a walk, and W takes it up again" {
+  set_time_limit(120s)
+  tab = open_first_moor()
+  press_at(tab, 3, 3, "m")
+  press_all(tab, "w escape")
+  expect message(tab) == "You stop, and the moss settles."
+  wait(2s)
+  expect message(tab) == "You stop, and the moss settles."
+  tab.press("w")
+  wait(2s)
+  expect message(tab) == "The moss trembles, but holds. That's 3 steps along the road."
 }
 
 test "keys do nothing to the bog while the help is open" {

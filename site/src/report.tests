@@ -1,12 +1,12 @@
 import test_tabs { BrowserTab, TestColor, css, wait }
 import ./driver {
-  click, crossed_leg, drag, finish_from_first_bend, lose_both_boots, message, open_bog, open_sample,
-  place, press_at, store, visit_crossed, walk, walk_to,
+  click, cross, crossed_leg, drag, open_first_moor, finish_from_first_bend, lose_both_boots,
+  message, open_bog, open_sample, place, press_at, store, tally, visit_crossed, walk, walk_to,
 }
 import ./picture/camera { Point, middle }
 import ./picture/outlines
 import ./picture/stage { Stage }
-import ./rules/helpers { at, crossed, sample_dig }
+import ./rules/helpers { at, crossed, first_moor, sample_dig }
 import ./rules/hex { Cell }
 import ./rules/logbook { Entry, Move }
 import ./rules/sites { Site }
@@ -59,6 +59,33 @@ test "a dry crossing under par earns three stars and a find, and raises the road
 
   tab.click("Bogs")
   expect tab.count(css(".sites .earned")) == 3 and tab.count(css("tbody .earned")) == 3
+}
+
+test "a probe over par gets the warning color, and costs a star" {
+  set_time_limit(120s)
+  tab = open_first_moor()
+  for far in 1..=4 { click(tab, at(far, 0)) }
+  for far in 1..=4 { click(tab, at(0, far)) }
+  expect tally(tab) == "8 8 2" and tab.count(css(".tally .over")) == 0
+  click(tab, at(2, 1))
+  expect tab.texts(css(".tally .over")) == ["9"]
+  cross(tab, first_moor)
+  expect message(tab) == "Across in 9 probes, 1 over par. Up come the timbers!"
+  expect tab.is_visible("2 of 3 stars")
+  expect tab.texts(css(".stars li"))
+    == ["Reach the far shore", "Keep both boots", "Cross in par or better (missed)"]
+}
+
+test "a crossing's challenge has its probes, its par and the whole address" {
+  set_time_limit(120s)
+  tab = open_first_moor()
+  click(tab, at(1, 1))
+  cross(tab, first_moor)
+  tab.click("Copy a challenge")
+  copied = tab.copied() else ""
+  expect copied.starts_with("I crossed Sedge Moor in 1 probe (par 8). Try the same bog: http")
+  expect copied.ends_with("/?site=moor&bog=1")
+  expect tab.has_text(css(".toast"), "Copied, with a link to this bog.")
 }
 
 test "losing both boots earns nothing, but still shows the road" {

@@ -33,6 +33,14 @@ test "an address that names no bog leads to the latest, or else the first" {
   expect tab.address() == "/?site=fen&bog=7" and tab.is_visible("Alder Fen, bog 7")
 }
 
+test "a link may have a leading zero, and parts that mean nothing here" {
+  set_time_limit(120s)
+  tab = open_bog("/?site=fen&bog=05&from=friend")
+  expect driver.place(tab) == "Alder Fen, bog 5"
+  expect message(tab)
+    == "The first timber shows at your feet, and runs north. Pick a cell ahead to probe."
+}
+
 test "a link with a slip in it says so, and opens what a bare address would" {
   set_time_limit(240s)
   slips = ["/?site=fen&bog=5.", "/?site=fen&bog=10000", "/?site=fenn&bog=5", "/?site=fen"]

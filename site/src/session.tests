@@ -1,14 +1,11 @@
 import test_tabs { BrowserTab, css, wait }
-import ./driver { click, color, drag, message, open_bog, point_at, tally }
+import ./driver { click, color, drag, message, open_bog, open_first_moor, point_at, tally }
 import ./rules/helpers { at }
 
 with test_tabs
 
 const into_the_hole = "That route runs into the hole that took your boot."
 const across_the_grain = "That route cuts across the grain of known wood."
-
-// This road goes three cells north, and then eight north-west. There's a stump at (7, 7).
-fn open_first_moor() -> BrowserTab { open_bog("/?site=moor&bog=1") }
 
 fn right_click(tab: BrowserTab, cell: Cell, from: Cell = hex.origin) {
   point_at(tab, cell, from)

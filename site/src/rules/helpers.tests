@@ -11,6 +11,9 @@ pub fn at(nw: Int, ne: Int) -> Cell { Cell { nw, ne } }
 // Its stumps are at (5, 5), (7, 7), (13, 13) and (13, 17).
 pub const sample_dig = Dig { site: :moor, number: 542 }
 
+// This road goes three cells north, and then eight north-west. There's a stump at (7, 7).
+pub const first_moor = Dig { site: :moor, number: 1 }
+
 pub fn sample_bog() -> Bog { sample_dig.bog() }
 
 pub fn sample_game() -> Game { Game(sample_bog()) }

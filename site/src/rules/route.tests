@@ -1,6 +1,6 @@
 import random
 import ./game { Game }
-import ./helpers { at, sample_game }
+import ./helpers { at, first_moor, sample_game }
 import ./sites { Dig }
 
 test "a far cell in a straight line is staked all the way, and a stake cuts the route back" {
@@ -89,11 +89,8 @@ test "over unprobed moss, a stake is accepted exactly when the route could be a 
   }
 }
 
-// This road goes three cells north, and then eight north-west. There's a stump at (7, 7).
-fn first_moor() -> Game { Game(Dig { site: :moor, number: 1 }.bog()) }
-
 test "known wood can only be left along its grain, even if it's underfoot or in doubt" {
-  var game = first_moor(), route = Route {}
+  var game = Game(first_moor.bog()), route = Route {}
   expect route.end_at(at(2, 0), game.notes) fails Misfit.blocked(:grain)
   expect game.probe(at(2, 2))?.grain == wood.straight(:north)
   expect lines.verdicts(game.notes)[at(2, 2)] == :unsure
@@ -115,7 +112,7 @@ test "known wood can only be entered along its grain" {
 }
 
 test "a run is refused for what it meets first, and a hole comes before the peat under it" {
-  var game = first_moor(), route = Route {}
+  var game = Game(first_moor.bog()), route = Route {}
   for _ in 0..3 { _ = game.step(:north) }
   for cell in [at(7, 7), at(2, 2)] { _ = game.probe(cell) }
   expect route.end_at(at(8, 8), game.notes) fails Misfit.blocked(:stump)
