@@ -2,12 +2,11 @@
 import json
 import test_tabs { BrowserTab, TestColor, css, open_blank_tab, wait }
 import ./picture/camera { Point, middle }
+import ./rules/entries { crossing }
 import ./rules/helpers { at }
 import ./rules/hex { Cell }
-import ./rules/logbook { Entry, Logbook, Move }
-import ./rules/score
+import ./rules/logbook { Entry, Logbook }
 import ./rules/sites { Dig }
-import ./rules/surveyor
 
 // Few frames are drawn, to keep the tests quick.
 pub fn open_bog(address: Str, browser: Str = "tab") -> BrowserTab {
@@ -27,10 +26,9 @@ pub fn visit(tab: BrowserTab, address: Str) {
   wait(1s)
 }
 
-// Goes to a bog that the logbook says was crossed without a probe.
+// Goes to a bog that was crossed without a probe, and leaves the page to score it.
 pub fn visit_crossed(tab: BrowserTab, dig: Dig) {
-  moves = dig.bog().road.timbers[1..].map(timber => Move.step(timber.grain.into))
-  store(tab, [Entry { dig, moves, score: none }])
+  store(tab, [Entry { ..crossing(dig), score: none }])
   tab.visit("/?site={dig.site.name}&bog={dig.number}")
 }
 
@@ -136,12 +134,6 @@ pub fn cross(tab: BrowserTab, dig: Dig, from: Int = 0) {
     wait(400ms * steps)
     here += steps
   }
-}
-
-// An expedition's bog as it's logged after these moves, and then a walk along the whole road.
-pub fn crossed_leg(dig: Dig, first: List<Move> = []) -> Entry {
-  moves = first + dig.bog().road.timbers[1..].map(timber => Move.step(timber.grain.into))
-  Entry { dig, moves, score: score.of(logbook.replay(dig, moves), surveyor.par(dig)), is_leg: true }
 }
 
 pub fn store(tab: BrowserTab, entries: List<Entry>, is_heard: Bool = true) {

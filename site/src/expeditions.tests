@@ -2,9 +2,9 @@
 import json
 import test_tabs { BrowserTab, css, wait }
 import ./driver {
-  click, cross, crossed_leg, drag, message, open_bog, place, press_at, store, tally, visit, walk,
-  walk_to,
+  click, cross, drag, message, open_bog, place, press_at, store, tally, visit, walk, walk_to,
 }
+import ./rules/entries { crossing, leg, probed }
 import ./rules/helpers { at }
 import ./rules/hex
 import ./rules/logbook { Entry, Move }
@@ -135,7 +135,7 @@ test "a tab that's waiting at a bog can't scout it once an expedition has begun"
   set_time_limit(240s)
   is_heard = each(true, false)
   tab = open_bog("/?site={each("moor", "moss")}&bog=1")
-  store(tab, [Entry { dig: moor, moves: [:probe(1, 0)], score: none, is_leg: true }], is_heard)
+  store(tab, [leg(probed(:moor, 1, at(1, 0)))], is_heard)
   saved = tab.stored(:local, "logbook")
   if not is_heard { click(tab, at(2, 2)) }
   expect tab.address() == "/?expedition=1" and tally(tab) == "11 1 8 2"
@@ -146,7 +146,7 @@ test "a tab that's waiting at a bog can't scout it once an expedition has begun"
 test "an expedition doesn't begin in a tab that missed the digging of one of its bogs" {
   set_time_limit(120s)
   tab = open_first()
-  store(tab, [Entry { dig: fen, moves: [:probe(1, 1)], score: none }], is_heard: false)
+  store(tab, [probed(:fen, 1)], is_heard: false)
   click(tab, at(2, 2))
   expect message(tab).starts_with("That expedition can't begin: Alder Fen 1 has been dug.")
   expect tally(tab) == "1 15 2"
@@ -155,10 +155,10 @@ test "an expedition doesn't begin in a tab that missed the digging of one of its
 test "a leg that's saved over is put back as a leg" {
   set_time_limit(120s)
   tab = open_first()
-  store(tab, [crossed_leg(moor)])
+  store(tab, [leg(crossing(moor))])
   visit(tab, "/")
   click(tab, at(1, 1))
-  store(tab, [crossed_leg(moor)])
+  store(tab, [leg(crossing(moor))])
   tab.reload()
   expect place(tab) == "Alder Fen, bog 1" and tally(tab) == "26 1 15 2"
 }
@@ -198,7 +198,10 @@ test "the stock, the strip and the arrival all show on a phone without scrolling
   set_time_limit(240s)
   tab = open_first()
   stumble = [Move.step(:north_west)]
-  store(tab, [Site.moor, :fen, :moss].map(site => crossed_leg(Dig { site, number: 9999 }, stumble)))
+  store(
+    tab,
+    [Site.moor, :fen, :moss].map(site => leg(crossing(Dig { site, number: 9999 }, stumble))),
+  )
   tab.visit("/?expedition=9999")
   expect place(tab) == "Drowned Forest, bog 9999" and message(tab).contains("2 paid for a boot")
   for (width, height) in [(568, 320), (320, 568), (360, 740)] {
@@ -318,16 +321,16 @@ test "Bogs lists each expedition, and stars settle a tie for the best" {
   tab = open_first()
   stumble: List<Move> = [:step(:north_west)]
   first: List<Entry> = [
-    crossed_leg(moor, stumble),
-    crossed_leg(fen, probes(2)),
-    crossed_leg(moss),
-    crossed_leg(forest, probes(1) + stumble),
+    leg(crossing(moor, stumble)),
+    leg(crossing(fen, probes(2))),
+    leg(crossing(moss)),
+    leg(crossing(forest, probes(1) + stumble)),
   ]
 
   second = Site.all.map(
-    site => crossed_leg(Dig { site, number: 2 }, probes(if site == :forest { 4 } else { 5 }))
+    site => leg(crossing(Dig { site, number: 2 }, probes(if site == :forest { 4 } else { 5 })))
   )
-  store(tab, first + second + [crossed_leg(Dig { site: :moor, number: 3 }, stumble)])
+  store(tab, first + second + [leg(crossing(Dig { site: :moor, number: 3 }, stumble))])
   tab.click("Bogs")
   expect tab.texts(css(".best"))
     == ["Your best is expedition 2, with 64 probes to spare and 12 of 12 stars."]
@@ -344,7 +347,7 @@ test "Bogs lists each expedition, and stars settle a tie for the best" {
 test "an expedition's link in Bogs leads on from a finale that has the same address" {
   set_time_limit(120s)
   tab = open_first()
-  store(tab, [crossed_leg(moor)])
+  store(tab, [leg(crossing(moor))])
   expect tab.is_visible("3 of 3 stars") and tab.address() == "/?expedition=1"
   tab.click("Bogs")
   tab.click("Expedition 1")
@@ -354,12 +357,7 @@ test "an expedition's link in Bogs leads on from a finale that has the same addr
 test "New expedition finds the only one that can begin, and then says that none can" {
   set_time_limit(240s)
   tab = open_first()
-  dug = List.filled_by(9999, index => Entry {
-    dig: Dig { ..moss, number: index + 1 },
-    moves: probes(1),
-    score: none,
-  })
-
+  dug = List.filled_by(9999, index => probed(:moss, index + 1))
   store(tab, dug.filter(entry => entry.dig.number != 77))
   tab.click("Bogs")
   tab.click("New expedition")
@@ -383,7 +381,7 @@ test "an expedition goes on to its next bog even if nothing more can be saved" {
 test "an expedition outlasts a save that can't be read, and its next move puts it all back" {
   set_time_limit(120s)
   tab = open_first()
-  store(tab, [crossed_leg(moor, probes(3))])
+  store(tab, [leg(crossing(moor, probes(3)))])
   visit(tab, "/")
   press_at(tab, 1, 1, "p")
   tab.store(:local, "logbook", "[peat")
@@ -400,7 +398,7 @@ test "a leg whose saved score is damaged is scored again from its moves" {
     some(Score { probes: 3, par: -1, boots_left: 2 }),
   )
   tab = open_bog("/")
-  store(tab, [Entry { ..crossed_leg(moor, probes(3)), score: damaged }])
+  store(tab, [Entry { ..leg(crossing(moor, probes(3))), score: damaged }])
   tab.click("On to Alder Fen")
   expect tally(tab) == "24 0 15 2"
 }

@@ -1,8 +1,8 @@
 // Whether the page has room for what it says.
 import test_tabs { BoundingBox, BrowserTab, css, open_blank_tab, wait }
-import ./driver { crossed_leg, message, open_bog, press_at, store, visit }
+import ./driver { message, open_bog, press_at, store, visit }
+import ./rules/entries { completed, crossing, probed }
 import ./rules/logbook { Entry }
-import ./rules/sites { Dig, Site }
 
 with test_tabs
 
@@ -35,16 +35,15 @@ type Longest = reading | reading_in_a_leg | arrival | expedition_end | crossing
 const longest_reading = "Wood at 125 cm. The grain bends from north to north-west. It's the road. So the find 2 north, 2 north-east of you is a stump. So the find 3 north, 1 north-west of you is road. 1 stake comes up."
 
 fn bring_about(tab: BrowserTab, longest: Longest) {
-  legs = Site.all.reversed().map(site => crossed_leg(Dig { site, number: 6326 }))
+  legs = completed(6326)
   played: List<Entry> = match longest {
     :reading => []
     :reading_in_a_leg | :arrival => legs[1..]
     :expedition_end => legs
-    :crossing => [Entry { ..legs[1], is_leg: false }]
+    :crossing => [crossing(legs[1].dig)]
   }
 
-  dug = Entry { dig: Dig { site: :forest, number: 9999 }, moves: [:probe(1, 1)], score: none }
-  store(tab, played + [dug])
+  store(tab, played + [probed(:forest, 9999)])
   if longest is :reading | :reading_in_a_leg {
     visit(tab, "/?site=forest&bog=6326")
     for (nw, ne, key) in [(2, 4, "p"), (4, 3, "p"), (2, 2, "m"), (2, 4, "m"), (3, 3, "p")] {

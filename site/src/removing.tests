@@ -1,19 +1,12 @@
 // Removing rows from Bogs, as it's done on the page.
 import test_tabs { BrowserTab, css, open_blank_tab, wait }
-import ./driver { cross, crossed_leg, open_bog, place, press_at, store, tally, visit, walk_to }
+import ./driver { cross, open_bog, place, press_at, store, tally, visit, walk_to }
+import ./rules/entries { completed, crossing, leg, probed }
 import ./rules/logbook { Entry, Move }
 import ./rules/score { Score }
-import ./rules/sites { BogNumber, Dig, Site }
+import ./rules/sites { Dig }
 
 with test_tabs
-
-fn probed(site: Site, number: BogNumber) -> Entry {
-  Entry { dig: Dig { site, number }, moves: [:probe(1, 1)], score: none }
-}
-
-fn completed(number: BogNumber) -> List<Entry> {
-  Site.all.reversed().map(site => crossed_leg(Dig { site, number }))
-}
 
 fn probe_in(tab: BrowserTab, address: Str) {
   visit(tab, address)
@@ -70,7 +63,7 @@ fn question(tab: BrowserTab) -> Text { tab.texts(css("dialog:not(.atlas) :is(h2,
 test "the question says what can't come back, and Keep changes nothing" {
   set_time_limit(240s)
   tab = open_bog("/?site=moor&bog=4")
-  store(tab, [probed(:fen, 3), crossed_leg(Dig { site: :moor, number: 2 })] + completed(1))
+  store(tab, [probed(:fen, 3), leg(crossing(Dig { site: :moor, number: 2 }))] + completed(1))
   tab.click("Bogs")
   all = cells(tab)
   for (name, words) in [
@@ -89,24 +82,23 @@ test "the question says what can't come back, and Keep changes nothing" {
 // Each row, with the logbook as it's asked about, and as another tab has it by the time of the yes.
 fn histories() -> List<(Text, List<Entry>, List<Entry>)> {
   single = probed(:moor, 1)
-  leg = Entry { ..single, is_leg: true }
-  crossed = crossed_leg(single.dig, single.moves)
+  crossed = crossing(single.dig, single.moves)
   lost = Entry {
-    ..leg,
+    ..single,
     moves: single.moves + [Move.step(:north_west), :step(:north_east)],
     score: Score { probes: 1, par: 8, boots_left: 0 },
   }
 
-  onward: List<Entry> = [Entry { ..probed(:fen, 1), is_leg: true }, crossed]
+  onward: List<Entry> = [leg(probed(:fen, 1)), leg(crossed)]
   [
     ("Sedge Moor 1", [single], [single]),
-    ("Sedge Moor 1", [single], [Entry { ..crossed, is_leg: false }]),
-    ("Sedge Moor 1", [single], [Entry { ..lost, is_leg: false }]),
-    ("Sedge Moor 1", [leg], onward),
+    ("Sedge Moor 1", [single], [crossed]),
+    ("Sedge Moor 1", [single], [lost]),
+    ("Sedge Moor 1", [leg(single)], onward),
     ("Alder Fen 1", onward, onward),
-    ("Expedition 1", [leg], onward),
-    ("Expedition 1", [leg], [lost]),
-    ("Expedition 1", onward, completed(1)[..3] + [crossed]),
+    ("Expedition 1", [leg(single)], onward),
+    ("Expedition 1", [leg(single)], [leg(lost)]),
+    ("Expedition 1", onward, completed(1)[..3] + [leg(crossed)]),
   ]
 }
 
@@ -148,7 +140,7 @@ test "a double press can't answer a question that's asked again, and Keep still 
   store(tab, [probed(:moor, 1)])
   tab.click("Bogs")
   tab.click("Remove Sedge Moor 1")
-  store(tab, [Entry { ..crossed_leg(dig, [:probe(1, 1)]), is_leg: false }])
+  store(tab, [crossing(dig, [:probe(1, 1)])])
   wait(1s)
   if each(true, false) {
     tab.double_click("Remove")
@@ -270,8 +262,8 @@ test "a removed dig isn't started over, and only a new probe or step lists it ag
 test "a removed expedition keeps its stock, and a move in a tab that shows it lists it again" {
   set_time_limit(240s)
   tab = open_bog("/?site=moor&bog=3")
-  moor = crossed_leg(Dig { site: :moor, number: 1 })
-  store(tab, [Entry { ..probed(:fen, 1), is_leg: true }, moor])
+  moor = leg(crossing(Dig { site: :moor, number: 1 }))
+  store(tab, [leg(probed(:fen, 1)), moor])
   playing = open_bog("/?site=moss&bog=1")
   tab.click("Bogs")
   remove(tab, "Expedition 1")
@@ -284,7 +276,7 @@ test "a removed expedition keeps its stock, and a move in a tab that shows it li
 test "a tab that puts back its dig, or mends its score, doesn't list it again" {
   set_time_limit(240s)
   tab = open_bog("/?site=moor&bog=3")
-  moor = crossed_leg(Dig { site: :moor, number: 1 })
+  moor = leg(crossing(Dig { site: :moor, number: 1 }))
   store(tab, [moor])
   _ = open_bog("/?site=moor&bog=1")
   tab.click("Bogs")
@@ -297,10 +289,10 @@ test "a tab that puts back its dig, or mends its score, doesn't list it again" {
 test "a tab that missed another's moves and removals undoes neither" {
   set_time_limit(240s)
   tab = open_bog("/?site=moor&bog=3")
-  begun: List<Entry> = [crossed_leg(Dig { site: :moor, number: 1 }), probed(:moss, 2)]
+  begun: List<Entry> = [leg(crossing(Dig { site: :moor, number: 1 })), probed(:moss, 2)]
   store(tab, begun)
   tab.click("Bogs")
-  store(tab, [Entry { ..probed(:fen, 1), is_leg: true }] + begun, is_heard: false)
+  store(tab, [leg(probed(:fen, 1))] + begun, is_heard: false)
   removal = `{"digs":[{"site":"moss","number":2}],"expeditions":[]}`
   tab.store(:local, "removed", removal, is_heard: false)
   saved = tab.stored(:local, "logbook")
@@ -398,7 +390,7 @@ test "an old save has all of its rows, and they fit a phone however they're sort
     expect_whole(tab)
   }
 
-  begun = List.filled_by(300, index => Entry { ..probed(:moor, 9000 + index), is_leg: true })
+  begun = List.filled_by(300, index => leg(probed(:moor, 9000 + index)))
   store(tab, old_save + begun)
   expect tab.count(css("[aria-label='Next page']")) == 2
   for width in [360, 481, 545] {

@@ -1,11 +1,12 @@
 import test_tabs { BrowserTab, TestColor, css, wait }
 import ./driver {
-  click, cross, crossed_leg, drag, open_first_moor, finish_from_first_bend, lose_both_boots,
-  message, open_bog, open_sample, place, press_at, store, tally, visit_crossed, walk, walk_to,
+  click, cross, drag, open_first_moor, finish_from_first_bend, lose_both_boots, message, open_bog,
+  open_sample, place, press_at, store, tally, visit_crossed, walk, walk_to,
 }
 import ./picture/camera { Point, middle }
 import ./picture/outlines
 import ./picture/stage { Stage }
+import ./rules/entries { completed, crossing }
 import ./rules/helpers { at, crossed, first_moor, sample_dig }
 import ./rules/hex { Cell }
 import ./rules/logbook { Entry, Move }
@@ -133,9 +134,9 @@ fn press_walk_twice(tab: BrowserTab) {
 
 test "a second press on Walk doesn't skip the finale of a crossing" {
   set_time_limit(120s)
-  tab = open_bog("/?site=moor&bog=1")
-  whole = crossed_leg(Dig { site: :moor, number: 1 })
-  store(tab, [Entry { dig: whole.dig, moves: whole.moves[..whole.moves.size - 1], score: none }])
+  tab = open_first_moor()
+  whole = crossing(first_moor)
+  store(tab, [Entry { ..whole, moves: whole.moves[..whole.moves.size - 1], score: none }])
   press_at(tab, 0, 1, "m")
   press_walk_twice(tab)
   expect place(tab) == "Sedge Moor, bog 1" and message(tab).ends_with("Up come the timbers!")
@@ -173,7 +174,7 @@ test "however a step ends a dig, nothing in the bar leads on for just two second
     (:fen, true, false, none),
   )
 
-  legs = Site.all[..Int(site) + 1].map(reached => crossed_leg(Dig { site: reached, number: 1 }))
+  legs = completed(1).reversed()
   whole = legs[Int(site)]
   moves = if is_crossing {
     whole.moves[..whole.moves.size - 1].list()
@@ -204,7 +205,7 @@ test "however a step ends a dig, nothing in the bar leads on for just two second
 test "a finale that's opened by a link has its buttons at once, even just after another has begun" {
   set_time_limit(120s)
   tab = open_sample()
-  store(tab, [Entry { ..crossed_leg(Dig { site: :moor, number: 1 }), is_leg: false }])
+  store(tab, [crossing(first_moor)])
   for (nw, ne) in [(1, 1), (1, 0)] { walk_to(tab, nw, ne) }
   press_at(tab, 0, 1, "m")
   tab.press("w")

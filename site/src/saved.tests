@@ -1,7 +1,6 @@
 import test_tabs { wait }
-import ./driver {
-  click, crossed_leg, drag, message, open_bog, open_sample, store, tally, visit_crossed, walk,
-}
+import ./driver { click, drag, message, open_bog, open_sample, store, tally, visit_crossed, walk }
+import ./rules/entries { crossing }
 import ./rules/helpers { at }
 import ./rules/surveyor
 
@@ -71,7 +70,7 @@ test "whatever is wrong with a link, and whatever opens instead, the page says s
   tab = open_bog("/?site=moss&bog=7")
 
   // These open a finale, and an expedition's next bog.
-  store(tab, [Entry { ..crossed_leg(dig), is_leg: each(false, true) }])
+  store(tab, [Entry { ..crossing(dig), is_leg: each(false, true) }])
   tab.visit("/")
   (address, words) = (tab.address(), message(tab))
   for query in [

@@ -1,8 +1,7 @@
 import test_tabs { css, wait }
 import ./driver { click, message, open_sample }
+import ./rules/entries { leg, probed }
 import ./rules/helpers { at }
-import ./rules/logbook { Entry }
-import ./rules/sites { Dig }
 
 type Silence {}
 
@@ -59,14 +58,7 @@ test "however the page is muted, it's silent from then until it's unmuted" {
 test "a move that comes too late to be saved gives no free reading, even by its sound" {
   set_time_limit(120s)
   tab = driver.open_bog("/?expedition=1")
-  other = Entry {
-    dig: Dig { site: :moor, number: 1 },
-    moves: [:probe(1, 0)],
-    score: none,
-    is_leg: true,
-  }
-
-  driver.store(tab, [other], is_heard: false)
+  driver.store(tab, [leg(probed(:moor, 1, at(1, 0)))], is_heard: false)
   key = each("p", "m")
   always(
     () => tab.count(css(".profile circle")) == 1,

@@ -2,7 +2,7 @@ import codec
 import sha256 { Sha256 }
 import ./bog { Bog }
 import ./game { Game }
-import ./hex { Cell }
+import ./hex { Cell, Heading }
 import ./sites { Dig, Site }
 
 pub fn at(nw: Int, ne: Int) -> Cell { Cell { nw, ne } }
@@ -23,6 +23,11 @@ pub fn fingerprint(site: Site, describe: fn(Dig) -> Text) -> Text {
   var hash = Sha256()
   for number in 1..=9999 { hash.add("{describe(Dig { site, number })}\n") }
   codec.hex(hash.digest()[..8])
+}
+
+// The steps that follow the road from shore to shore.
+pub fn road_steps(dig: Dig) -> List<Heading> {
+  dig.bog().road.timbers[1..].map(timber => timber.grain.into)
 }
 
 pub fn crossed(dig: Dig) -> Game {

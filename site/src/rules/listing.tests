@@ -1,17 +1,12 @@
-import ./score { Score }
-
-fn played(site: Site, number: BogNumber, boots_left: Int, is_leg: Bool) -> Entry {
-  score = Score { probes: 0, par: 8, boots_left }
-  Entry { dig: Dig { site, number }, moves: [:step(:north)], score, is_leg }
-}
+import ./entries { leg, scored }
 
 // Expedition 1 was lost in the fen, and then the moss that it freed was dug.
 const sample = Logbook {
   entries: [
-    played(:moss, 1, 2, is_leg: false),
-    played(:moor, 2, 1, is_leg: true),
-    played(:fen, 1, 0, is_leg: true),
-    played(:moor, 1, 2, is_leg: true),
+    scored(:moss, 1, 2),
+    leg(scored(:moor, 2, 1)),
+    leg(scored(:fen, 1, 0)),
+    leg(scored(:moor, 1, 2)),
   ],
 }
 
