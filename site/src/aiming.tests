@@ -1,5 +1,5 @@
 import ./picture/stage { Stage }
-import ./rules/game { Game }
+import ./rules/helpers { part_way }
 import ./rules/hex { Heading }
 import ./rules/sites { Dig }
 
@@ -21,10 +21,7 @@ test "the arrows lead to the cells ahead that a pointer can pick, and to none th
   walked: u8,
 ) {
   (width, height) = each((944.0, 716.0), (320.0, 380.0), (800.0, 300.0), (600.0, 1280.0))
-  var game = Game(dig.bog())
-  timbers = dig.bog().road.timbers
-  for timber in timbers[1..1 + walked % timbers.size] { _ = game.step(timber.grain.into) }
-
+  game = part_way(dig, walked % dig.bog().road.timbers.size)
   here = game.notes.here()
   lens = camera.following(camera.middle(here), width, height)
   pickable = here.within(30).filter(cell => {

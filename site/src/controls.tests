@@ -117,17 +117,6 @@ test "a touch that's interrupted, or joined by a second finger, wastes no probe"
   expect tally(tab) == "1 8 2"
 }
 
-test "three fingers on the bog waste no probe" {
-  set_time_limit(120s)
-  tab = open_sample()
-  for finger in 1..=3 {
-    tab.finger_down(css("#bog"), 300.0 + 80.0 * F64(finger), 450.0, finger: finger)
-  }
-
-  for finger in [3, 2, 1] { tab.finger_up(finger: finger) }
-  expect tally(tab) == "0 8 2"
-}
-
 // Each way that up to three fingers can touch `count` times in all, with one always down until the
 // end. A finger's number stands for putting it down, or for lifting it if it's down.
 fn touch_orders(count: Int, down: [Int]) -> List<List<Int>> {

@@ -73,6 +73,11 @@ pub fn message(tab: BrowserTab) -> Text { tab.texts(css(".message")).join("") }
 // Any probes in hand, and then probes used, par and boots.
 pub fn tally(tab: BrowserTab) -> Text { tab.texts(css(".tally dd")).join(" ") }
 
+// A line for each row in Bogs, or in just one of its lists, without the row's button.
+pub fn listed(tab: BrowserTab, within: Str = ".atlas") -> List<Text> {
+  tab.texts(css("{within} td:not(:last-child)")).chunks(4).map(row => row.join(", "))
+}
+
 pub fn drag(tab: BrowserTab, cells: [Cell], from: Cell = hex.origin) {
   point_at(tab, cells[0], from)
   tab.pointer_down()
@@ -84,15 +89,6 @@ pub fn drag(tab: BrowserTab, cells: [Cell], from: Cell = hex.origin) {
 pub fn walk(tab: BrowserTab) {
   tab.click("Walk")
   wait(5s)
-}
-
-// Walks the rest of the sample's road, from its first bend.
-pub fn finish_from_first_bend(tab: BrowserTab) {
-  stops = [at(3, 3), at(3, 7), at(7, 11), at(11, 15), at(15, 15)]
-  for i in 1..stops.size {
-    drag(tab, [stops[i - 1], stops[i]], from: stops[i - 1])
-    walk(tab)
-  }
 }
 
 // Takes one step along the sample's road, and then falls off each side of it.
@@ -121,17 +117,24 @@ pub fn walk_to(tab: BrowserTab, nw: Int, ne: Int) {
   wait(2s)
 }
 
-// Walks the real road to the far shore, from the timber that's `from` steps along it.
-pub fn cross(tab: BrowserTab, dig: Dig, from: Int = 0) {
+// Walks the real road to the far shore, from the timber that's `from` steps along it. Each
+// stretch is marked by the keys, which is quicker than a drag since the camera needn't be at rest.
+pub fn cross(tab: BrowserTab, dig: Dig, from: Int = 0, is_dragged: Bool = false) {
   var here = from
   timbers = dig.bog().road.timbers
   while here < timbers.size - 1 {
     ahead = timbers[here + 1..].first_items(4)
     steps = (ahead.find_where(timber => timber.grain.is_bend()) else (ahead.size - 1)) + 1
     (start, end) = (timbers[here].cell, timbers[here + steps].cell)
-    press_at(tab, end.nw - start.nw, end.ne - start.ne, "m")
-    tab.press("w")
-    wait(400ms * steps)
+    if is_dragged {
+      drag(tab, [start, end], from: start)
+      walk(tab)
+    } else {
+      press_at(tab, end.nw - start.nw, end.ne - start.ne, "m")
+      tab.press("w")
+      wait(400ms * steps)
+    }
+
     here += steps
   }
 }

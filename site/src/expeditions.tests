@@ -2,7 +2,8 @@
 import json
 import test_tabs { BrowserTab, css, wait }
 import ./driver {
-  click, cross, drag, message, open_bog, place, press_at, store, tally, visit, walk, walk_to,
+  click, cross, drag, listed, message, open_bog, place, press_at, store, tally, visit, walk,
+  walk_to,
 }
 import ./rules/entries { crossing, leg, probed }
 import ./rules/helpers { at }
@@ -19,11 +20,6 @@ const moss = Dig { site: :moss, number: 1 }
 const forest = Dig { site: :forest, number: 1 }
 
 fn open_first() -> BrowserTab { open_bog("/?expedition=1") }
-
-// The expeditions in Bogs.
-fn listed(tab: BrowserTab) -> List<Text> {
-  tab.texts(css(".expeditions td:not(:last-child)")).chunks(4).map(row => row.join(", "))
-}
 
 // A single dig with 30 probes and two steps north, which leaves (4, 4) unprobed.
 fn much_probed(dig: Dig) -> Entry {
@@ -128,7 +124,7 @@ test "a save from before expeditions opens as single digs" {
   tab.visit("/?expedition=1")
   expect message(tab).starts_with("That expedition can't begin: Sedge Moor 1 has been dug.")
   tab.click("Bogs")
-  expect listed(tab).is_empty() and tab.is_visible("Alder Fen 1")
+  expect listed(tab, ".expeditions").is_empty() and tab.is_visible("Alder Fen 1")
 }
 
 test "a tab that's waiting at a bog can't scout it once an expedition has begun" {
@@ -307,7 +303,8 @@ test "a lost expedition has no score, and digging the bogs that it frees changes
   tab.visit("/?expedition=1")
   expect the_end(tab) == ending and place(tab) == "Alder Fen, bog 1"
   tab.click("Bogs")
-  expect listed(tab) == ["Expedition 1, Lost, 3 of 12, "] and not tab.is_visible(css(".best"))
+  expect listed(tab, ".expeditions") == ["Expedition 1, Lost, 3 of 12, "]
+    and not tab.is_visible(css(".best"))
 }
 
 fn probes(count: Int) -> List<Move> {
@@ -334,7 +331,7 @@ test "Bogs lists each expedition, and stars settle a tie for the best" {
   tab.click("Bogs")
   expect tab.texts(css(".best"))
     == ["Your best is expedition 2, with 64 probes to spare and 12 of 12 stars."]
-  expect listed(tab) == [
+  expect listed(tab, ".expeditions") == [
     "Expedition 1, Completed, 10 of 12, 64",
     "Expedition 2, Completed, 12 of 12, 64",
     "Expedition 3, Under way, 2 of 12, ",

@@ -1,6 +1,6 @@
 // Removing rows from Bogs, as it's done on the page.
 import test_tabs { BrowserTab, css, open_blank_tab, wait }
-import ./driver { cross, open_bog, place, press_at, store, tally, visit, walk_to }
+import ./driver { cross, listed, open_bog, place, press_at, store, tally, visit, walk_to }
 import ./rules/entries { completed, crossing, leg, probed }
 import ./rules/logbook { Entry, Move }
 import ./rules/score { Score }
@@ -18,10 +18,6 @@ fn rows(tab: BrowserTab) -> List<Text> { tab.texts(css(".atlas tbody a")) }
 
 fn removable(tab: BrowserTab) -> List<Text> {
   rows(tab).filter(name => tab.is_visible("Remove {name}"))
-}
-
-fn cells(tab: BrowserTab) -> List<Text> {
-  tab.texts(css(".atlas td:not(:last-child)")).chunks(4).map(row => row.join(", "))
 }
 
 fn remove(tab: BrowserTab, name: Str) {
@@ -47,10 +43,10 @@ test "a row goes only after a yes, and stays gone after a reload and in another 
 
   remove(tab, "Alder Fen 2")
   left: List<Text> = ["Curlew Moss 2, 1, , Under way", "Sedge Moor 2, 1, , Under way"]
-  expect cells(tab) == left and cells(second) == left
+  expect listed(tab) == left and listed(second) == left
   tab.reload()
   tab.click("Bogs")
-  expect cells(tab) == left
+  expect listed(tab) == left
 }
 
 const dig_warning = "It's finished, so this can't be undone."
@@ -65,7 +61,7 @@ test "the question says what can't come back, and Keep changes nothing" {
   tab = open_bog("/?site=moor&bog=4")
   store(tab, [probed(:fen, 3), leg(crossing(Dig { site: :moor, number: 2 }))] + completed(1))
   tab.click("Bogs")
-  all = cells(tab)
+  all = listed(tab)
   for (name, words) in [
     ("Expedition 1", "Remove Expedition 1? {expedition_warning}"),
     ("Expedition 2", "Remove Expedition 2? {bogs_warning}"),
@@ -75,7 +71,7 @@ test "the question says what can't come back, and Keep changes nothing" {
     tab.click("Remove {name}")
     expect question(tab) == words
     tab.click("Keep")
-    expect cells(tab) == all and tab.stored(:local, "removed") is none
+    expect listed(tab) == all and tab.stored(:local, "removed") is none
   }
 }
 
@@ -223,7 +219,7 @@ test "the showing expedition can't be removed, and a bog that it freed outlasts 
   tab.visit("/?site=moor&bog=3")
   tab.click("Bogs")
   remove(tab, "Expedition 1")
-  expect cells(tab) == ["Curlew Moss 1, 1, , Under way"]
+  expect listed(tab) == ["Curlew Moss 1, 1, , Under way"]
 }
 
 test "when a page of either list is emptied, the page before it shows" {
@@ -256,7 +252,7 @@ test "a removed dig isn't started over, and only a new probe or step lists it ag
 
   probes = each(1, 2)
   if probes == 2 { press_at(playing, 2, 2, "p") } else { walk_to(playing, 1, 1) }
-  expect cells(tab) == ["Alder Fen 2, {probes}, , Under way", "Curlew Moss 2, 1, , Under way"]
+  expect listed(tab) == ["Alder Fen 2, {probes}, , Under way", "Curlew Moss 2, 1, , Under way"]
 }
 
 test "a removed expedition keeps its stock, and a move in a tab that shows it lists it again" {
@@ -270,7 +266,7 @@ test "a removed expedition keeps its stock, and a move in a tab that shows it li
   expect rows(tab).is_empty() and tab.is_focused(css(".expeditions"))
   expect place(playing) == "Alder Fen, bog 1" and tally(playing) == "26 1 15 2"
   press_at(playing, 2, 2, "p")
-  expect cells(tab) == ["Expedition 1, Under way, 3 of 12, ", "Alder Fen 1, 2, , Under way"]
+  expect listed(tab) == ["Expedition 1, Under way, 3 of 12, ", "Alder Fen 1, 2, , Under way"]
 }
 
 test "a tab that puts back its dig, or mends its score, doesn't list it again" {
@@ -323,7 +319,7 @@ test "a move lists its dig again even if the removal went unheard, and else save
   press_at(tab, 2, 2, "p")
   tab.reload()
   tab.click("Bogs")
-  expect cells(tab) == ["Sedge Moor 1, 2, , Under way"]
+  expect listed(tab) == ["Sedge Moor 1, 2, , Under way"]
 }
 
 test "the row that was asked about is the one that goes, though another tab moves it meanwhile" {
@@ -374,7 +370,7 @@ test "an old save has all of its rows, and they fit a phone however they're sort
   store(tab, old_save)
   tab.reload()
   tab.click("Bogs")
-  expect cells(tab) == [
+  expect listed(tab) == [
     "Expedition 9999, Completed, 12 of 12, 83",
     "Drowned Forest 9998, 1, , Under way",
     "Drowned Forest 9999, 0, 27, ",

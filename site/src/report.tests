@@ -1,7 +1,7 @@
 import test_tabs { BrowserTab, TestColor, css, wait }
 import ./driver {
-  click, cross, drag, open_first_moor, finish_from_first_bend, lose_both_boots, message, open_bog,
-  open_sample, place, press_at, store, tally, visit_crossed, walk, walk_to,
+  click, cross, lose_both_boots, message, open_bog, open_first_moor, open_sample, place, press_at,
+  store, tally, visit_crossed, walk_to,
 }
 import ./picture/camera { Point, middle }
 import ./picture/outlines
@@ -41,9 +41,7 @@ test "a dry crossing under par earns three stars and a find, and raises the road
   set_time_limit(120s)
   tab = open_sample()
   click(tab, at(3, 3))
-  drag(tab, [at(0, 0), at(3, 3)])
-  walk(tab)
-  finish_from_first_bend(tab)
+  cross(tab, sample_dig, is_dragged: true)
   expect message(tab) == "Across in 1 probe, 7 under par. Up come the timbers!"
   expect tab.is_visible("3 of 3 stars") and tab.count(css(".earned")) == 3
   expect tab.is_visible("A jade axe head") and not tab.is_visible("Walk")

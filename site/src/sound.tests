@@ -1,7 +1,7 @@
 import test_tabs { css, wait }
-import ./driver { click, message, open_sample }
+import ./driver { click, cross, message, open_sample }
 import ./rules/entries { leg, probed }
-import ./rules/helpers { at }
+import ./rules/helpers { at, sample_dig }
 
 type Silence {}
 
@@ -27,11 +27,7 @@ test "peat squelches and wood knocks, unless the page is muted" {
 test "Mute stops a fanfare that's on its way" {
   set_time_limit(120s)
   tab = open_sample()
-  for (way, count) in [("up", 3), ("right", 4), ("up", 4), ("up", 4), ("left", 4)] {
-    for name in "{"{way} ".repeat(count)} m w".words() { tab.press(name) }
-    wait(2s)
-  }
-
+  cross(tab, sample_dig)
   expect message(tab).starts_with("Across") and Speaker.hush.calls.size == 0
   expect Speaker.play.calls.any(call => call.args.tone.delay > 3.0)
   tab.click("Mute")

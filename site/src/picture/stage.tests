@@ -1,4 +1,4 @@
-import ../rules/helpers { crossed, sample_dig }
+import ../rules/helpers { crossed, part_way, road_steps, sample_dig }
 import ../rules/hex { Heading }
 import ../rules/sites { Dig }
 
@@ -77,10 +77,9 @@ fn is_whole(stage: Stage, cell: Cell) -> Bool {
 
 // Follows the road for a while, and then tries both wrong ways.
 fn lost(dig: Dig, walked: u8) -> Game {
-  var game = Game(dig.bog())
-  steps = dig.bog().road.timbers[1..].map(timber => timber.grain.into)
+  steps = road_steps(dig)
   count = walked % steps.size
-  for heading in steps[..count] { _ = game.step(heading) }
+  var game = part_way(dig, count)
   for heading in Heading.all.filter(way => way != steps[count]) { _ = game.step(heading) }
   game
 }

@@ -1,5 +1,5 @@
 import random
-import ./helpers { at, sample_game }
+import ./helpers { at, road_steps, sample_game }
 import ./sites { Dig }
 
 test "the rod reaches four cells, and not onto the shore" {
@@ -39,7 +39,7 @@ test "two false steps end the attempt" {
 
 test "following the road crosses any bog" (dig: Dig) {
   var game = Game(dig.bog())
-  for timber in dig.bog().road.timbers[1..] { expect game.step(timber.grain.into) == :firm }
+  for heading in road_steps(dig) { expect game.step(heading) == :firm }
   expect game.outcome() == :crossed and game.boots_left() == 2
 }
 

@@ -30,8 +30,14 @@ pub fn road_steps(dig: Dig) -> List<Heading> {
   dig.bog().road.timbers[1..].map(timber => timber.grain.into)
 }
 
-pub fn crossed(dig: Dig) -> Game {
+// The game after these probes from the shore, and then so many steps along the road.
+pub fn part_way(dig: Dig, steps: Int, probes: List<Cell> = []) -> Game {
   var game = Game(dig.bog())
-  for timber in dig.bog().road.timbers[1..] { _ = game.step(timber.grain.into) }
+  for cell in probes { _ = game.probe(cell) }
+  for heading in road_steps(dig)[..steps] { _ = game.step(heading) }
   game
+}
+
+pub fn crossed(dig: Dig, probes: List<Cell> = []) -> Game {
+  part_way(dig, road_steps(dig).size, probes)
 }

@@ -1,5 +1,4 @@
-import ./game { Game }
-import ./helpers { at, sample_game }
+import ./helpers { at, crossed, part_way, sample_game }
 import ./notes { Reading }
 import ./sites { Dig }
 
@@ -61,9 +60,8 @@ test "whatever the player does, the real road is among the lines, and no verdict
   start: u8,
 ) {
   bog = dig.bog()
-  var game = Game(bog)
   timbers = bog.road.timbers
-  for timber in timbers[1..1 + start % timbers.size] { _ = game.step(timber.grain.into) }
+  var game = part_way(dig, start % timbers.size)
   for act in acts + [:walk] {
     if game.outcome() != :under_way { return }
     rest = timbers[game.notes.trail.size - 1..]
@@ -92,7 +90,5 @@ test "whatever the player does, the real road is among the lines, and no verdict
 }
 
 test "no line goes on from the last timber" (dig: Dig) {
-  var game = Game(dig.bog())
-  for timber in dig.bog().road.timbers[1..] { _ = game.step(timber.grain.into) }
-  expect possible(game.notes).is_empty()
+  expect possible(crossed(dig).notes).is_empty()
 }

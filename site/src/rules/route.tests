@@ -1,6 +1,6 @@
 import random
 import ./game { Game }
-import ./helpers { at, first_moor, sample_game }
+import ./helpers { at, first_moor, part_way, sample_game }
 import ./sites { Dig }
 
 test "a far cell in a straight line is staked all the way, and a stake cuts the route back" {
@@ -37,11 +37,9 @@ test "the real road can always be staked, from wherever the walker has got to" (
   dig: Dig,
   walked: u8,
 ) {
-  var game = Game(dig.bog())
   timbers = dig.bog().road.timbers
+  game = part_way(dig, walked % timbers.size)
   start = 1 + walked % timbers.size
-  for timber in timbers[1..start] { _ = game.step(timber.grain.into) }
-
   var route = Route {}
   for timber in timbers[start..] { route.end_at(timber.cell, game.notes) }
   expect route.stakes(game.notes.here()) == timbers[start..].map(timber => timber.cell)
@@ -65,11 +63,9 @@ test "over unprobed moss, a stake is accepted exactly when the route could be a 
   walked: u8,
   headings: List<Heading>,
 ) {
-  var game = Game(dig.bog())
   timbers = dig.bog().road.timbers
+  game = part_way(dig, walked % timbers.size)
   var steps = timbers[..1 + walked % timbers.size].map(timber => timber.grain.into)
-  for heading in steps[1..] { _ = game.step(heading) }
-
   var route = Route {}, end = game.notes.here()
   for heading in headings {
     cell = end.step(heading)
@@ -112,8 +108,7 @@ test "known wood can only be entered along its grain" {
 }
 
 test "a run is refused for what it meets first, and a hole comes before the peat under it" {
-  var game = Game(first_moor.bog()), route = Route {}
-  for _ in 0..3 { _ = game.step(:north) }
+  var game = part_way(first_moor, 3), route = Route {}
   for cell in [at(7, 7), at(2, 2)] { _ = game.probe(cell) }
   expect route.end_at(at(8, 8), game.notes) fails Misfit.blocked(:stump)
   _ = game.probe(at(4, 4))
