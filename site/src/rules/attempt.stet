@@ -4,12 +4,13 @@ import ./game { Footing, Game }
 import ./hex { Cell, Heading }
 import ./logbook { Entry, Logbook, Move }
 import ./notes { Reading, Stock }
+import ./replay { played, replay }
 import ./score
 import ./sites { BogNumber, Dig, Site }
 import ./wood { Wood }
 
 pub type Attempt { pub readonly dig: Dig, pub readonly moves: List<Move>, pub readonly game: Game }
-  claim logbook.played(@dig, @moves, @game.notes.stock) == @game
+  claim played(@dig, @moves, @game.notes.stock) == @game
 
 // A bog that the logbook doesn't have is begun at the shore.
 pub fn Attempt.resume(book: Logbook, dig: Dig, stock: Stock? = none) -> Attempt {
@@ -17,7 +18,7 @@ pub fn Attempt.resume(book: Logbook, dig: Dig, stock: Stock? = none) -> Attempt 
   claim result.game.notes.stock == stock
 
   moves = book.moves_in(dig)
-  Attempt { dig, game: logbook.replay(dig, moves, stock), moves }
+  Attempt { dig, game: replay(dig, moves, stock), moves }
 }
 
 pub fn Attempt.probe(edit self, cell: Cell) -> Wood? {

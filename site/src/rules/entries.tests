@@ -2,6 +2,7 @@
 import ./helpers { at, road_steps }
 import ./hex { Cell }
 import ./logbook { Entry, Move }
+import ./replay { replay }
 import ./score { Score }
 import ./sites { BogNumber, Dig, Site }
 import ./surveyor
@@ -16,7 +17,7 @@ pub fn probed(site: Site, number: BogNumber, cell: Cell = at(1, 1)) -> Entry {
 // A dig as it's logged after these moves, and then a walk along the whole road.
 pub fn crossing(dig: Dig, first: List<Move> = []) -> Entry {
   moves = first + road_steps(dig).map(heading => Move.step(heading))
-  Entry { dig, moves, score: score.of(logbook.replay(dig, moves), surveyor.par(dig)) }
+  Entry { dig, moves, score: score.of(replay(dig, moves), surveyor.par(dig)) }
 }
 
 // An expedition's four legs, crossed without a probe. The last comes first, as in a logbook.
