@@ -2,10 +2,12 @@
 import browser
 import router
 import storage
+import ./rules/holdings
 import ./rules/links { Link, Request }
 import ./rules/listing { Loss, Removed }
 import ./rules/logbook { Entry, Logbook }
 import ./rules/sites { BogNumber, Dig, Site }
+import ./rules/writing
 
 live slot = storage.slot("logbook", Logbook {}, from_text: logbook.from_text)
 
@@ -18,7 +20,7 @@ pub live removed = @removed_slot.value
 pub live request =
   read_address(router.query("expedition"), router.query("site"), router.query("bog"))
 
-pub fn write(entry: Entry) -> Bool { @slot.change(it => it.write(entry)) }
+pub fn write(entry: Entry) -> Bool { @slot.change(it => writing.write(edit it, entry)) }
 
 // Returns false, and removes nothing, if another tab's moves have made the warning out of date.
 pub fn remove(row: Link, warned: Loss) -> Bool {
@@ -74,12 +76,12 @@ fn read_dig(site: Text?, number: Text?) -> Dig? {
 fn read_number(text: Text?) -> BogNumber? { BogNumber.of(try (try text).to_int()) }
 
 pub fn go_to_new_bog(site: Site) {
-  router.push(address(:bog(@book.untouched(site, Random.below(sites.last_number)))))
+  router.push(address(:bog(holdings.untouched_bog(@book, site, Random.below(sites.last_number)))))
 }
 
 // Returns false if there's none that can begin.
 pub fn go_to_new_expedition() -> Bool {
-  numbers = @book.untouched_numbers()
+  numbers = holdings.untouched_expeditions(@book)
   if numbers.is_empty() { return false }
   router.push(address(:expedition(numbers[Random.below(numbers.size)])))
   true

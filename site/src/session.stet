@@ -3,6 +3,7 @@ import ./picture/stage { Stage }
 import ./rules/attempt { Attempt }
 import ./rules/expedition { Arrival, Expedition }
 import ./rules/hex { Cell }
+import ./rules/holdings
 import ./rules/lines
 import ./rules/links
 import ./rules/route { Route }
@@ -20,7 +21,7 @@ pub live dig = @landing.dig
 pub live par = surveyor.par(@dig)
 
 pub live journey: Expedition? = if @landing.is_leg {
-  saved.book.expedition(@dig.number)
+  holdings.expedition(saved.book, @dig.number)
 } else {
   none
 }
@@ -37,7 +38,7 @@ pub live ended: Expedition? = if @journey is some(trip)
 live arrival: Arrival? = @journey?.arrival_at(@dig.site, @par)
 live saved_moves = saved.book.moves_in(@dig)
 live saved_score = saved.book.entry_for(@dig)?.score
-live is_admitted = saved.book.admits(@dig, @landing.is_leg)
+live is_admitted = holdings.admits(saved.book, @dig, @landing.is_leg)
 
 var current = resumed()
 pub var plan = Route {}

@@ -2,12 +2,14 @@
 // other.
 import ./game { Footing, Game }
 import ./hex { Cell, Heading }
+import ./holdings
 import ./logbook { Entry, Logbook, Move }
 import ./notes { Reading, Stock }
 import ./replay { played, replay }
 import ./score
-import ./sites { BogNumber, Dig, Site }
+import ./sites { Dig }
 import ./wood { Wood }
+import ./writing
 
 pub type Attempt { pub readonly dig: Dig, pub readonly moves: List<Move>, pub readonly game: Game }
   claim played(@dig, @moves, @game.notes.stock) == @game
@@ -67,48 +69,9 @@ pub fn Attempt.entry(self, par: Int) -> Entry {
 // Nothing calls this, since it's only here to be proved.
 pub fn resumes_as_it_was_left(left: Attempt, par: Int, take book: Logbook) -> Bool {
   proved require book.moves_in(left.dig).is_prefix_of(left.moves)
-  proved require book.admits(left.dig, left.is_leg())
+  proved require holdings.admits(book, left.dig, left.is_leg())
   claim result
 
-  book.write(left.entry(par))
+  writing.write(edit book, left.entry(par))
   Attempt.resume(book, left.dig, left.game.notes.stock) == left
-}
-
-// An expedition carries on just the probes that were in hand as a leg ended. This too is only here
-// to be proved.
-pub fn carries_what_was_in_hand(leg: Attempt, par: Size, take book: Logbook) -> Bool {
-  proved require book.expedition(leg.dig.number).progress() == :under_way(leg.dig.site)
-  proved require leg.game.notes.stock
-    == book.expedition(leg.dig.number).arrival_at(leg.dig.site, par)?.stock()
-  proved require leg.game.outcome() != :under_way and not leg.moves.is_empty()
-
-  // Only a damaged save has a later leg already, which would be counted too.
-  proved require every site: Site {
-    Int(site) <= Int(leg.dig.site) or book.entry_for(Dig { ..leg.dig, site }) is none
-  }
-
-  claim result
-
-  spec before = book
-  entry = leg.entry(par)
-  finished = entry.score else return false
-  prove before.expedition(leg.dig.number).can_afford(finished)
-  if not book.write(entry) { return true }
-  proof logbook.counts_a_new_leg(before, book, leg.dig, finished)
-  book.expedition(leg.dig.number).left == leg.game.in_hand()
-}
-
-// No single dig changes any expedition, even in a bog that a lost one has freed.
-pub fn leaves_expeditions_alone(
-  single: Attempt,
-  par: Int,
-  take book: Logbook,
-  number: BogNumber,
-) -> Bool {
-  proved require not single.is_leg()
-  claim result
-
-  before = book.expedition(number)
-  book.write(single.entry(par))
-  book.expedition(number) == before
 }

@@ -1,4 +1,5 @@
 // Where an address leads, given what's been dug.
+import ./holdings
 import ./listing { Removed }
 import ./logbook { Logbook }
 import ./sites { BogNumber, Dig }
@@ -19,14 +20,14 @@ pub data Landing { dig: Dig, is_leg: Bool, link: Link, snag: Snag? = none }
 
 pub fn follow(request: Request, book: Logbook, removed: Removed) -> Landing {
   // No address opens a held bog with endless probes, or a leg that hasn't been reached.
-  claim book.admits(result.dig, result.is_leg)
-  claim if request is :link(:bog(dig)) and not book.holds(dig) {
+  claim holdings.admits(book, result.dig, result.is_leg)
+  claim if request is :link(:bog(dig)) and not holdings.holds(book, dig) {
     result.dig == dig and not result.is_leg
   }
 
   claim if request is :link(:expedition(number))
-      and (book.has_begun(number) or book.first_dug(number) is none) {
-    result.is_leg and result.dig == book.expedition(number).stands_at()
+      and (holdings.has_begun(book, number) or holdings.first_dug(book, number) is none) {
+    result.is_leg and result.dig == holdings.expedition(book, number).stands_at()
   }
 
   // A save from before expeditions has no legs, so each of its bogs opens as a single dig.
@@ -41,7 +42,8 @@ pub fn follow(request: Request, book: Logbook, removed: Removed) -> Landing {
   spec last_listed = book.entries.first_where(entry => not removed.has(:bog(entry.dig)))?.dig
   claim if request is not :link(_) {
     match last_listed {
-      some(dig) if book.holds(dig) => result.dig == book.expedition(dig.number).stands_at()
+      some(dig) if holdings.holds(book, dig) =>
+        result.dig == holdings.expedition(book, dig.number).stands_at()
       some(dig) => result.dig == dig
       none => result.dig == Dig { site: :moor, number: 1 }
     }
@@ -50,7 +52,7 @@ pub fn follow(request: Request, book: Logbook, removed: Removed) -> Landing {
   match request {
     :link(:bog(dig)) => at_bog(dig, book)
     :link(:expedition(number)) => {
-      if not book.has_begun(number) and book.first_dug(number) is some(dug) {
+      if not holdings.has_begun(book, number) and holdings.first_dug(book, number) is some(dug) {
         return Landing { ..latest(book, removed), snag: :already_dug(dug) }
       }
 
@@ -63,8 +65,8 @@ pub fn follow(request: Request, book: Logbook, removed: Removed) -> Landing {
 }
 
 fn at_bog(dig: Dig, book: Logbook) -> Landing {
-  is_leg = book.holds(dig)
-  if is_leg and Int(dig.site) >= book.expedition(dig.number).legs.size {
+  is_leg = holdings.holds(book, dig)
+  if is_leg and Int(dig.site) >= holdings.expedition(book, dig.number).legs.size {
     return at_expedition(dig.number, book)
   }
 
@@ -72,10 +74,14 @@ fn at_bog(dig: Dig, book: Logbook) -> Landing {
 }
 
 fn at_expedition(number: BogNumber, book: Logbook) -> Landing {
-  Landing { dig: book.expedition(number).stands_at(), is_leg: true, link: :expedition(number) }
+  Landing {
+    dig: holdings.expedition(book, number).stands_at(),
+    is_leg: true,
+    link: :expedition(number),
+  }
 }
 
 fn latest(book: Logbook, removed: Removed) -> Landing {
   dig = listing.digs(book, removed).first()?.dig else return at_bog(first_bog, book)
-  if book.holds(dig) { at_expedition(dig.number, book) } else { at_bog(dig, book) }
+  if holdings.holds(book, dig) { at_expedition(dig.number, book) } else { at_bog(dig, book) }
 }

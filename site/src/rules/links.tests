@@ -2,6 +2,7 @@ import ./attempt { Attempt }
 import ./hex { Cell, Heading }
 import ./sites { Site }
 import ./surveyor
+import ./writing
 
 // With two numbers and two tabs, deeds often meet in one bog.
 type Number = Int where 1 <= it <= 2
@@ -106,7 +107,7 @@ fn World.open(self, link: Link?) -> Attempt {
   expect follow(:link(landing.link), @book, @removed) == Landing { ..landing, snag: none }
 
   dig = landing.dig
-  arrival = @book.expedition(dig.number).arrival_at(dig.site, surveyor.par(dig))
+  arrival = holdings.expedition(@book, dig.number).arrival_at(dig.site, surveyor.par(dig))
   Attempt.resume(@book, dig, if landing.is_leg { arrival?.stock() } else { none })
 }
 
@@ -119,7 +120,7 @@ fn World.save(edit self, edit tab: Attempt) {
   if is_saved { return }
 
   par = if tab.game.outcome() == :under_way { 0 } else { surveyor.par(tab.dig) }
-  is_written = @book.write(tab.entry(par))
+  is_written = writing.write(edit @book, tab.entry(par))
   expect is_written == @model.hear(tab)
   if not is_written {
     tab = @open(:bog(tab.dig))
@@ -181,10 +182,11 @@ fn check_against_model(deeds: Deeds) -> World {
     listed = listing.expeditions(world.book, world.removed)
     expect listed.size == world.model.listed_trips.size
     for number, trip in world.model.trips {
-      expect listed.has(world.book.expedition(number)) == world.model.listed_trips.has(number)
+      expect listed.has(holdings.expedition(world.book, number))
+        == world.model.listed_trips.has(number)
       is_over = world.model.digs.get(Dig { site: trip.site, number })?.is_over == true
       score = if is_over and not trip.is_lost { some(trip.in_hand) } else { none }
-      expect trip.in_hand >= 0 and world.book.expedition(number).to_spare() == score
+      expect trip.in_hand >= 0 and holdings.expedition(world.book, number).to_spare() == score
     }
   }
 
@@ -199,7 +201,8 @@ test "two tabs that never hear of each other's moves keep to a plain model" (dee
 test "a tab that's left behind on the moor gains nothing for an expedition that went on" {
   onward: Deeds = List.filled(3, (0, Deed.cross_and_go_on))
   start: Deeds = [(0, :probe(20)), (0, :sink), (0, :cross_and_go_on), (1, :cross)]
-  expect check_against_model(start + onward).book.expedition(1).to_spare() == 15 - 2 + 21 + 21
+  expect holdings.expedition(check_against_model(start + onward).book, 1).to_spare()
+    == 15 - 2 + 21 + 21
 }
 
 test "with no dig listed, an address that names nothing shows the first bog, even if it's held" {

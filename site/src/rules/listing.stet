@@ -2,6 +2,7 @@
 // forgot could be dug again by someone who has seen its road.
 import json { Json }
 import ./expedition { Expedition }
+import ./holdings
 import ./links { Link }
 import ./logbook { Entry, Logbook }
 import ./sites { BogNumber, Dig, Site }
@@ -62,7 +63,7 @@ pub type Loss = nothing | dig | finished_bogs | whole_expedition
 pub fn loss(row: Link, book: Logbook) -> Loss {
   match row {
     :bog(dig) => if book.entry_for(dig)?.score is none { :nothing } else { :dig }
-    :expedition(number) => if book.expedition(number).is_over() {
+    :expedition(number) => if holdings.expedition(book, number).is_over() {
       :whole_expedition
     } else {
       :finished_bogs
@@ -82,10 +83,10 @@ pub fn digs(book: Logbook, removed: Removed) -> List<Entry> {
 
 // Each is worked out from the whole logbook, so that removing one of its bogs doesn't change it.
 pub fn expeditions(book: Logbook, removed: Removed) -> List<Expedition> {
-  claim result == book.expeditions().filter(one => not removed.has(:expedition(one.number)))
-  claim if removed == Removed {} { result == book.expeditions() }
+  claim result == holdings.expeditions(book).filter(one => not removed.has(:expedition(one.number)))
+  claim if removed == Removed {} { result == holdings.expeditions(book) }
 
-  book.expeditions().filter(one => not removed.expeditions.has(one.number))
+  holdings.expeditions(book).filter(one => not removed.expeditions.has(one.number))
 }
 
 // The stars on a site's card are those of its best dig that's listed.
