@@ -6,8 +6,7 @@ import widgets/dialog
 import widgets/toasts
 import ./modal { Modal }
 import ./rules/expedition { Expedition }
-import ./rules/links { Link }
-import ./rules/listing
+import ./rules/listing { Row }
 import ./rules/logbook { Entry }
 import ./rules/sites { BogNumber, Dig, Site }
 import ./saved
@@ -22,11 +21,11 @@ table blurb(site: Site) -> Str {
   :forest => "A whole pinewood sank here. Trust nothing."
 }
 
-data Row { site: Site, bog: BogNumber, is_leg: Bool, probes: Int, par: Int?, stars: Int? }
-Row is fields.Fields
+data DigRow { site: Site, bog: BogNumber, is_leg: Bool, probes: Int, par: Int?, stars: Int? }
+DigRow is fields.Fields
 
-fn row_for(entry: Entry) -> Row {
-  Row {
+fn dig_row(entry: Entry) -> DigRow {
+  DigRow {
     site: entry.dig.site,
     bog: entry.dig.number,
     is_leg: entry.is_leg,
@@ -58,7 +57,7 @@ pub view Atlas(on.close) {
   </Modal>
 }
 
-view RemoveButton(row: Link, name: Str) {
+view RemoveButton(row: Row, name: Str) {
   action ask() {
     skip if running
 
@@ -166,7 +165,7 @@ view PastDigs(on.open) {
     data_table.actions_column("Actions"),
   ]
   live listed = listing.digs(saved.book, saved.removed)
-  live digs = data_table.table(@listed.map(row_for), row => "{row.site.name} {row.bog}", @columns)
+  live digs = data_table.table(@listed.map(dig_row), row => "{row.site.name} {row.bog}", @columns)
 
   <section class="digs">
     <data_table.Table table={@digs} label="Your digs" empty="No digs yet." cards={false}>

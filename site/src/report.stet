@@ -42,11 +42,11 @@ pub view Report(site: Site, result: Score) {
   }
 }
 
-data Row { site: Site, probes: Int, par: Int, stars: Int, has_find: Bool }
-Row is fields.Fields
+data LegRow { site: Site, probes: Int, par: Int, stars: Int, has_find: Bool }
+LegRow is fields.Fields
 
-fn row_for(leg: Leg) -> Row {
-  Row {
+fn leg_row(leg: Leg) -> LegRow {
+  LegRow {
     site: leg.site,
     probes: leg.score.probes,
     par: leg.score.par,
@@ -62,7 +62,7 @@ pub view End(ended: Expedition) {
     data_table.column("par", "Par", sortable: false, numeric: true),
     data_table.column("stars", "Stars", sortable: false),
   ]
-  live legs = data_table.table(ended.legs.map(row_for), row => "{row.site.name}", @columns)
+  live legs = data_table.table(ended.legs.map(leg_row), row => "{row.site.name}", @columns)
 
   <section class="legs">
     <h2>"The end of expedition {ended.number}"</h2>

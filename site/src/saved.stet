@@ -4,7 +4,7 @@ import router
 import storage
 import ./rules/holdings
 import ./rules/links { Link, Request }
-import ./rules/listing { Loss, Removed }
+import ./rules/listing { Loss, Removed, Row }
 import ./rules/logbook { Entry, Logbook }
 import ./rules/sites { BogNumber, Dig, Site }
 import ./rules/writing
@@ -23,7 +23,7 @@ pub live request =
 pub fn write(entry: Entry) -> Bool { @slot.change(it => writing.write(edit it, entry)) }
 
 // Returns false, and removes nothing, if another tab's moves have made the warning out of date.
-pub fn remove(row: Link, warned: Loss) -> Bool {
+pub fn remove(row: Row, warned: Loss) -> Bool {
   // An expedition takes even a bog that this tab hasn't yet heard of.
   @slot.read_again()
   newest = @book
@@ -35,7 +35,7 @@ pub fn remove(row: Link, warned: Loss) -> Bool {
 // Most moves have nothing to list again, and then don't risk saving over another tab's removal.
 pub fn list_again(dig: Dig, is_leg: Bool) {
   @removed_slot.read_again()
-  if @removed.has(:bog(dig)) or (is_leg and @removed.has(:expedition(dig.number))) {
+  if listing.rows_of(dig, is_leg).any(row => @removed.has(row)) {
     @removed_slot.change(it => it.list_again(dig, is_leg))
   }
 }

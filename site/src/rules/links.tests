@@ -1,5 +1,6 @@
 import ./attempt { Attempt }
 import ./hex { Cell, Heading }
+import ./listing { Row }
 import ./sites { Site }
 import ./surveyor
 import ./writing
@@ -36,7 +37,7 @@ fn PlainBook.played_last(self) -> Link {
   if @holds(dig) { :expedition(dig.number) } else { :bog(dig) }
 }
 
-fn PlainBook.remove(edit self, row: Link) {
+fn PlainBook.remove(edit self, row: Row) {
   match row {
     :bog(dig) => @listed_digs.retain(other => other != dig)
     :expedition(number) => {
@@ -130,7 +131,7 @@ fn World.save(edit self, edit tab: Attempt) {
   }
 }
 
-fn World.remove(edit self, row: Link) {
+fn World.remove(edit self, row: Row) {
   @removed.add(row, @book)
   @model.remove(row)
 }

@@ -3,23 +3,23 @@
 import json { Json }
 import ./expedition { Expedition }
 import ./holdings
-import ./links { Link }
 import ./logbook { Entry, Logbook }
 import ./sites { BogNumber, Dig, Site }
+
+pub type Row = bog(Dig) | expedition(BogNumber)
 
 // The rows that have been removed, and not played since.
 pub data Removed { digs: Set<Dig> = Set(), expeditions: Set<BogNumber> = Set() }
 pub Removed is Json
 
-// A row is known by its link.
-pub fn Removed.has(self, row: Link) -> Bool {
+pub fn Removed.has(self, row: Row) -> Bool {
   match row {
     :bog(dig) => @digs.has(dig)
     :expedition(number) => @expeditions.has(number)
   }
 }
 
-pub fn Removed.add(edit self, row: Link, book: Logbook) {
+pub fn Removed.add(edit self, row: Row, book: Logbook) {
   // An expedition's own bogs go with it, but not those that it freed, and no other row changes.
   claim every dig: Dig {
     @has(:bog(dig))
@@ -42,9 +42,14 @@ pub fn Removed.add(edit self, row: Link, book: Logbook) {
   }
 }
 
+// The rows that a move in this bog belongs to.
+pub fn rows_of(dig: Dig, is_leg: Bool) -> List<Row> {
+  if is_leg { [:bog(dig), :expedition(dig.number)] } else { [:bog(dig)] }
+}
+
 // This is for a bog where a move has just been made.
 pub fn Removed.list_again(edit self, dig: Dig, is_leg: Bool) {
-  claim every row: Link {
+  claim every row: Row {
     if row == :bog(dig) or (is_leg and row == :expedition(dig.number)) {
       not @has(row)
     } else {
@@ -52,15 +57,19 @@ pub fn Removed.list_again(edit self, dig: Dig, is_leg: Bool) {
     }
   }
 
-  @digs.swap_remove(dig)
-  if is_leg { @expeditions.swap_remove(dig.number) }
+  for row in rows_of(dig, is_leg) {
+    match row {
+      :bog(played) => @digs.swap_remove(played)
+      :expedition(number) => @expeditions.swap_remove(number)
+    }
+  }
 }
 
 // What removing a row takes off the lists for good. Only a move lists a row again, and none can be
 // made in a finished bog.
 pub type Loss = nothing | dig | finished_bogs | whole_expedition
 
-pub fn loss(row: Link, book: Logbook) -> Loss {
+pub fn loss(row: Row, book: Logbook) -> Loss {
   match row {
     :bog(dig) => if book.entry_for(dig)?.score is none { :nothing } else { :dig }
     :expedition(number) => if holdings.expedition(book, number).is_over() {

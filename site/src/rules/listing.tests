@@ -31,7 +31,7 @@ test "removing an expedition's bogs leaves its row as it was, and where it was" 
 
 test "a move lists its bog again, with its expedition if it has one, and nothing else" {
   var removed = Removed {}
-  for row in [Link.expedition(1), :expedition(2), :bog(Dig { site: :moss, number: 1 })] {
+  for row in [Row.expedition(1), :expedition(2), :bog(Dig { site: :moss, number: 1 })] {
     removed.add(row, sample)
   }
 
