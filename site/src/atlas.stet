@@ -5,7 +5,9 @@ import extra/data_table
 import widgets/dialog
 import widgets/toasts
 import ./modal { Modal }
+import ./navigation
 import ./rules/expedition { Expedition }
+import ./rules/links
 import ./rules/listing { Row }
 import ./rules/logbook { Entry }
 import ./rules/sites { BogNumber, Dig, Site }
@@ -42,7 +44,7 @@ pub view Atlas(on.close) {
         <button
           class="plain"
           on.click={
-            saved.go_to_new_bog(site)
+            navigation.go_to_new_bog(site)
             on.close()
           }
         >
@@ -112,13 +114,13 @@ view Expeditions(on.open) {
   live rows = data_table.table(@all.map(expedition_row), row => "{row.number}", @columns)
 
   fn set_out() {
-    if saved.go_to_new_expedition() { return on.open() }
+    if navigation.go_to_new_expedition() { return on.open() }
     toasts.show("No expedition can begin, since each has a bog that's been dug.")
   }
 
   // At a finale the address may be this very link, which the browser then doesn't follow.
   fn resume(number: BogNumber) {
-    if saved.request == :link(:expedition(number)) { session.open_address() }
+    if navigation.request == :link(:expedition(number)) { session.open_address() }
     on.open()
   }
 
@@ -138,7 +140,7 @@ view Expeditions(on.open) {
         view cell(row, field) {
           match field {
             "name" => <a
-              href={saved.address(:expedition(row.number))}
+              href={links.address(:expedition(row.number))}
               on.click={resume(row.number)}
             >
               {row.name}
@@ -173,7 +175,7 @@ view PastDigs(on.open) {
         dig = Dig { site: row.site, number: row.bog }
         name = "{row.site.title} {row.bog}"
         match field {
-          "site" => <a href={saved.address(:bog(dig))} on.click={on.open()}>{name}</a>
+          "site" => <a href={links.address(:bog(dig))} on.click={on.open()}>{name}</a>
           "stars" => if row.stars is some(count) { <Stars count={count}/> } else { "Under way" }
           "actions" => {
             is_showing = dig == session.dig or (row.is_leg and session.journey?.number == row.bog)

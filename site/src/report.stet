@@ -3,11 +3,11 @@ import fields
 import icons { Icon }
 import extra/data_table
 import widgets/toasts
+import ./navigation
 import ./rules/expedition { Expedition, Leg }
 import ./rules/links { Link }
 import ./rules/score { Score, Star }
 import ./rules/sites { Dig, Site }
-import ./saved
 import ./stars { Stars }
 import ./words
 
@@ -104,7 +104,7 @@ pub view Onward(dig: Dig, result: Score, is_leg: Bool, ended: Expedition?, is_he
     <button
       class.primary={@next_site is none}
       disabled={is_held}
-      on.click={saved.go_to_new_bog(dig.site)}
+      on.click={navigation.go_to_new_bog(dig.site)}
     >
       "Another bog"
     </button>
@@ -112,7 +112,7 @@ pub view Onward(dig: Dig, result: Score, is_leg: Bool, ended: Expedition?, is_he
       <button
         class="primary"
         disabled={is_held}
-        on.click={if is_leg { saved.go_on(dig, site) } else { saved.go_to_new_bog(site) }}
+        on.click={if is_leg { navigation.go_on(dig, site) } else { navigation.go_to_new_bog(site) }}
       >
         "On to {site.title}"
       </button>
@@ -141,7 +141,7 @@ fn share_expedition(ended: Expedition) {
 }
 
 fn share(boast: Str, noun: Str, link: Link) {
-  if await Clipboard.write("{boast} Try the same {noun}: {saved.whole_address(link)}") {
+  if await Clipboard.write("{boast} Try the same {noun}: {navigation.whole_address(link)}") {
     toasts.show("Copied, with a link to this {noun}.", kind: :success)
   } else {
     toasts.show("That couldn't be copied. You can share this page's address instead.", kind: :error)

@@ -1,4 +1,5 @@
 // The dig that's in progress, and all that the player can do to it.
+import ./navigation
 import ./picture/stage { Stage }
 import ./rules/attempt { Attempt }
 import ./rules/expedition { Arrival, Expedition }
@@ -15,7 +16,7 @@ import ./words
 
 // This isn't live, since an expedition's address leads on as soon as a bog is crossed, and the
 // finale has to stay.
-var landing = links.follow(saved.request, saved.book, saved.removed)
+var landing = links.follow(navigation.request, saved.book, saved.removed)
 
 pub live dig = @landing.dig
 pub live par = surveyor.par(@dig)
@@ -56,16 +57,16 @@ pub live can_act = @play.outcome() == :under_way and not @is_walking
 task begin { load() }
 
 task follow_address {
-  restart on saved.request
+  restart on navigation.request
 
-  if saved.request != :link(@landing.link) { open_address() }
+  if navigation.request != :link(@landing.link) { open_address() }
 }
 
 pub fn open_address() {
-  @landing = links.follow(saved.request, saved.book, saved.removed)
+  @landing = links.follow(navigation.request, saved.book, saved.removed)
   is_showing = @current.dig == @dig and @current.is_leg() == @landing.is_leg
   if not is_showing or @landing.snag is not none { load() }
-  saved.set_address(@landing.link)
+  navigation.set_address(@landing.link)
 }
 
 task follow_other_tabs {

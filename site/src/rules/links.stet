@@ -1,8 +1,8 @@
-// Where an address leads, given what's been dug.
+// How an address is written and read, and where it leads, given what's been dug.
 import ./holdings
 import ./listing { Removed }
 import ./logbook { Logbook }
-import ./sites { BogNumber, Dig }
+import ./sites { BogNumber, Dig, Site }
 
 const first_bog = Dig { site: :moor, number: 1 }
 
@@ -17,6 +17,39 @@ pub type Snag = unknown_bog | unknown_expedition | already_dug(Dig)
 
 // The dig to show, and the link for the address to have meanwhile.
 pub data Landing { dig: Dig, is_leg: Bool, link: Link, snag: Snag? = none }
+
+pub fn address(link: Link) -> Href {
+  match link {
+    :bog(dig) => "?site={dig.site.name}&bog={dig.number}"
+    :expedition(number) => "?expedition={number}"
+  }
+}
+
+pub fn read_address(expedition: Text?, site: Text?, bog: Text?) -> Request {
+  // An address is read as just the bog or expedition that it names, and as bare only if it is.
+  claim (result is :nothing) == (expedition is none and site is none and bog is none)
+  claim every dig: Dig {
+    (result == :link(:bog(dig)))
+      == (expedition is none and site == dig.site.name and bog?.to_int() == dig.number)
+  }
+
+  claim every number: BogNumber {
+    (result == :link(:expedition(number))) == (expedition?.to_int() == number)
+  }
+
+  if expedition is not none {
+    return :link(:expedition(read_number(expedition) else return :unknown_expedition))
+  }
+
+  if site is none and bog is none { return :nothing }
+  :link(:bog(read_dig(site, bog) else return :unknown_bog))
+}
+
+fn read_dig(site: Text?, number: Text?) -> Dig? {
+  Dig { site: try Site.from_name(try site), number: try read_number(number) }
+}
+
+fn read_number(text: Text?) -> BogNumber? { BogNumber.of(try (try text).to_int()) }
 
 pub fn follow(request: Request, book: Logbook, removed: Removed) -> Landing {
   // No address opens a held bog with endless probes, or a leg that hasn't been reached.
