@@ -7,6 +7,7 @@ import ./rules/hex { Cell }
 import ./rules/holdings
 import ./rules/lines
 import ./rules/links
+import ./rules/notes { Notes }
 import ./rules/route { Route }
 import ./rules/score
 import ./rules/surveyor
@@ -132,14 +133,27 @@ pub fn probe(cell: Cell) {
 
   if before.reading_at(cell) is none {
     if not save_move() { return }
-    @message = words.reading(found, @play.notes) + words.settled(before, @play.notes)
-    pulled = @plan.pull_up_false_stakes(@play.notes)
-    if pulled > 0 { @message += words.pulled_up(pulled) }
+    @message = words.reading(found, @play.notes)
+    if not pull_up_false_stakes(before) { add_to_message(words.settled(before, @play.notes)) }
     @scene.push_rod(cell)
     if found is none { sound.squelch() } else { sound.knock() }
   } else {
     @message = "Same as before. {words.reading(found, @play.notes)}"
   }
+}
+
+fn add_to_message(sentences: Str) {
+  if sentences != "" { @message += " {sentences}" }
+}
+
+// If a move has shown that some stakes are false, this pulls them up, says which finds the move has
+// settled and how many stakes came up, and returns true.
+fn pull_up_false_stakes(before: Notes) -> Bool {
+  pulled = @plan.pull_up_false_stakes(@play.notes)
+  if pulled == 0 { return false }
+  add_to_message(words.settled(before, @play.notes))
+  add_to_message(words.pulled_up(pulled))
+  true
 }
 
 // Marking the last stake again pulls it up.
@@ -193,12 +207,7 @@ task follow_route {
     take_step()
 
     // A step can show that wood ahead is a stump. The walk stops, or its next step would hide why.
-    pulled = @plan.pull_up_false_stakes(@play.notes)
-    if pulled > 0 {
-      @message += words.settled(before, @play.notes) + words.pulled_up(pulled)
-    }
-
-    if pulled > 0 or @stakes.is_empty() { break }
+    if pull_up_false_stakes(before) or @stakes.is_empty() { break }
     await sleep(Duration.from_ms((stage.step_seconds * 1000.0).to_int_clamped()))
   }
 
@@ -237,5 +246,5 @@ fn finish_if_over() {
   if @play.outcome() == :under_way { return }
   @scene.raise(@play)
   @message = words.ending(@play, @par)
-  if @ended is some(trip) { @message += " {words.outcome(trip)}" }
+  if @ended is some(trip) { add_to_message(words.outcome(trip)) }
 }

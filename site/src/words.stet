@@ -1,7 +1,7 @@
-// What the page says about each thing that happens.
+// What the page says about each thing that happens. No sentence has a space before or after it.
 import ./rules/expedition { Arrival, Expedition }
 import ./rules/game { Game }
-import ./rules/hex { Cell }
+import ./rules/hex { Cell, Way }
 import ./rules/lines { Settled }
 import ./rules/links { Snag }
 import ./rules/listing { Loss }
@@ -61,8 +61,7 @@ pub fn staked(count: Int) -> Text {
   "{count.with_noun("stake", "stakes")} set. Walk when you trust the route."
 }
 
-// A sentence to add.
-pub fn pulled_up(count: Int) -> Text { " {count.with_noun("stake comes", "stakes come")} up." }
+pub fn pulled_up(count: Int) -> Text { "{count.with_noun("stake comes", "stakes come")} up." }
 
 pub fn walked(count: Int) -> Text {
   "The moss trembles, but holds. That's {count.with_noun("step", "steps")} along the road."
@@ -95,33 +94,41 @@ pub fn reading(struck: Wood?, notes: Notes) -> Text {
   "Wood at {found.depth} cm. The grain {grain(found.grain)}. {verdict}"
 }
 
+fn along(way: Way) -> Text {
+  "{way.north.abs()} {if way.north < 0 { "south" } else { "north" }}"
+}
+
+fn aside(way: Way) -> Text? {
+  if way.north_west > 0 { return "{way.north_west} north-west" }
+  if way.north_east > 0 { "{way.north_east} north-east" } else { none }
+}
+
 // Where a cell lies from the walker, as the keys' aim is announced.
 pub fn bearing(here: Cell, cell: Cell) -> Text {
   way = here.way_to(cell)
-  along = "{way.north.abs()} {if way.north < 0 { "south" } else { "north" }}"
-  if way.north_west > 0 { return "{along}, {way.north_west} north-west" }
-  if way.north_east > 0 { "{along}, {way.north_east} north-east" } else { along }
+  if aside(way) is some(side) { "{along(way)}, {side}" } else { along(way) }
 }
 
+// Where a find lies. Unlike a bearing, it has no part that's 0.
 fn place(here: Cell, cell: Cell) -> Text {
-  if cell == here { return "underfoot" }
-  whole = bearing(here, cell)
-  "{whole.strip_prefix("0 north, ") else whole} of you"
+  way = here.way_to(cell)
+  if way.north != 0 { return "{bearing(here, cell)} of you" }
+  if aside(way) is some(side) { "{side} of you" } else { "underfoot" }
 }
 
-// What a probe or a step has settled about wood that was in doubt, as sentences to add.
+// What a probe or a step has settled about wood that was in doubt. It's empty if that's nothing.
 pub fn settled(before: Notes, after: Notes) -> Text {
   finds = lines.newly_settled(before, after)
   if finds.size >= 3 {
-    return " That settles {finds.size} earlier finds: {counted(finds)}."
+    return "That settles {finds.size} earlier finds: {counted(finds)}."
   }
 
   finds
     .map(find => {
       kind = if find.is_road { "road" } else { "a stump" }
-      " So the find {place(after.here(), find.cell)} is {kind}."
+      "So the find {place(after.here(), find.cell)} is {kind}."
     })
-    .join("")
+    .join(" ")
 }
 
 fn counted(finds: [Settled]) -> Text {

@@ -21,7 +21,7 @@ test "bare peat at the end of a grain is said to show a stump, and only once" {
   peat = game.probe(at(4, 4))
   exposed = copy game.notes
   expect reading(peat, exposed) == "Soft peat all the way down."
-  expect settled(in_doubt, exposed) == " So the find 4 north of you is a stump."
+  expect settled(in_doubt, exposed) == "So the find 4 north of you is a stump."
   expect reading(stump, exposed) == "Wood at 126 cm. The grain runs north. It's a stump."
 
   _ = game.probe(at(2, 2))
@@ -33,7 +33,7 @@ test "finds that are all of one kind are counted as all" {
   for cell in [at(4, 4), at(3, 1), at(4, 3), at(2, 3)] { _ = game.probe(cell) }
   before = copy game.notes
   _ = game.probe(at(1, 1))
-  expect settled(before, game.notes) == " That settles 3 earlier finds: all are stumps."
+  expect settled(before, game.notes) == "That settles 3 earlier finds: all are stumps."
 
   // Timbers that touch settle each other, so a reach of four never has three of them in doubt.
   expect counted([2, 4, 6].map(far => Settled { cell: at(far, far), is_road: true }))
@@ -63,7 +63,7 @@ fn paced_out(place: Str, feet: Cell) -> Cell? {
 // The cell that a sentence names, and whether it calls it road.
 fn understood(sentence: Str, feet: Cell) -> (Cell, Bool)? {
   (place, some(verdict)) =
-    (try sentence.strip_prefix(" So the find ")).cut_text(" is ") else return none
+    (try sentence.strip_prefix("So the find ")).cut_text(" is ") else return none
 
   if verdict is not ("road" | "a stump") { return none }
   (try paced_out(place, feet), verdict == "road")
@@ -75,9 +75,9 @@ fn expect_true_of_the_bog(news: Str, before: Notes, after: Notes, bog: Bog) {
   decided = cells.filter(cell => earlier.get(cell) == :unsure and later[cell] != :unsure)
   truths = decided.map(cell => (cell, bog.road.has(cell)))
   if truths.size <= 2 {
-    sentences = news.split('.').list()
-    expect sentences.last() == ""
-    heard = sentences[..sentences.size - 1].map(sentence => understood(sentence, after.here()))
+    sentences = news.split('.').list().map(part => part.trim()).filter(part => part != "")
+    expect sentences.map(sentence => "{sentence}.").join(" ") == news
+    heard = sentences.map(sentence => understood(sentence, after.here()))
     expect (news, heard) == (news, truths.map(truth => some(truth)))
     return
   }
@@ -91,7 +91,7 @@ fn expect_true_of_the_bog(news: Str, before: Notes, after: Notes, bog: Bog) {
     (_, stumps) => "{road} are road, and {stumps} are stumps"
   }
 
-  expect news == " That settles {truths.size} earlier finds: {counts}."
+  expect news == "That settles {truths.size} earlier finds: {counts}."
 }
 
 // Plays a whole dig at random, mostly probing wood, and returns what each move was said to settle.
