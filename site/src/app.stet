@@ -5,8 +5,10 @@ import widgets/tooltips
 import ./atlas { Atlas }
 import ./board { Board }
 import ./controls
+import ./finale
 import ./help { Help, Nudge }
 import ./keys
+import ./other_tabs  // Nothing calls it, but its task runs only if it's imported.
 import ./panel
 import ./preferences
 import ./profile
@@ -17,6 +19,7 @@ import ./rules/surveyor
 import ./saved
 import ./session
 import ./sound { Speaker }
+import ./status
 import ./words
 
 with Speaker = sound.WebAudio {}
@@ -66,14 +69,14 @@ view Page() {
       </div>
     </div>
     <div class="bar">
-      <p role="status" class="message"><span>{session.message}</span></p>
+      <p role="status" class="message"><span>{status.message}</span></p>
       if session.result is some(result) {
         <report.Onward
           dig={session.dig}
           result={result}
           is_leg={session.journey is not none}
           ended={session.ended}
-          is_held={session.has_just_ended}
+          is_too_soon_to_leave={finale.is_too_soon_to_leave}
         />
       } else {
         <controls.Toolbar/>

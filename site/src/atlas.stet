@@ -4,6 +4,7 @@ import icons { Icon }
 import extra/data_table
 import widgets/dialog
 import widgets/toasts
+import ./loading
 import ./modal { Modal }
 import ./navigation
 import ./rules/expedition { Expedition }
@@ -120,7 +121,7 @@ view Expeditions(on.open) {
 
   // At a finale the address may be this very link, which the browser then doesn't follow.
   fn resume(number: BogNumber) {
-    if navigation.request == :link(:expedition(number)) { session.open_address() }
+    if navigation.request == :link(:expedition(number)) { loading.open_address() }
     on.open()
   }
 

@@ -1,6 +1,7 @@
 // The canvas, and the loop that paints it.
 import browser
 import ./controls
+import ./effects
 import ./keys
 import ./picture/brush { Pen, xy }
 import ./picture/land
@@ -11,6 +12,8 @@ import ./picture/walker
 import ./preferences
 import ./rules/lines { Line }
 import ./session
+import ./staking
+import ./tools
 
 live shown_lines: List<Line> = if preferences.shows_lines {
   lines.possible(session.play.notes)
@@ -25,7 +28,7 @@ fn animate(canvas: HTMLCanvasElement) {
   loop {
     now = await Window.next_frame()
     (width, height) = (F64(max(canvas.client_width, 1)), F64(max(canvas.client_height, 1)))
-    session.advance((now - last_frame) / 1000.0, width, height)
+    effects.advance((now - last_frame) / 1000.0, width, height)
     last_frame = now
     fit(canvas, pen, width, height)
     paint(pen, tile)
@@ -33,7 +36,7 @@ fn animate(canvas: HTMLCanvasElement) {
 }
 
 fn paint(pen: Pen, tile: CanvasPattern) {
-  scene = session.scene
+  scene = effects.scene
   notes = session.play.notes
   land.paint(pen, scene, tile, session.dig.site)
   if scene.is_raising() and session.play.raised() is some(bog) {
@@ -42,8 +45,8 @@ fn paint(pen: Pen, tile: CanvasPattern) {
     survey.paint(pen, scene, notes, session.verdicts, @shown_lines)
   }
 
-  survey.paint_stakes(pen, scene, notes.here(), session.stakes)
-  if session.can_act and (keys.aim else controls.cursor()) is some(cell) {
+  survey.paint_stakes(pen, scene, notes.here(), staking.stakes)
+  if tools.can_act and (keys.aim else controls.cursor()) is some(cell) {
     survey.paint_cursor(pen, scene, cell, controls.tool == :mark or notes.can_reach(cell))
   }
 

@@ -1,10 +1,13 @@
 // The pointer and the toolbar. A click uses the chosen tool, and a drag always marks.
 import browser
 import icons { Icon }
+import ./effects
 import ./keys
 import ./picture/camera { Point }
 import ./rules/hex { Cell }
-import ./session
+import ./staking
+import ./tools
+import ./walking
 
 // A press that slips by fewer pixels than this is still a click.
 const slip = 12.0
@@ -23,7 +26,7 @@ var hover: Point? = none
 var dialog_press: PointerEvent? = none
 
 // The ground can slide under a pointer that's at rest, so this is worked out for each frame.
-pub fn cursor() -> Cell? { session.scene.camera.cell_at(try @hover) }
+pub fn cursor() -> Cell? { effects.scene.camera.cell_at(try @hover) }
 
 fn pixel_of(event: PointerEvent) -> Point { Point { x: event.x, y: event.y } }
 
@@ -49,7 +52,7 @@ pub fn press(event: PointerEvent) {
   @hover = pixel_of(event)
   cell = cursor() else return
   chosen: Tool = if event.button == 2 or event.shift or event.ctrl { :mark } else { @tool }
-  if session.can_act {
+  if tools.can_act {
     @held = Press { pointer: event.id, pixel: pixel_of(event), cell, tool: chosen }
   }
 }
@@ -63,17 +66,17 @@ pub fn move(event: PointerEvent) {
   if not start.is_drag {
     if cell == start.cell or (pixel_of(event) - start.pixel).length() < slip { return }
     @held = Press { ..start, is_drag: true }
-    session.drag_to(start.cell)
+    tools.drag_to(start.cell)
   }
 
-  session.drag_to(cell)
+  tools.drag_to(cell)
 }
 
 pub fn release(event: PointerEvent) {
   start = @held.take() else return
   cell = cursor() else return
   if start.pointer != event.id { return }
-  if start.is_drag { session.end_drag(cell) } else { use_tool(start.tool, start.cell) }
+  if start.is_drag { tools.end_drag(cell) } else { use_tool(start.tool, start.cell) }
 }
 
 pub fn forget_pointer() {
@@ -83,13 +86,13 @@ pub fn forget_pointer() {
 
 fn use_tool(chosen: Tool, cell: Cell) {
   match chosen {
-    :probe => session.probe(cell)
-    :mark => session.mark(cell)
+    :probe => tools.probe(cell)
+    :mark => tools.mark(cell)
   }
 }
 
 pub view Toolbar() {
-  live has_route = session.can_act and not session.stakes.is_empty()
+  live has_route = tools.can_act and not staking.stakes.is_empty()
 
   <div class="tools">
     <div class="segmented" role="group" aria-label="What a click does">
@@ -100,8 +103,8 @@ pub view Toolbar() {
         <Icon name={icons.flag_triangle_right}/>"Mark"
       </button>
     </div>
-    if session.is_walking {
-      <button class="icon" aria-label="Stop" on.click={session.stop()}>
+    if walking.is_walking {
+      <button class="icon" aria-label="Stop" on.click={walking.stop()}>
         <Icon name={icons.hand}/>
       </button>
     } else {
@@ -110,12 +113,12 @@ pub view Toolbar() {
         aria-label="Pull up a stake"
         data-tip="Pull up a stake"
         disabled={not @has_route}
-        on.click={session.pull_stake()}
+        on.click={tools.pull_stake()}
       >
         <Icon name={icons.undo_2}/>
       </button>
     }
-    <button class="primary" disabled={not @has_route} on.click={session.walk()}>
+    <button class="primary" disabled={not @has_route} on.click={walking.start()}>
       <Icon name={icons.footprints}/>"Walk"
     </button>
   </div>

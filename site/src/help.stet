@@ -4,6 +4,8 @@ import ./modal { Modal }
 import ./rules/expedition
 import ./saved
 import ./session
+import ./staking
+import ./tools
 
 pub view Help(on.close) {
   <Modal title="How to play" class="help" on.close={on.close()}>
@@ -48,11 +50,11 @@ pub view Help(on.close) {
 // A newcomer is told what the game is for, and after a first probe, what comes next.
 pub view Nudge() {
   live is_first_dig = saved.book.entries.map(entry => entry.dig) == [session.dig]
-  live has_not_moved = session.play.notes.trail.size == 1 and session.stakes.is_empty()
+  live has_not_moved = session.play.notes.trail.size == 1 and staking.stakes.is_empty()
 
   if saved.book.entries.is_empty() {
     <p class="nudge">"A plank road lies under this bog. Find it, and cross."</p>
-  } else if @is_first_dig and session.can_act and @has_not_moved {
+  } else if @is_first_dig and tools.can_act and @has_not_moved {
     <p class="nudge">"Sure of the way? Drag from your feet to mark a route."</p>
   }
 }

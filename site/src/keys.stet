@@ -1,8 +1,11 @@
 // Playing by keyboard. One list of commands feeds both the keys and the help.
 import widgets/shortcuts { Command }
 import ./aiming
+import ./effects
 import ./rules/hex { Cell, Heading }
 import ./session
+import ./tools
+import ./walking
 import ./words
 
 pub type Order = aim(Heading) | aim_back | probe | mark | pull_stake | walk | stop
@@ -42,16 +45,16 @@ pub fn press(event: KeyEvent, hovered: Cell?) {
   match order {
     :aim(heading) => aim_at(start.step(heading))
     :aim_back => aim_at(start.step_back(:north))
-    :probe => session.probe(cell)
-    :mark => session.mark(cell)
-    :pull_stake => session.pull_stake()
-    :walk => session.walk()
-    :stop => session.stop()
+    :probe => tools.probe(cell)
+    :mark => tools.mark(cell)
+    :pull_stake => tools.pull_stake()
+    :walk => walking.start()
+    :stop => walking.stop()
   }
 }
 
 fn aim_at(cell: Cell) {
-  if aiming.can_aim_at(cell, session.play.notes, session.scene.camera) { @aim = cell }
+  if aiming.can_aim_at(cell, session.play.notes, effects.scene.camera) { @aim = cell }
 }
 
 // Tells a screen reader where the keys point.

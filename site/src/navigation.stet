@@ -9,6 +9,17 @@ import ./saved
 pub live request =
   links.read_address(router.query("expedition"), router.query("site"), router.query("bog"))
 
+// Where the address has led. This isn't live, since an expedition's address leads on as soon as a
+// bog is crossed, and the finale has to stay.
+pub var landing = links.follow(@request, saved.book, saved.removed)
+
+pub fn land() {
+  @landing = links.follow(@request, saved.book, saved.removed)
+  set_address(@landing.link)
+}
+
+pub fn forget_snag() { @landing.snag = none }
+
 pub fn whole_address(link: Link) -> Text { "{window.location.href.cut('?').0}{address(link)}" }
 
 pub fn go_to_new_bog(site: Site) {
@@ -32,6 +43,6 @@ pub fn go_on(from: Dig, site: Site) {
 }
 
 // The address is made to name what's showing, so that it can always be shared.
-pub fn set_address(link: Link) {
+fn set_address(link: Link) {
   if @request != :link(link) { router.replace(address(link)) }
 }

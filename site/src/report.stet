@@ -83,7 +83,13 @@ pub view End(ended: Expedition) {
 }
 
 // After a crossing, the next site is offered first.
-pub view Onward(dig: Dig, result: Score, is_leg: Bool, ended: Expedition?, is_held: Bool) {
+pub view Onward(
+  dig: Dig,
+  result: Score,
+  is_leg: Bool,
+  ended: Expedition?,
+  is_too_soon_to_leave: Bool,
+) {
   live next_site = if result.earns(:crossed) { Site.all.get(Int(dig.site) + 1) } else { none }
 
   <div class="tools">
@@ -103,7 +109,7 @@ pub view Onward(dig: Dig, result: Score, is_leg: Bool, ended: Expedition?, is_he
     </button>
     <button
       class.primary={@next_site is none}
-      disabled={is_held}
+      disabled={is_too_soon_to_leave}
       on.click={navigation.go_to_new_bog(dig.site)}
     >
       "Another bog"
@@ -111,7 +117,7 @@ pub view Onward(dig: Dig, result: Score, is_leg: Bool, ended: Expedition?, is_he
     if @next_site is some(site) {
       <button
         class="primary"
-        disabled={is_held}
+        disabled={is_too_soon_to_leave}
         on.click={if is_leg { navigation.go_on(dig, site) } else { navigation.go_to_new_bog(site) }}
       >
         "On to {site.title}"

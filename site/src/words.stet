@@ -1,6 +1,6 @@
 // What the page says about each thing that happens. No sentence has a space before or after it.
 import ./rules/expedition { Arrival, Expedition }
-import ./rules/game { Game }
+import ./rules/game { Game, Refusal }
 import ./rules/hex { Cell, Way }
 import ./rules/lines { Settled }
 import ./rules/links { Snag }
@@ -37,11 +37,14 @@ pub table warning(loss: Loss) -> Str {
 }
 
 pub const welcome_back = "You're back where you left off."
-pub const out_of_reach = "That's beyond your rod. Mark a route and walk closer."
-pub const ashore = "That's dry land."
-pub const no_probes = "You have no probes in hand. Mark your best guess, and walk it."
-
 pub const stopped = "You stop, and the moss settles."
+const ashore = "That's dry land."
+
+pub table refused_probe(reason: Refusal, is_ashore: Bool) -> Str {
+  :no_probes | _     => "You have no probes in hand. Mark your best guess, and walk it."
+  _          | true  => ashore
+  _          | false => "That's beyond your rod. Mark a route and walk closer."
+}
 
 pub fn misfit(reason: Misfit, straights: Int) -> Text {
   match reason {
@@ -92,6 +95,10 @@ pub fn reading(struck: Wood?, notes: Notes) -> Text {
   }
 
   "Wood at {found.depth} cm. The grain {grain(found.grain)}. {verdict}"
+}
+
+pub fn same_reading(struck: Wood?, notes: Notes) -> Text {
+  "Same as before. {reading(struck, notes)}"
 }
 
 fn along(way: Way) -> Text {
