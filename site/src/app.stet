@@ -41,15 +41,15 @@ var shows_help = false
 view Page() {
   <main
     class="dig dark"
-    class.expedition={session.journey is not none}
+    class.expedition={session.expedition is not none}
     on.keydown={keys.press(event, controls.cursor())}
   >
     <header>
       <h1>"The Road Under the Bog"</h1>
       <p class="place">"{session.dig.site.title}, bog {session.dig.number}"</p>
       <panel.Tally/>
-      if session.journey is some(journey) {
-        <panel.Strip journey={journey} showing={session.dig.site}/>
+      if session.expedition is some(expedition) {
+        <panel.Strip expedition={expedition} showing={session.dig.site}/>
       }
     </header>
     <div class="field">
@@ -74,8 +74,8 @@ view Page() {
         <report.Onward
           dig={session.dig}
           result={result}
-          is_leg={session.journey is not none}
-          ended={session.ended}
+          is_leg={session.expedition is not none}
+          ended_expedition={session.ended_expedition}
           is_too_soon_to_leave={finale.is_too_soon_to_leave}
         />
       } else {
@@ -84,7 +84,7 @@ view Page() {
     </div>
     <aside>
       if session.result is some(result) {
-        if session.ended is some(ended) { <report.End ended={ended}/> }
+        if session.ended_expedition is some(expedition) { <report.End expedition={expedition}/> }
         <report.Report site={session.dig.site} result={result}/>
       } else {
         <panel.Lore/>

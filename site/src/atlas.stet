@@ -87,19 +87,19 @@ view RemoveButton(row: Row, name: Str) {
 data ExpeditionRow { number: BogNumber, name: Text, state: Text, stars: Int, to_spare: Int? }
 ExpeditionRow is fields.Fields
 
-fn expedition_row(journey: Expedition) -> ExpeditionRow {
-  state = match journey.progress() {
+fn expedition_row(expedition: Expedition) -> ExpeditionRow {
+  state = match expedition.progress() {
     :under_way(_) => "Under way"
     :lost(_) => "Lost"
     :completed => "Completed"
   }
 
   ExpeditionRow {
-    number: journey.number,
-    name: "Expedition {journey.number}",
+    number: expedition.number,
+    name: "Expedition {expedition.number}",
     state,
-    stars: journey.stars(),
-    to_spare: journey.to_spare(),
+    stars: expedition.stars(),
+    to_spare: expedition.to_spare(),
   }
 }
 
@@ -147,7 +147,7 @@ view Expeditions(on.open) {
               {row.name}
             </a>
             "stars" => "{row.stars} of {expedition.most_stars}"
-            "actions" => if session.journey?.number != row.number {
+            "actions" => if session.expedition?.number != row.number {
               <RemoveButton row={:expedition(row.number)} name={row.name}/>
             }
             else => "{@rows.cell_text(row, field)}"
@@ -179,7 +179,8 @@ view PastDigs(on.open) {
           "site" => <a href={links.address(:bog(dig))} on.click={on.open()}>{name}</a>
           "stars" => if row.stars is some(count) { <Stars count={count}/> } else { "Under way" }
           "actions" => {
-            is_showing = dig == session.dig or (row.is_leg and session.journey?.number == row.bog)
+            is_showing =
+              dig == session.dig or (row.is_leg and session.expedition?.number == row.bog)
             if not is_showing { <RemoveButton row={:bog(dig)} name={name}/> }
           }
           else => "{@digs.cell_text(row, field)}"

@@ -21,7 +21,7 @@ pub type Tool = probe | mark
 data Press { pointer: Int, pixel: Point, cell: Cell, tool: Tool, is_drag: Bool = false }
 
 pub var tool = Tool.probe
-var held: Press? = none
+var ongoing_press: Press? = none
 var hover: Point? = none
 var dialog_press: PointerEvent? = none
 
@@ -46,26 +46,26 @@ pub fn press_dialog(event: PointerEvent) { @dialog_press = event }
 
 pub fn press(event: PointerEvent) {
   // A second finger calls off the first, since a pinch isn't meant as a probe.
-  if @held.take() is some(first) and first.pointer != event.id { return }
+  if @ongoing_press.take() is some(first) and first.pointer != event.id { return }
   if not is_primary(event) or is_meant_for_dialog(event) { return }
   if event.button != 0 and event.button != 2 { return }
   @hover = pixel_of(event)
   cell = cursor() else return
   chosen: Tool = if event.button == 2 or event.shift or event.ctrl { :mark } else { @tool }
   if tools.can_act {
-    @held = Press { pointer: event.id, pixel: pixel_of(event), cell, tool: chosen }
+    @ongoing_press = Press { pointer: event.id, pixel: pixel_of(event), cell, tool: chosen }
   }
 }
 
 pub fn move(event: PointerEvent) {
   keys.drop_aim()
   @hover = pixel_of(event)
-  start = @held else return
+  start = @ongoing_press else return
   cell = cursor() else return
   if start.pointer != event.id { return }
   if not start.is_drag {
     if cell == start.cell or (pixel_of(event) - start.pixel).length() < slip { return }
-    @held = Press { ..start, is_drag: true }
+    @ongoing_press = Press { ..start, is_drag: true }
     tools.drag_to(start.cell)
   }
 
@@ -73,14 +73,14 @@ pub fn move(event: PointerEvent) {
 }
 
 pub fn release(event: PointerEvent) {
-  start = @held.take() else return
+  start = @ongoing_press.take() else return
   cell = cursor() else return
   if start.pointer != event.id { return }
   if start.is_drag { tools.end_drag(cell) } else { use_tool(start.tool, start.cell) }
 }
 
 pub fn forget_pointer() {
-  @held = none
+  @ongoing_press = none
   @hover = none
 }
 

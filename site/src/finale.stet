@@ -19,5 +19,5 @@ pub fn show_if_over(is_after_step: Bool) {
   if session.is_under_way { return }
   effects.raise_road()
   status.say(words.ending(session.play, session.par))
-  if session.ended is some(trip) { status.add(words.outcome(trip)) }
+  if session.ended_expedition is some(expedition) { status.add(words.outcome(expedition)) }
 }

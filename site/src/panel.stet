@@ -29,12 +29,12 @@ pub view Tally() {
   </dl>
 }
 
-pub view Strip(journey: Expedition, showing: Site) {
+pub view Strip(expedition: Expedition, showing: Site) {
   <div class="strip">
-    <p>"Expedition {journey.number}"</p>
+    <p>"Expedition {expedition.number}"</p>
     <ol>
       for site in Site.all {
-        is_crossed = journey.legs.get(Int(site))?.score.earns(:crossed)
+        is_crossed = expedition.legs.get(Int(site))?.score.earns(:crossed)
         <li class.crossed={is_crossed == true} aria-current={if site == showing { "step" }}>
           if is_crossed is some(made_it) {
             <Icon name={if made_it { icons.check } else { icons.x }}/>

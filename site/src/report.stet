@@ -55,17 +55,17 @@ fn leg_row(leg: Leg) -> LegRow {
   }
 }
 
-pub view End(ended: Expedition) {
+pub view End(expedition: Expedition) {
   live columns = [
     data_table.column("site", "Bog", sortable: false),
     data_table.column("probes", "Probes", sortable: false, numeric: true),
     data_table.column("par", "Par", sortable: false, numeric: true),
     data_table.column("stars", "Stars", sortable: false),
   ]
-  live legs = data_table.table(ended.legs.map(leg_row), row => "{row.site.name}", @columns)
+  live legs = data_table.table(expedition.legs.map(leg_row), row => "{row.site.name}", @columns)
 
   <section class="legs">
-    <h2>"The end of expedition {ended.number}"</h2>
+    <h2>"The end of expedition {expedition.number}"</h2>
     <data_table.Table table={@legs} label="The expedition's bogs" cards={false}>
       view cell(row, field) {
         match field {
@@ -78,7 +78,7 @@ pub view End(ended: Expedition) {
         }
       }
     </data_table.Table>
-    <p><b>{words.stars_of(ended)}</b><span>{words.outcome(ended)}</span></p>
+    <p><b>{words.stars_of(expedition)}</b><span>{words.outcome(expedition)}</span></p>
   </section>
 }
 
@@ -87,7 +87,7 @@ pub view Onward(
   dig: Dig,
   result: Score,
   is_leg: Bool,
-  ended: Expedition?,
+  ended_expedition: Expedition?,
   is_too_soon_to_leave: Bool,
 ) {
   live next_site = if result.earns(:crossed) { Site.all.get(Int(dig.site) + 1) } else { none }
@@ -98,8 +98,8 @@ pub view Onward(
       aria-label="Copy a challenge"
       data-tip="Copy a challenge"
       on.click={
-        if ended is some(journey) {
-          await share_expedition(journey)
+        if ended_expedition is some(expedition) {
+          await share_expedition(expedition)
         } else {
           await share_dig(dig, result)
         }
@@ -136,14 +136,14 @@ fn share_dig(dig: Dig, result: Score) {
   await share(boast, "bog", :bog(dig))
 }
 
-fn share_expedition(ended: Expedition) {
-  boast = if ended.to_spare() is some(spare) {
-    "I completed expedition {ended.number} with {spare.with_noun("probe", "probes")} to spare and {words.stars_of(ended)}."
+fn share_expedition(expedition: Expedition) {
+  boast = if expedition.to_spare() is some(spare) {
+    "I completed expedition {expedition.number} with {spare.with_noun("probe", "probes")} to spare and {words.stars_of(expedition)}."
   } else {
-    "I lost expedition {ended.number} at {ended.stands_at().site.title}, with {words.stars_of(ended)}."
+    "I lost expedition {expedition.number} at {expedition.stands_at().site.title}, with {words.stars_of(expedition)}."
   }
 
-  await share(boast, "expedition", :expedition(ended.number))
+  await share(boast, "expedition", :expedition(expedition.number))
 }
 
 fn share(boast: Str, noun: Str, link: Link) {

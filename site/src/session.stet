@@ -14,22 +14,22 @@ import ./saved
 pub live dig = navigation.landing.dig
 pub live par = surveyor.par(@dig)
 
-pub live journey: Expedition? = if navigation.landing.is_leg {
+pub live expedition: Expedition? = if navigation.landing.is_leg {
   holdings.expedition(saved.book, @dig.number)
 } else {
   none
 }
 
 // The expedition, if this is the bog where it ended.
-pub live ended: Expedition? = if @journey is some(trip)
-    and trip.is_over()
-    and trip.stands_at() == @dig {
-  trip
+pub live ended_expedition: Expedition? = if @expedition is some(expedition)
+    and expedition.is_over()
+    and expedition.stands_at() == @dig {
+  expedition
 } else {
   none
 }
 
-pub live arrival: Arrival? = @journey?.arrival_at(@dig.site, @par)
+pub live arrival: Arrival? = @expedition?.arrival_at(@dig.site, @par)
 
 pub var current = resumed()
 

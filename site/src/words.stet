@@ -1,5 +1,5 @@
 // What the page says about each thing that happens. No sentence has a space before or after it.
-import ./rules/expedition { Arrival, Expedition }
+import ./rules/expedition { Arrival, Expedition, most_stars }
 import ./rules/game { Game, Refusal }
 import ./rules/hex { Cell, Way }
 import ./rules/lines { Settled }
@@ -165,11 +165,10 @@ pub fn ending(finished: Game, par: Int) -> Text {
 }
 
 // How an expedition that's over came out.
-pub fn outcome(ended: Expedition) -> Text {
-  spare = ended.to_spare() else return "The expedition is lost at {ended.stands_at().site.title}."
+pub fn outcome(expedition: Expedition) -> Text {
+  spare = expedition.to_spare()
+    else return "The expedition is lost at {expedition.stands_at().site.title}."
   "The expedition is completed, with {spare.with_noun("probe", "probes")} to spare."
 }
 
-pub fn stars_of(journey: Expedition) -> Text {
-  "{journey.stars()} of {expedition.most_stars} stars"
-}
+pub fn stars_of(expedition: Expedition) -> Text { "{expedition.stars()} of {most_stars} stars" }

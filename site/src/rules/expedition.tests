@@ -1,22 +1,22 @@
 // Each leg is its probes, its par and the boots that were left.
 fn after(legs: [(Int, Int, Int)], number: BogNumber = 1) -> Expedition {
-  var journey = Expedition(number)
+  var expedition = Expedition(number)
   for (probes, par, boots_left) in legs {
-    expect journey.finish_leg(Score { probes, par, boots_left })
+    expect expedition.finish_leg(Score { probes, par, boots_left })
   }
 
-  journey
+  expedition
 }
 
 test "par is added at each bog, and a boot is paid for at the next" {
   expect after([]).arrival_at(:moor, 8) == Arrival { carried: 4, added: 8, paid: 0 }
   expect after([]).arrival_at(:fen, 15) is none
 
-  journey = after([(0, 8, 1), (2, 15, 2), (0, 21, 2), (1, 21, 1)])
-  expect journey.arrival_at(:fen, 15) == Arrival { carried: 12, added: 15, paid: 2 }
-  expect journey.legs.map(leg => leg.arrival.stock()) == [12, 25, 44, 65]
-  expect journey.to_spare() == 64 and journey.stars() == 10
-  expect journey.stands_at() == Dig { site: :forest, number: 1 }
+  expedition = after([(0, 8, 1), (2, 15, 2), (0, 21, 2), (1, 21, 1)])
+  expect expedition.arrival_at(:fen, 15) == Arrival { carried: 12, added: 15, paid: 2 }
+  expect expedition.legs.map(leg => leg.arrival.stock()) == [12, 25, 44, 65]
+  expect expedition.to_spare() == 64 and expedition.stars() == 10
+  expect expedition.stands_at() == Dig { site: :forest, number: 1 }
 }
 
 test "a boot is paid for out of the new par, but never takes the stock below zero" {
@@ -25,17 +25,17 @@ test "a boot is paid for out of the new par, but never takes the stock below zer
 }
 
 test "a lost expedition goes no further and has no score, even if it's lost in the forest" {
-  var journey = after([(0, 8, 2), (0, 15, 0)])
-  expect not journey.finish_leg(Score { probes: 0, par: 21, boots_left: 2 })
-  expect journey.progress() == :lost(:fen) and journey.stars() == 3
-  expect journey.to_spare() is none and journey.arrival_at(:moss, 21) is none
+  var expedition = after([(0, 8, 2), (0, 15, 0)])
+  expect not expedition.finish_leg(Score { probes: 0, par: 21, boots_left: 2 })
+  expect expedition.progress() == :lost(:fen) and expedition.stars() == 3
+  expect expedition.to_spare() is none and expedition.arrival_at(:moss, 21) is none
   expect after([(0, 8, 2), (0, 15, 2), (0, 21, 2), (0, 21, 0)]).to_spare() is none
 }
 
 test "a score that the stock couldn't have paid for is refused" {
   (probes, par) = each((13, 8), (-1, 8), (0, -1), (0, Int.max_value()))
-  var journey = Expedition(1)
-  expect not journey.finish_leg(Score { probes, par, boots_left: 2 })
+  var expedition = Expedition(1)
+  expect not expedition.finish_leg(Score { probes, par, boots_left: 2 })
 }
 
 test "the best has the most to spare, then the most stars, then the lowest number" {

@@ -25,8 +25,8 @@ pub fn expedition(book: Logbook, number: BogNumber) -> Expedition {
 }
 
 // Adds this site's bog, if the expedition has reached it and it's finished.
-fn with_leg(book: Logbook, take journey: Expedition, site: Site) -> Expedition {
-  spec before = old journey
+fn with_leg(book: Logbook, take expedition: Expedition, site: Site) -> Expedition {
+  spec before = old expedition
   claim result.number == before.number
   claim if before.progress() == :under_way(site)
       and book.entry_for(Dig { site, number: before.number })?.score is some(finished)
@@ -36,10 +36,10 @@ fn with_leg(book: Logbook, take journey: Expedition, site: Site) -> Expedition {
     identical(result, before)
   }
 
-  if journey.progress() != :under_way(site) { return journey }
-  finished = book.entry_for(Dig { site, number: journey.number })?.score else return journey
-  _ = journey.finish_leg(finished)
-  journey
+  if expedition.progress() != :under_way(site) { return expedition }
+  finished = book.entry_for(Dig { site, number: expedition.number })?.score else return expedition
+  _ = expedition.finish_leg(finished)
+  expedition
 }
 
 // All that have begun. Grouping the entries saves searching a long logbook for each one.

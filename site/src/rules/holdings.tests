@@ -23,9 +23,9 @@ test "an expedition holds its bogs until it's lost, and then frees those that it
 
   expect write(edit book, leg(scored(:fen, 1, 0)))
   expect Site.all.map(site => untouched_bog(book, site, 0).number) == [2, 2, 1, 1]
-  ended = expedition(book, 1)
+  lost = expedition(book, 1)
   expect not write(edit book, leg(scored(:moss, 1, 2))) and write(edit book, scored(:moss, 1, 2))
-  expect expedition(book, 1) == ended and ended.progress() == :lost(:fen)
+  expect expedition(book, 1) == lost and lost.progress() == :lost(:fen)
 }
 
 test "a new expedition can be any that has no bog dug" {

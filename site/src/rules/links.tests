@@ -22,14 +22,14 @@ type Deed =
 
 // The rules in README.md, with a stock that's counted up and down as it's played.
 data PlainDig { moves: Int = 0, is_over: Bool = false, in_hand: Int? = none }
-data PlainTrip { site: Site = :moor, in_hand: Int, is_lost: Bool = false }
+data PlainExpedition { site: Site = :moor, in_hand: Int, is_lost: Bool = false }
 
 data PlainBook {
   digs: Map<Dig, PlainDig> = Map(),
-  trips: Map<Int, PlainTrip> = Map(),
+  expeditions: Map<Int, PlainExpedition> = Map(),
   // The rows of Bogs, with the dig that was played last at the front.
   listed_digs: List<Dig> = [],
-  listed_trips: Set<Int> = Set(),
+  listed_expeditions: Set<Int> = Set(),
 }
 
 fn PlainBook.played_last(self) -> Link {
@@ -41,18 +41,19 @@ fn PlainBook.remove(edit self, row: Row) {
   match row {
     :bog(dig) => @listed_digs.retain(other => other != dig)
     :expedition(number) => {
-      @listed_trips.swap_remove(number)
+      @listed_expeditions.swap_remove(number)
       @listed_digs = @listed_digs.filter(dig => dig.number != number or not @holds(dig))
     }
   }
 }
 
 fn PlainBook.holds(self, dig: Dig) -> Bool {
-  @trips.get(dig.number) is some(trip) and (not trip.is_lost or Int(dig.site) <= Int(trip.site))
+  @expeditions.get(dig.number) is some(expedition)
+    and (not expedition.is_lost or Int(dig.site) <= Int(expedition.site))
 }
 
 fn PlainBook.in_the_way(self, number: BogNumber) -> Dig? {
-  if @trips.has(number) { return none }
+  if @expeditions.has(number) { return none }
   Site.all.map(site => Dig { site, number }).first_where(dig => @digs.has(dig))
 }
 
@@ -63,7 +64,7 @@ fn PlainBook.opens(self, link: Link) -> (Dig, Bool) {
     :bog(dig) if @digs.get(dig)?.is_over == true => (dig, true)
     :bog(dig) => @opens(:expedition(dig.number))
     :expedition(number) if @in_the_way(number) is not none => @opens(@played_last())
-    :expedition(number) => (Dig { site: @trips.get(number)?.site else :moor, number }, true)
+    :expedition(number) => (Dig { site: @expeditions.get(number)?.site else :moor, number }, true)
   }
 }
 
@@ -77,18 +78,18 @@ fn PlainBook.hear(edit self, tab: Attempt) -> Bool {
   @listed_digs = [dig] + @listed_digs.filter(other => other != dig)
   if not tab.is_leg() { return true }
 
-  @listed_trips.add(dig.number)
-  if not @trips.has(dig.number) {
-    @trips[dig.number] = PlainTrip { in_hand: 4 + surveyor.par(dig) }
+  @listed_expeditions.add(dig.number)
+  if not @expeditions.has(dig.number) {
+    @expeditions[dig.number] = PlainExpedition { in_hand: 4 + surveyor.par(dig) }
   }
 
-  edit trip = @trips[dig.number]
-  if tab.moves.last() is some(:probe(_, _)) { trip.in_hand -= 1 }
-  @digs[dig].in_hand = trip.in_hand
-  trip.is_lost = holes == 2
+  edit expedition = @expeditions[dig.number]
+  if tab.moves.last() is some(:probe(_, _)) { expedition.in_hand -= 1 }
+  @digs[dig].in_hand = expedition.in_hand
+  expedition.is_lost = holes == 2
   if is_across and Site.all.get(Int(dig.site) + 1) is some(site) {
-    trip.site = site
-    trip.in_hand = max(0, trip.in_hand + surveyor.par(Dig { ..dig, site }) - 2 * holes)
+    expedition.site = site
+    expedition.in_hand = max(0, expedition.in_hand + surveyor.par(Dig { ..dig, site }) - 2 * holes)
   }
 
   true
@@ -181,13 +182,13 @@ fn check_against_model(deeds: Deeds) -> World {
     digs = listing.digs(world.book, world.removed).map(entry => entry.dig)
     expect digs == world.model.listed_digs
     listed = listing.expeditions(world.book, world.removed)
-    expect listed.size == world.model.listed_trips.size
-    for number, trip in world.model.trips {
+    expect listed.size == world.model.listed_expeditions.size
+    for number, expedition in world.model.expeditions {
       expect listed.has(holdings.expedition(world.book, number))
-        == world.model.listed_trips.has(number)
-      is_over = world.model.digs.get(Dig { site: trip.site, number })?.is_over == true
-      score = if is_over and not trip.is_lost { some(trip.in_hand) } else { none }
-      expect trip.in_hand >= 0 and holdings.expedition(world.book, number).to_spare() == score
+        == world.model.listed_expeditions.has(number)
+      is_over = world.model.digs.get(Dig { site: expedition.site, number })?.is_over == true
+      score = if is_over and not expedition.is_lost { some(expedition.in_hand) } else { none }
+      expect expedition.in_hand >= 0 and holdings.expedition(world.book, number).to_spare() == score
     }
   }
 

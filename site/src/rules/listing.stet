@@ -92,10 +92,11 @@ pub fn digs(book: Logbook, removed: Removed) -> List<Entry> {
 
 // Each is worked out from the whole logbook, so that removing one of its bogs doesn't change it.
 pub fn expeditions(book: Logbook, removed: Removed) -> List<Expedition> {
-  claim result == holdings.expeditions(book).filter(one => not removed.has(:expedition(one.number)))
+  claim result == holdings.expeditions(book)
+    .filter(expedition => not removed.has(:expedition(expedition.number)))
   claim if removed == Removed {} { result == holdings.expeditions(book) }
 
-  holdings.expeditions(book).filter(one => not removed.expeditions.has(one.number))
+  holdings.expeditions(book).filter(expedition => not removed.expeditions.has(expedition.number))
 }
 
 // The stars on a site's card are those of its best dig that's listed.

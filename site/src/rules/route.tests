@@ -120,7 +120,8 @@ test "a run is refused for what it meets first, and a hole comes before the peat
   expect route.end_at(at(16, 16), game.notes) fails Misfit.ashore
 }
 
-// The rule in the ticket's words. It goes a cell at a time, where the route's code goes by steps.
+// README.md's rule for stakes that are known to be false. It goes a cell at a time, where the
+// route's code goes by steps.
 fn first_met(steps: [Heading], notes: Notes) -> Obstacle? {
   verdicts = lines.verdicts(notes)
   for i, cell in [notes.here()] + Route { steps }.stakes(notes.here()) {

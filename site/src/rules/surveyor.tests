@@ -9,10 +9,10 @@ test "any bog can be crossed dry, with no guessing" (dig: Dig) {
 }
 
 test "any expedition can be completed on its stock, with no guessing" (number: sites.BogNumber) {
-  var journey = Expedition(number)
+  var expedition = Expedition(number)
   for site in Site.all {
     dig = Dig { site, number }
-    arrival = journey.arrival_at(site, par(dig)) else panic("the bog before was crossed")
+    arrival = expedition.arrival_at(site, par(dig)) else panic("the bog before was crossed")
     var game = Game(dig.bog(), arrival.stock())
     while game.outcome() == :under_way {
       match advise(game.notes) {
@@ -21,10 +21,10 @@ test "any expedition can be completed on its stock, with no guessing" (number: s
       }
     }
 
-    expect journey.finish_leg(score.of(game, par(dig)) else panic("the dig is over"))
+    expect expedition.finish_leg(score.of(game, par(dig)) else panic("the dig is over"))
   }
 
-  expect journey.to_spare() == 8 and journey.stars() == 12
+  expect expedition.to_spare() == 8 and expedition.stars() == 12
 }
 
 // The probes needed by someone who only ever probes underfoot, and only where the road could bend.
