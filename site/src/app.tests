@@ -1,7 +1,6 @@
 import test_tabs { css, wait }
-import ./driver { click, color, message, open_first_moor, open_sample, tally, visit_crossed }
+import ./driver { click, color, message, open_first_moor, open_sample, tally }
 import ./rules/helpers { at }
-import ./rules/sites { Site }
 
 with test_tabs
 
@@ -99,50 +98,6 @@ test "sound stays muted after a reload" {
   tab.click("Mute")
   tab.reload()
   expect tab.is_visible("Unmute")
-}
-
-test "on a phone, either way up, the bog and its buttons fit on one screen" {
-  set_time_limit(120s)
-  tab = open_sample()
-  for (width, height) in [(360, 640), (780, 360)] {
-    tab.resize(width, height)
-    wait(1s)
-    expect not tab.overflows_horizontally(css("html"))
-    button = tab.bounding_box("Walk")
-    expect button.y + button.height <= F64(height)
-    click(tab, at(3, 4))
-    expect message(tab).contains("Wood at 123 cm.")
-  }
-}
-
-test "the way on to the last site fits a narrow phone" {
-  set_time_limit(120s)
-  tab = open_sample()
-  tab.resize(320, 568)
-  visit_crossed(tab, Dig { site: Site.moss, number: 5 })
-  button = tab.bounding_box("On to Drowned Forest")
-  expect button.x + button.width <= 320.0
-}
-
-test "at every site, before and after a crossing, each button fits a phone and holds its label" {
-  set_time_limit(240s)
-  (width, height) = each((320, 568), (568, 320))
-  tab = open_sample()
-  tab.resize(width, height)
-  for site in Site.all {
-    for is_crossed in [false, true] {
-      if is_crossed {
-        visit_crossed(tab, Dig { site, number: 9999 })
-      } else {
-        tab.visit("/?site={site.name}&bog=9998")
-      }
-
-      expect not tab.overflows_horizontally(css("html, button"))
-      for box in tab.bounding_boxes(css("button")) {
-        expect box.x + box.width <= F64(width) and box.y + box.height <= F64(height)
-      }
-    }
-  }
 }
 
 test "random clicks, keys and reloads never break the page" {

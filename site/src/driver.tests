@@ -78,6 +78,13 @@ pub fn listed(tab: BrowserTab, within: Str = ".atlas") -> List<Text> {
   tab.texts(css("{within} td:not(:last-child)")).chunks(4).map(row => row.join(", "))
 }
 
+// The names in both lists of Bogs, with the expeditions first.
+pub fn rows(tab: BrowserTab) -> List<Text> { tab.texts(css(".atlas tbody a")) }
+
+pub fn removable(tab: BrowserTab) -> List<Text> {
+  rows(tab).filter(name => tab.is_visible("Remove {name}"))
+}
+
 pub fn drag(tab: BrowserTab, cells: [Cell], from: Cell = hex.origin) {
   point_at(tab, cells[0], from)
   tab.pointer_down()

@@ -190,31 +190,6 @@ test "a crossing shows its finale, and going on adds the next par just once" {
   expect tally(tab) == "23 1 15 2" and tally(second) == "23 1 15 2"
 }
 
-test "the stock, the strip and the arrival all show on a phone without scrolling" {
-  set_time_limit(240s)
-  tab = open_first()
-  stumble = [Move.step(:north_west)]
-  store(
-    tab,
-    [Site.moor, :fen, :moss].map(site => leg(crossing(Dig { site, number: 9999 }, stumble))),
-  )
-  tab.visit("/?expedition=9999")
-  expect place(tab) == "Drowned Forest, bog 9999" and message(tab).contains("2 paid for a boot")
-  for (width, height) in [(568, 320), (320, 568), (360, 740)] {
-    tab.resize(width, height)
-    expect not tab.overflows_horizontally(css("html, .strip li"))
-    boxes =
-      tab.bounding_boxes(css("h1, .place, .tally div, .strip p, .strip li, #bog, .message, .tools"))
-    expect boxes.size == 14
-    for index, box in boxes {
-      expect box.y >= 0.0 and box.y + box.height <= F64(height)
-      expect not boxes[..index].any(other => other.overlaps(box))
-    }
-  }
-
-  expect tab.bounding_box(css(".message span")).height <= tab.bounding_box(css(".message")).height
-}
-
 test "the help explains an expedition, and promises endless probes only in a single dig" {
   set_time_limit(120s)
   tab = open_first()

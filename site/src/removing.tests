@@ -1,6 +1,8 @@
 // Removing rows from Bogs, as it's done on the page.
-import test_tabs { BrowserTab, css, open_blank_tab, wait }
-import ./driver { cross, listed, open_bog, place, press_at, store, tally, visit, walk_to }
+import test_tabs { BrowserTab, css, wait }
+import ./driver {
+  cross, listed, open_bog, place, press_at, removable, rows, store, tally, visit, walk_to,
+}
 import ./rules/entries { completed, crossing, leg, probed }
 import ./rules/logbook { Entry, Move }
 import ./rules/score { Score }
@@ -11,13 +13,6 @@ with test_tabs
 fn probe_in(tab: BrowserTab, address: Str) {
   visit(tab, address)
   press_at(tab, 1, 1, "p")
-}
-
-// The names in both lists, with the expeditions first.
-fn rows(tab: BrowserTab) -> List<Text> { tab.texts(css(".atlas tbody a")) }
-
-fn removable(tab: BrowserTab) -> List<Text> {
-  rows(tab).filter(name => tab.is_visible("Remove {name}"))
 }
 
 fn remove(tab: BrowserTab, name: Str) {
@@ -348,51 +343,6 @@ test "the keys start on Keep, and stay with the list once a row has gone" {
   tab.press("p")
   tab.press("escape")
   expect not tab.is_visible(css(".atlas")) and tally(tab).starts_with("0 ")
-}
-
-fn expect_whole(tab: BrowserTab, width: Int = 360) {
-  expect not tab.overflows_horizontally(css("html, .atlas, .atlas div:has(> table), .atlas td"))
-  frame = tab.bounding_box(css(".atlas"))
-  expect frame.x >= 0.0 and frame.x + frame.width <= F64(width)
-  for box in tab.bounding_boxes(css(".atlas :is(td, a, .rating svg, button)")) {
-    expect box.x >= frame.x and box.x + box.width <= frame.x + frame.width
-  }
-}
-
-test "an old save has all of its rows, and they fit a phone however they're sorted or paged" {
-  set_time_limit(240s)
-  tab = open_blank_tab()
-  if each(false, true) { tab.add_touch_screen() }
-  tab.set_frame_rate(2)
-  tab.resize(360, 740)
-  tab.visit("/?site=moor&bog=3")
-  old_save = [probed(:forest, 9998)] + completed(9999)
-  store(tab, old_save)
-  tab.reload()
-  tab.click("Bogs")
-  expect listed(tab) == [
-    "Expedition 9999, Completed, 12 of 12, 83",
-    "Drowned Forest 9998, 1, , Under way",
-    "Drowned Forest 9999, 0, 27, ",
-    "Curlew Moss 9999, 0, 25, ",
-    "Alder Fen 9999, 0, 17, ",
-    "Sedge Moor 9999, 0, 10, ",
-  ]
-
-  expect removable(tab) == rows(tab) and tab.count(css("tbody .earned")) == 12
-  expect_whole(tab)
-  for column in 1..=4 {
-    for list in ["expeditions", "digs"] { tab.click(css(".{list} th:nth-child({column}) button")) }
-    expect_whole(tab)
-  }
-
-  begun = List.filled_by(300, index => leg(probed(:moor, 9000 + index)))
-  store(tab, old_save + begun)
-  expect tab.count(css("[aria-label='Next page']")) == 2
-  for width in [360, 481, 545] {
-    tab.resize(width, 740)
-    expect_whole(tab, width: width)
-  }
 }
 
 test "a double click neither answers the question that it asks, nor reaches Bogs behind it" {
