@@ -12,7 +12,7 @@
   --alarm: #f08a68;
 }
 
-/* The frame: the bog and its bar on the left, and the notebook on the right. */
+/* The frame, in the wide layout. All four layouts are listed further down. */
 .dig {
   display: grid;
   grid-template: "field header" auto "field aside" 1fr "bar aside" auto / minmax(0, 1fr) 21rem;
@@ -200,72 +200,99 @@ dialog h2 { font: 500 1.5rem var(--font-heading); }
   pointer-events: none;
 }
 
-/* In a narrower window, the bar runs under the notebook too, to have room for the longest message. */
+/* There are four layouts. Each builds on the one before, so their queries are nested.
+
+   Layout     Window                               The bar           The notebook
+   wide       80rem wide or more                   under the bog     on the right
+   narrow     less than that                       under both        on the right
+   upright    narrow, and a phone's size or short  under the bog     below the first screen
+   sideways   narrow, short and landscape          beside the bog    below the first screen
+
+   A phone's size is up to 56rem wide, and short is up to 30rem high. src/layouts.tests measures
+   them all. */
+
+/* Narrow. The bar needs the whole width to have room for the longest message. */
 @media (width < 80rem) {
   .dig { grid-template-areas: "field header" "field aside" "bar bar"; }
   .dig > aside { border-bottom: 1px solid var(--rule); }
   .message { font-size: 1rem; }
-}
 
-/* On a phone, the bog and its buttons fill the first screen, and the notebook is below them. The
-   narrower it is, the more lines the bar keeps for a message. */
-@media (max-width: 56rem), (width < 80rem) and (max-height: 30rem) {
-  .dig {
-    --header: 3.75rem;
-    --bar: clamp(8rem, min(17rem - 22vw, 100svh - var(--header) - 16rem), 12rem);
-    grid-template: "header" var(--header) "field" max(16rem, min(100svh - var(--header) - var(--bar), 125vw)) "bar" var(--bar) "aside" 1fr / minmax(0, 1fr);
-    height: auto;
-    min-height: 100svh;
-  }
-  .dig.expedition { --header: 5.5rem; }
+  /* Upright. The bog and its buttons fill the first screen. */
+  @media (max-width: 56rem), (max-height: 30rem) {
+    .dig {
+      --header: 3.75rem;
+      --least-field: 16rem;
 
-  .dig > header {
-    display: grid;
-    grid-template-columns: 1fr auto;
-    align-content: center;
-    padding: 0 0.75rem;
-    border: 0;
-  }
-  .dig > aside { contain: none; border: 0; border-top: 1px solid var(--rule); }
-  h1 { font-size: min(1.15rem, 4.7vw); }
-  .place { margin: 0; font-size: 0.9rem; }
-  .tally { grid-area: 1 / 2 / 3; gap: 0.4rem; margin: 0; padding: 0; border: 0; }
-  .tally dd { font-size: 1.4rem; }
-  .tally dt { font-size: 0.7rem; }
-  .expedition h1 { font-size: min(1.15rem, 4.2vw); }
-  .expedition .place { font-size: min(0.9rem, 3.8vw); }
-  .expedition .tally { grid-auto-columns: auto; }
-  .tally .in-hand { padding-right: 0.4rem; }
-  .strip { grid-column: 1 / -1; grid-template-columns: auto 1fr; align-items: center; margin-top: 0.4rem; font-size: 0.7rem; }
-  .bar {
-    flex-direction: column;
-    align-items: stretch;
-    gap: 0.25rem;
-    height: auto;
-    padding: 0.5rem 0.75rem;
-  }
-  dialog { padding: 1rem; }
-  .atlas :is(th, td) { padding-inline: 0.3rem; }
-  .tools .primary { flex: 1 1 auto; padding-block: 0; line-height: 1.1; white-space: normal; }
-}
+      /* The bar's buttons and padding take 3.75rem, and each line of a message 1.3rem. So these
+         have room for three lines and for six. */
+      --least-bar: 8rem;
+      --most-bar: 12rem;
 
-/* Five columns fit an upright phone if names wrap, and only the sorted column has its arrow. */
-@media (max-width: 34rem) {
-  .atlas :is(th, td) { padding-inline: 0.2rem; font-size: 0.8rem; }
-  .atlas td:first-child { white-space: normal; }
-  .atlas :is(th, td):last-child { width: 2rem; padding-inline: 0; }
-  .atlas th:not([aria-sort$="ending"]) svg { display: none; }
-}
+      /* The narrower the window, the more lines a message takes. This comes to the most bar at
+         about 360px wide, and to the least at about 660px. */
+      --wanted-bar: calc(17rem - 22vw);
+      --room-for-bar: calc(100svh - var(--header) - var(--least-field));
+      --bar: clamp(var(--least-bar), min(var(--wanted-bar), var(--room-for-bar)), var(--most-bar));
 
-/* A phone on its side has no height to spare, so the bar goes beside the bog. */
-@media (width < 80rem) and (max-height: 30rem) and (orientation: landscape) {
-  .dig {
-    --header: 7rem;
-    grid-template: "field header" var(--header) "field bar" calc(100svh - var(--header)) "aside aside" auto / minmax(0, 1fr) clamp(15rem, 100vw - 26rem, 21rem);
+      /* The bog gets the rest of the screen, up to a quarter more than its width. */
+      --field: max(var(--least-field), min(100svh - var(--header) - var(--bar), 125vw));
+
+      grid-template: "header" var(--header) "field" var(--field) "bar" var(--bar) "aside" 1fr / minmax(0, 1fr);
+      height: auto;
+      min-height: 100svh;
+    }
+    .dig.expedition { --header: 5.5rem; }
+
+    .dig > header {
+      display: grid;
+      grid-template-columns: 1fr auto;
+      align-content: center;
+      padding: 0 0.75rem;
+      border: 0;
+    }
+    .dig > aside { contain: none; border: 0; border-top: 1px solid var(--rule); }
+    h1 { font-size: min(1.15rem, 4.7vw); }
+    .place { margin: 0; font-size: 0.9rem; }
+    .tally { grid-area: 1 / 2 / 3; gap: 0.4rem; margin: 0; padding: 0; border: 0; }
+    .tally dd { font-size: 1.4rem; }
+    .tally dt { font-size: 0.7rem; }
+    .expedition h1 { font-size: min(1.15rem, 4.2vw); }
+    .expedition .place { font-size: min(0.9rem, 3.8vw); }
+    .expedition .tally { grid-auto-columns: auto; }
+    .tally .in-hand { padding-right: 0.4rem; }
+    .strip { grid-column: 1 / -1; grid-template-columns: auto 1fr; align-items: center; margin-top: 0.4rem; font-size: 0.7rem; }
+    .bar {
+      flex-direction: column;
+      align-items: stretch;
+      gap: 0.25rem;
+      height: auto;
+      padding: 0.5rem 0.75rem;
+    }
+    .tools .primary { flex: 1 1 auto; padding-block: 0; line-height: 1.1; white-space: normal; }
+    dialog { padding: 1rem; }
+
+    /* The lists in Bogs are squeezed. In the narrowest windows, their five columns fit only if
+       names wrap, and only the sorted column has its arrow. */
+    .atlas :is(th, td) { padding-inline: 0.3rem; }
+    @media (max-width: 34rem) {
+      .atlas :is(th, td) { padding-inline: 0.2rem; font-size: 0.8rem; }
+      .atlas td:first-child { white-space: normal; }
+      .atlas :is(th, td):last-child { width: 2rem; padding-inline: 0; }
+      .atlas th:not([aria-sort$="ending"]) svg { display: none; }
+    }
+
+    /* Sideways. There's no height to spare, so the bar goes beside the bog. A query can't use a
+       variable, so keep this height the same as the one above. */
+    @media (max-height: 30rem) and (orientation: landscape) {
+      .dig {
+        --header: 7rem;
+        grid-template: "field header" var(--header) "field bar" calc(100svh - var(--header)) "aside aside" auto / minmax(0, 1fr) clamp(15rem, 100vw - 26rem, 21rem);
+      }
+      .dig.expedition { --header: 8.75rem; }
+      .strip { grid-template-columns: 1fr; gap: 0; }
+      .dig > header { grid-template-columns: 1fr; }
+      .tally { grid-area: auto; margin-top: 0.5rem; }
+      .tools { flex-wrap: wrap; }
+    }
   }
-  .dig.expedition { --header: 8.75rem; }
-  .strip { grid-template-columns: 1fr; gap: 0; }
-  .dig > header { grid-template-columns: 1fr; }
-  .tally { grid-area: auto; margin-top: 0.5rem; }
-  .tools { flex-wrap: wrap; }
 }
