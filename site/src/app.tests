@@ -1,5 +1,5 @@
 import test_tabs { css, wait }
-import ./driver { click, color, message, open_first_moor, open_sample, tally }
+import ./driver { click, color, drag, message, open_first_moor, open_sample, tally, walk }
 import ./rules/helpers { at }
 
 with test_tabs
@@ -9,6 +9,23 @@ test "there's a pale sky over dark moss" {
   tab = open_sample()
   expect tab.color_at(css("canvas"), 20.0, 5.0).b > 140
   expect 10 < tab.color_at(css("canvas"), 20.0, 400.0).b < 110
+}
+
+test "the first bog goes as README.md shows" {
+  set_time_limit(120s)
+  tab = open_first_moor()
+  click(tab, at(3, 3))
+  expect message(tab)
+    == "Wood at 145 cm. The grain bends from north to north-west. Road, or a stump?"
+  click(tab, at(4, 4))
+  expect message(tab) == "Soft peat all the way down."
+  click(tab, at(4, 3))
+  expect message(tab)
+    == "Wood at 147 cm. The grain runs north-west. It's the road. So the find 3 north of you is road."
+  drag(tab, [at(0, 0), at(1, 1), at(2, 2), at(3, 3), at(4, 3)])
+  expect message(tab) == "4 stakes set. Walk when you trust the route."
+  walk(tab)
+  expect message(tab) == "The moss trembles, but holds. That's 4 steps along the road."
 }
 
 test "the page states the limits that this road keeps" {
