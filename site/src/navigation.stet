@@ -13,6 +13,7 @@ pub live request =
 // bog is crossed, and the finale has to stay.
 pub var landing = links.follow(@request, saved.book, saved.removed)
 
+// Works out afresh where the address leads.
 pub fn land() {
   @landing = links.follow(@request, saved.book, saved.removed)
   set_address(@landing.link)
@@ -23,9 +24,8 @@ pub fn forget_snag() { @landing.snag = none }
 pub fn whole_address(link: Link) -> Text { "{window.location.href.cut('?').0}{address(link)}" }
 
 pub fn go_to_new_bog(site: Site) {
-  router.push(
-    address(:bog(holdings.untouched_bog(saved.book, site, Random.below(sites.last_number))))
-  )
+  dig = holdings.untouched_bog(saved.book, site, Random.below(sites.last_number))
+  router.push(address(:bog(dig)))
 }
 
 // Returns false if there's none that can begin.

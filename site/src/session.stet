@@ -46,7 +46,8 @@ pub fn resume() { @current = resumed() }
 // Returns false if another tab got there first. Nothing of the move may then be shown or sounded,
 // since it hasn't been paid for, and other_tabs.stet takes it back.
 pub fn save() -> Bool {
-  // Each load says what was wrong with the address, which is old news once the dig is played here.
+  // Otherwise a later load, as after another tab's move, would say again what was wrong with the
+  // address that led here.
   navigation.forget_snag()
   saved.write(@current.entry(@par))
 }
